@@ -1,0 +1,105 @@
+// Forms the pairs of candidates, and ranks them.
+import addr { Endpoint }
+import ./candidates { Candidate, Component, Priority, Side }
+
+pub data Pair { local: Candidate, remote: Candidate, priority: u64 }
+
+pub fn Pair.component(self) -> Component { @local.component }
+
+pub fn Pair.candidate(self, side: Side) -> Candidate {
+  match side {
+    :local => @local
+    :remote => @remote
+  }
+}
+
+// The spec's formula, in exact arithmetic.
+spec fn formula(controlling: Int, controlled: Int) -> Int {
+  4_294_967_296 * min(controlling, controlled)
+    + 2 * max(controlling, controlled)
+    + if controlling > controlled { 1 } else { 0 }
+}
+
+fn combined_priority(controlling: Priority, controlled: Priority) -> u64 {
+  claim never panics
+  claim result == formula(controlling, controlled)
+
+  if controlling > controlled {
+    (u64(controlled) << 32) + 2 * u64(controlling) + 1
+  } else {
+    (u64(controlling) << 32) + 2 * u64(controlled)
+  }
+}
+
+// A strong candidate can't lift its pair above one whose weaker candidate is better.
+pub proof fn weaker_candidate_decides(a: Priority, b: Priority, c: Priority, d: Priority) {
+  claim if min(a, b) > min(c, d) { combined_priority(a, b) > combined_priority(c, d) }
+}
+
+fn is_compatible(local: Candidate, remote: Candidate) -> Bool {
+  local.side is :local
+    and remote.side is :remote
+    and local.component == remote.component
+    and (local.address.address is :v4(_)) == (remote.address.address is :v4(_))
+}
+
+fn pair_of(local: Candidate, remote: Candidate, controlling: Side) -> Pair {
+  priority = match controlling {
+    :local => combined_priority(local.priority, remote.priority)
+    :remote => combined_priority(remote.priority, local.priority)
+  }
+
+  Pair { local, remote, priority }
+}
+
+// IPv4 comes before IPv6, and then lower addresses and lower ports come first.
+fn address_key(endpoint: Endpoint) -> (Int, u64, u64, u16) {
+  match endpoint.address {
+    :v4(bits) => (4, 0, u64(bits), endpoint.port)
+    :v6(high, low) => (6, high, low, endpoint.port)
+  }
+}
+
+// The tiebreak doesn't look at where a candidate was listed, so reordering a file changes nothing.
+fn ranks_above(a: Pair, b: Pair) -> Bool {
+  if a.priority != b.priority { return a.priority > b.priority }
+  (a.component(), address_key(a.local.address), address_key(a.remote.address))
+    < (b.component(), address_key(b.local.address), address_key(b.remote.address))
+}
+
+// Whether the pair is a compatible one of these candidates, with the priority that the spec gives.
+spec fn is_sound(pair: Pair, candidates: [Candidate], controlling: Side) -> Bool {
+  (local, remote) = (pair.local.priority, pair.remote.priority)
+  candidates.has(pair.local)
+    and candidates.has(pair.remote)
+    and is_compatible(pair.local, pair.remote)
+    and pair.priority
+      == if controlling is :local { formula(local, remote) } else { formula(remote, local) }
+}
+
+spec fn has_pair(pairs: [Pair], local: Candidate, remote: Candidate) -> Bool {
+  any pair in pairs { pair.local == local and pair.remote == remote }
+}
+
+// Returns every compatible pair, best first.
+pub fn rank(candidates: [Candidate], controlling: Side) -> List<Pair> {
+  claim every pair in result { is_sound(pair, candidates, controlling) }
+  claim every local in candidates {
+    every remote in candidates {
+      if is_compatible(local, remote) { has_pair(result, local, remote) }
+    }
+  }
+
+  claim result.sorted(ranks_above)
+  claim every i in 1..result.size { result[i - 1].priority >= result[i].priority }
+
+  var pairs = List<Pair>()
+  for local in candidates {
+    for remote in candidates {
+      if is_compatible(local, remote) { pairs.push(pair_of(local, remote, controlling)) }
+    }
+  }
+
+  pairs.sort_with(ranks_above)
+  pairs
+}

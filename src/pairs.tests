@@ -1,0 +1,83 @@
+import ./candidates
+
+test combined_priority {
+  1, 1                         => 4_294_967_298
+  2, 1                         => 4_294_967_301
+  1, 2                         => 4_294_967_300
+  2_130_706_431, 1_694_498_815 => 7_277_816_997_797_167_103
+  2_147_483_647, 2_147_483_647 => 9_223_372_036_854_775_806
+}
+
+fn ranking(lines: [Str], controlling: Side) -> List<Text> {
+  rank(candidates.parse(lines.join("\n")), controlling)
+    .map(pair => "{pair.component()} {pair.local.address} {pair.remote.address}")
+}
+
+test "only candidates of one component and one IP version are paired" {
+  lines = [
+    "local 1 host 10.0.0.1:1 9",
+    "local 1 host [fd00::1]:1 8",
+    "local 2 host 10.0.0.1:2 7",
+    "remote 1 host 10.0.0.2:1 9",
+    "remote 1 host [fd00::2]:1 8",
+    "remote 3 host 10.0.0.2:3 7",
+  ]
+  expect ranking(lines, :local) == ["1 10.0.0.1:1 10.0.0.2:1", "1 [fd00::1]:1 [fd00::2]:1"]
+  expect ranking(lines[..3], :local).is_empty()
+}
+
+test "the controlling side decides between two mirrored pairs" {
+  lines = [
+    "local 1 host 10.0.0.1:9 9",
+    "local 1 host 10.0.0.1:5 5",
+    "remote 1 host 10.0.0.2:9 9",
+    "remote 1 host 10.0.0.2:5 5",
+  ]
+  expect ranking(lines, :local)[1] == "1 10.0.0.1:9 10.0.0.2:5"
+  expect ranking(lines, :remote)[1] == "1 10.0.0.1:5 10.0.0.2:9"
+}
+
+test "ties go by component, local address and remote address, in any order of lines" {
+  lines = [
+    "local 2 host 1.0.0.1:1 7",
+    "local 1 host [::1]:1 7",
+    "local 1 host 10.0.0.1:1 7",
+    "local 1 host 9.0.0.1:1 7",
+    "remote 1 host 10.0.0.2:10 7",
+    "remote 1 host 10.0.0.2:9 7",
+    "remote 1 host [::2]:1 7",
+    "remote 2 host 1.0.0.2:1 7",
+  ]
+  expected: List<Text> = [
+    "1 9.0.0.1:1 10.0.0.2:9",
+    "1 9.0.0.1:1 10.0.0.2:10",
+    "1 10.0.0.1:1 10.0.0.2:9",
+    "1 10.0.0.1:1 10.0.0.2:10",
+    "1 [::1]:1 [::2]:1",
+    "2 1.0.0.1:1 1.0.0.2:1",
+  ]
+  expect ranking(lines, each(Side.all)) == expected
+  expect ranking(lines.reversed(), each(Side.all)) == expected
+}
+
+// With so few values, generated candidates often match and tie.
+type OneOrTwo = Int where 1 <= it <= 2
+data Sketch { side: Side, component: OneOrTwo, is_v6: Bool, priority: OneOrTwo }
+type Sketches = List<Sketch> where it.size <= 12
+
+test "each compatible pair is ranked once, whatever the order" (sketches: Sketches, side: Side) {
+  var lines = List<Text>(), expected = List<Text>()
+  for i, a in sketches {
+    host = if a.is_v6 { "[::1]" } else { "10.0.0.1" }
+    lines.push("{a.side} {a.component} host {host}:{i + 1} {a.priority}")
+    for j, b in sketches {
+      if (a.side, b.side, a.component, a.is_v6) == (:local, :remote, b.component, b.is_v6) {
+        expected.push("{a.component} {host}:{i + 1} {host}:{j + 1}")
+      }
+    }
+  }
+
+  ranked = ranking(lines.map(line => line[..]), side)
+  expect ranked.sorted() == expected.sorted()
+  expect ranked == ranking(lines.map(line => line[..]).reversed(), side)
+}
