@@ -1,0 +1,3 @@
+module nominator
+
+go 1.23
