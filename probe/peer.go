@@ -1,0 +1,184 @@
+// Package probe sends connectivity checks over UDP, and answers them. It never decides when a check
+// is sent: each call of Send is one datagram, with no retransmission.
+package probe
+
+import (
+	"crypto/rand"
+	"errors"
+	"fmt"
+	"net"
+	"net/netip"
+	"sync"
+	"time"
+)
+
+// A Candidate is an address that the other side sends to, and the socket that's behind it.
+type Candidate struct {
+	Address, Base netip.AddrPort
+}
+
+// A Route is the way that one check goes.
+type Route struct {
+	From Candidate
+	To   netip.AddrPort
+}
+
+type Verdict int
+
+const (
+	NoAnswer     Verdict = iota
+	Succeeded            // The check and its answer both went between the route's two addresses.
+	SeenAs               // The check arrived from another address, which is the Detail.
+	AnsweredFrom         // The answer came from another address, which is the Detail.
+	NotSent              // The Detail says why.
+)
+
+type Result struct {
+	Verdict Verdict
+	Detail  string
+}
+
+// Await waits for a check's result. An error means that the result can't be known.
+type Await func() (Result, error)
+
+// A Peer has one side's sockets. It answers the other side's checks until it's closed.
+type Peer struct {
+	name, otherName string
+	sockets         map[netip.AddrPort]*net.UDPConn
+	bindErrors      map[netip.AddrPort]error
+
+	mutex   sync.Mutex
+	pending map[transactionID]pendingCheck
+}
+
+type pendingCheck struct {
+	route  Route
+	result chan Result
+}
+
+// Listen binds each candidate's base. If one can't be bound, the checks from it say why, and the
+// other candidates still work.
+//
+// A check names the side that it's for. Otherwise two machines that have the same private address
+// would each answer their own check, and seem to be connected.
+func Listen(name, otherName string, candidates []Candidate) *Peer {
+	peer := &Peer{
+		name:       name,
+		otherName:  otherName,
+		sockets:    map[netip.AddrPort]*net.UDPConn{},
+		bindErrors: map[netip.AddrPort]error{},
+		pending:    map[transactionID]pendingCheck{},
+	}
+	for _, candidate := range candidates {
+		if peer.sockets[candidate.Base] != nil {
+			continue
+		}
+		socket, err := net.ListenUDP("udp", net.UDPAddrFromAddrPort(candidate.Base))
+		if err != nil {
+			peer.bindErrors[candidate.Base] = err
+			continue
+		}
+		peer.sockets[candidate.Base] = socket
+		go peer.receive(candidate.Base, socket)
+	}
+	return peer
+}
+
+// Send returns once the check has left. The caller has to call the Await.
+func (p *Peer) Send(route Route, timeout time.Duration) (Await, error) {
+	socket := p.sockets[route.From.Base]
+	if socket == nil {
+		if err := p.bindErrors[route.From.Base]; err != nil {
+			return notSent(err), nil
+		}
+		return nil, fmt.Errorf("%v isn't a base of the %s side", route.From.Base, p.name)
+	}
+
+	var id transactionID
+	if _, err := rand.Read(id[:]); err != nil {
+		return nil, err
+	}
+	result := make(chan Result, 1)
+	p.mutex.Lock()
+	p.pending[id] = pendingCheck{route, result}
+	p.mutex.Unlock()
+
+	if _, err := socket.WriteToUDPAddrPort(encodeRequest(id, p.otherName), route.To); err != nil {
+		p.finish(id, notSentResult(err))
+	}
+	timer := time.AfterFunc(timeout, func() { p.finish(id, Result{Verdict: NoAnswer}) })
+	return func() (Result, error) {
+		defer timer.Stop()
+		return <-result, nil
+	}, nil
+}
+
+func (p *Peer) Close() error {
+	var errs []error
+	for _, socket := range p.sockets {
+		errs = append(errs, socket.Close())
+	}
+	return errors.Join(errs...)
+}
+
+// finish gives a check its result, unless it already has one.
+func (p *Peer) finish(id transactionID, result Result) {
+	p.mutex.Lock()
+	defer p.mutex.Unlock()
+	if check, isPending := p.pending[id]; isPending {
+		delete(p.pending, id)
+		check.result <- result
+	}
+}
+
+func (p *Peer) receive(base netip.AddrPort, socket *net.UDPConn) {
+	buffer := make([]byte, 1500)
+	for {
+		size, sender, err := socket.ReadFromUDPAddrPort(buffer)
+		if errors.Is(err, net.ErrClosed) {
+			return
+		}
+		if err != nil {
+			continue // Some systems report an earlier packet's ICMP error here.
+		}
+
+		received, isSTUN := decode(buffer[:size])
+		switch {
+		case !isSTUN:
+		case received.kind == bindingRequest && received.username == p.name:
+			// If the answer can't be sent, the check rightly gets none.
+			_, _ = socket.WriteToUDPAddrPort(encodeAnswer(received.id, sender), sender)
+		case received.kind == bindingSuccess && received.mapped.IsValid():
+			p.mutex.Lock()
+			check, isPending := p.pending[received.id]
+			p.mutex.Unlock()
+			if isPending && check.route.From.Base == base {
+				p.finish(received.id, judge(check.route, sender, received.mapped))
+			}
+		}
+	}
+}
+
+// judge only passes an answer that shows that this very pair of addresses is connected.
+func judge(route Route, sender, mapped netip.AddrPort) Result {
+	switch {
+	case sender != route.To:
+		return Result{AnsweredFrom, sender.String()}
+	case mapped != route.From.Address:
+		return Result{SeenAs, mapped.String()}
+	}
+	return Result{Verdict: Succeeded}
+}
+
+func notSent(err error) Await {
+	return func() (Result, error) { return notSentResult(err), nil }
+}
+
+func notSentResult(err error) Result {
+	// The timeline already has the addresses, which an OpError repeats.
+	var operation *net.OpError
+	if errors.As(err, &operation) {
+		err = operation.Err
+	}
+	return Result{NotSent, err.Error()}
+}
