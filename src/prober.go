@@ -1,0 +1,123 @@
+// The Go side of prober.stet. stet adds its types and a main function to this package.
+package main
+
+import (
+	"context"
+	"fmt"
+	"net/netip"
+	"time"
+
+	"nominator/probe"
+)
+
+type Session struct {
+	sides   map[Side]*probe.Peer
+	timeout time.Duration
+	reports chan report
+	closed  chan struct{}
+}
+
+type report struct {
+	check  Check
+	result probe.Result
+	err    error
+}
+
+func SessionOpen(_ context.Context, sockets []Socket, timeout time.Duration) (*Session, error) {
+	return &Session{
+		sides: map[Side]*probe.Peer{
+			SideLocal:  listen(SideLocal, SideRemote, sockets),
+			SideRemote: listen(SideRemote, SideLocal, sockets),
+		},
+		timeout: timeout,
+		reports: make(chan report),
+		closed:  make(chan struct{}),
+	}, nil
+}
+
+func (s *Session) Send(_ context.Context, check Check, from Socket, to Socket) error {
+	route := probe.Route{From: candidateOf(from), To: candidateOf(to).Address}
+	await, err := s.sides[from.Side].Send(route, s.timeout)
+	if err != nil {
+		return err
+	}
+
+	go func() {
+		result, err := await()
+		select {
+		case s.reports <- report{check, result, err}:
+		case <-s.closed:
+		}
+	}()
+	return nil
+}
+
+func (s *Session) NextOutcome(ctx context.Context, _ []Check, wait time.Duration) (*Outcome, error) {
+	// An outcome that's ready wins, even if there's no time to wait.
+	select {
+	case ready := <-s.reports:
+		return ready.outcome()
+	default:
+	}
+
+	select {
+	case ready := <-s.reports:
+		return ready.outcome()
+	case <-time.After(wait):
+		return nil, nil
+	case <-ctx.Done():
+		return nil, ctx.Err()
+	}
+}
+
+func (s *Session) Close() {
+	close(s.closed)
+	for _, side := range s.sides {
+		side.Close()
+	}
+}
+
+func (r report) outcome() (*Outcome, error) {
+	if r.err != nil {
+		return nil, r.err
+	}
+
+	var verdict Verdict
+	switch r.result.Verdict {
+	case probe.Succeeded:
+		verdict = VerdictSucceeded{}
+	case probe.NoAnswer:
+		verdict = VerdictNoAnswer{}
+	case probe.SeenAs:
+		verdict = VerdictSeenAs{r.result.Detail}
+	case probe.AnsweredFrom:
+		verdict = VerdictAnsweredFrom{r.result.Detail}
+	case probe.NotSent:
+		verdict = VerdictNotSent{r.result.Detail}
+	default:
+		return nil, fmt.Errorf("unknown verdict %d", r.result.Verdict)
+	}
+	return &Outcome{r.check, verdict}, nil
+}
+
+func listen(side, other Side, sockets []Socket) *probe.Peer {
+	return probe.Listen(string(side), string(other), candidatesOf(side, sockets))
+}
+
+func candidatesOf(side Side, sockets []Socket) []probe.Candidate {
+	var candidates []probe.Candidate
+	for _, socket := range sockets {
+		if socket.Side == side {
+			candidates = append(candidates, candidateOf(socket))
+		}
+	}
+	return candidates
+}
+
+// Stet printed these addresses from ones that it had parsed, so they're well formed.
+func candidateOf(socket Socket) probe.Candidate {
+	return probe.Candidate{
+		Address: netip.MustParseAddrPort(socket.Address),
+		Base:    netip.MustParseAddrPort(socket.Base),
+	}
+}

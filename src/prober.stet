@@ -1,0 +1,41 @@
+// Sends the actual checks. prober.go answers the port, and the Go package probe does the work.
+import glue
+import grants
+import ./candidates { Candidate, Side }
+import ./checklist { Check }
+
+// A candidate as Go needs it.
+pub data Socket { side: Side, address: Text, base: Text }
+
+pub fn Socket.of(candidate: Candidate) -> Socket {
+  Socket { side: candidate.side, address: "{candidate.address}", base: "{candidate.base}" }
+}
+
+pub type Verdict =
+  | succeeded
+  | no_answer
+  | seen_as(Text)        // The check arrived, but from this address and not the pair's.
+  | answered_from(Text)  // The answer came from this address and not the pair's.
+  | not_sent(Text)       // This is why.
+
+pub data Outcome { check: Check, verdict: Verdict }
+
+// While a session is open, it holds the candidates' sockets, and answers the checks that reach
+// them.
+pub foreign type Session
+
+pub port Prober {
+  // A check fails if it has no answer after `timeout`.
+  Session.open(network: grants.Network, sockets: [Socket], timeout: Duration) within forever
+    -> ok(Session) | failed(glue.LibraryError)
+
+  // Sends one datagram, and returns once that has left.
+  Session.send(self, check: Check, from: Socket, to: Socket) within forever
+    -> ok | failed(glue.LibraryError)
+
+  // Returns the oldest outcome that hasn't been returned yet, or none if none comes within `wait`.
+  // Go keeps its own books, and `in_flight` is only here to hold its answer to ours.
+  Session.next_outcome(self, in_flight: [Check], wait: Duration) within forever
+    -> ok(Outcome?) | failed(glue.LibraryError)
+    guarded claim if result is :ok(some(outcome)) { in_flight.has(outcome.check) }
+}
