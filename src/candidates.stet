@@ -8,6 +8,10 @@ pub type Component = Int where it >= 1
 // This is ICE's range, in which every pair's priority fits in 64 bits.
 pub type Priority = Int where 1 <= it <= 0x7fff_ffff
 
+pub fn Side.other(self) -> Side {
+  if self is :local { :remote } else { :local }
+}
+
 pub data Candidate {
   side: Side,
   component: Component,

@@ -1,12 +1,17 @@
-// nominator check FILE --controlling SIDE
+// nominator check FILE --controlling SIDE [--interval TIME] [--timeout TIME] [--attempts N]
 //
-// Ranks the pairs of the candidates in FILE.
+// Ranks the pairs of the candidates in FILE, checks them, and nominates one for each component.
 import cli
+import grants
 import io
 import system
 import ./candidates { Candidate, Side }
+import ./checklist { Attempts }
+import ./pacer { Interval }
 import ./pairs
+import ./prober { Prober, Session, Socket }
 import ./report
+import ./timeline { ProberError }
 
 // Finds out which pair of addresses connects two peers. Each line of FILE is one candidate:
 // SIDE COMPONENT KIND ADDRESS PRIORITY [BASE]
@@ -14,7 +19,10 @@ type Command =
   | check(file: cli.File, CheckOptions)  // check the pairs, and nominate the best that works
 
 data CheckOptions {
-  controlling: Side,  // the side that controls
+  controlling: Side,          // the side that controls
+  interval: Interval = 50ms,  // the least time between the starts of two checks
+  timeout: Interval = 500ms,  // how long a check waits for its answer
+  attempts: Attempts = 3,     // how many checks to try in each direction of a pair
 }
 
 Command is cli.Cli
@@ -37,11 +45,31 @@ fn read_candidates(file: cli.File) -> List<Candidate> {
   listed
 }
 
+fn open_session(listed: [Candidate], options: CheckOptions) -> Session {
+  match Session.open(grants.any_host(), listed.map(Socket.of), options.timeout) {
+    :ok(session) => session
+    :failed(e) => fail ProberError { message: e.message }
+    :timed_out | :canceled | :malformed => fail timeline.no_reply()
+  }
+}
+
+// Returns 0 if every component has a nominated pair, and 1 otherwise.
 fn check_pairs(file: cli.File, options: CheckOptions) -> u8 {
   listed = read_candidates(file)
   ranked = pairs.rank(listed, options.controlling)
   Console.print(report.ranking(ranked, options.controlling))
-  0
+
+  session = open_session(listed, options)
+  Console.print("\nTimeline")
+  checks = timeline.run(session, ranked, options.interval, options.attempts)
+
+  Console.print("\nResult")
+  components = Set.of(listed.map(candidate => candidate.component)).keys().sorted()
+  for component in components {
+    Console.print(report.conclusion(ranked, component, checks.nominee(component)))
+  }
+
+  if components.all(component => checks.nominee(component) is not none) { 0 } else { 1 }
 }
 
 fn report_error(exit_code: u8, message: Str) -> u8 {
@@ -53,6 +81,9 @@ fn main() -> u8 {
   match command {
     :check(file, options) => check_pairs(file, options)
   } catch e {
-    report_error(2, e.message)
+    match e {
+      BadInput(bad) => report_error(2, bad.message)
+      ProberError(broken) => report_error(3, broken.message)
+    }
   }
 }

@@ -1,5 +1,7 @@
-// These tests run the real main on a simulated machine.
-import server/scenarios { CommandResult, run_command }
+// These tests run the real main with a fake prober, in simulated time.
+import sim
+import system { FakeDisk, FakeEnv, FakeLog, FakeStdout }
+import ./fake_prober { FakeProber, Link }
 
 const lab = """
   local 1 host 10.0.0.1:5000 2130706431
@@ -7,45 +9,104 @@ const lab = """
   remote 1 host 198.51.100.2:6000 2130706431
   """
 
-fn with_file(text: Str, scene: fn()) {
-  scenarios.run(main, autostart: false, files: [("lab", text)], scene)
+with Env = FakeEnv.new(),
+  Fs, Disk = FakeDisk.new(),
+  Log = FakeLog.new(),
+  Stdout, Console = FakeStdout.new(),
+  Prober = behind_nat()
+
+// Runs the command, with `text` in the file named lab, and returns its exit code.
+fn run_command(arguments: Str, text: Str = lab) -> u8 {
+  Fs.files["lab"] = copy text.bytes
+  Env.arguments = arguments.words().map(word => "{word}")
+  main()
 }
 
-fn refusal(message: Str) -> CommandResult {
-  CommandResult { exit_code: 2, stderr: "nominator: {message}\n" }
+// The local side is behind a NAT, which drops the first check on its way in.
+fn behind_nat() -> FakeProber {
+  remote = "198.51.100.2:6000"
+  FakeProber {
+    links: [
+      Link { from: "10.0.0.1:5000", to: remote, verdict: :seen_as("203.0.113.7:61000") },
+      Link { from: "203.0.113.7:61000", to: remote },
+      Link { from: remote, to: "203.0.113.7:61000", losses: 1 },
+    ],
+  }
 }
 
-test "the ranking is printed" with scenarios {
+test "the ranking, the timeline and the result" {
+  sim.set_max_delay(0ms)  // Otherwise each call of the fake takes a few milliseconds.
   expected = """
     Ranking, with the remote side controlling
     pair  component             priority  local                    remote
     #1            1  9151314442783293438  host 10.0.0.1:5000       host 198.51.100.2:6000
     #2            1  7277816997797167103  srflx 203.0.113.7:61000  host 198.51.100.2:6000
 
+    Timeline
+         0.000 ms  #1  10.0.0.1:5000 --> 198.51.100.2:6000  started, attempt 1
+        10.000 ms  #1  10.0.0.1:5000 --> 198.51.100.2:6000  failed: it arrived from 203.0.113.7:61000
+        60.000 ms  #1  10.0.0.1:5000 <-- 198.51.100.2:6000  started, attempt 1
+       120.000 ms  #1  10.0.0.1:5000 --> 198.51.100.2:6000  started, attempt 2
+       130.000 ms  #1  10.0.0.1:5000 --> 198.51.100.2:6000  failed: it arrived from 203.0.113.7:61000
+       180.000 ms  #2  203.0.113.7:61000 --> 198.51.100.2:6000  started, attempt 1
+       190.000 ms  #2  203.0.113.7:61000 --> 198.51.100.2:6000  succeeded
+       240.000 ms  #2  203.0.113.7:61000 <-- 198.51.100.2:6000  started, attempt 1
+       560.000 ms  #1  10.0.0.1:5000 <-- 198.51.100.2:6000  failed: no answer
+       560.000 ms  #1  10.0.0.1:5000 <-- 198.51.100.2:6000  started, attempt 2
+       740.000 ms  #2  203.0.113.7:61000 <-- 198.51.100.2:6000  failed: no answer
+       740.000 ms  #2  203.0.113.7:61000 <-- 198.51.100.2:6000  started, attempt 2
+       750.000 ms  #2  203.0.113.7:61000 <-- 198.51.100.2:6000  succeeded
+      1060.000 ms  #1  10.0.0.1:5000 <-- 198.51.100.2:6000  failed: no answer
+      1060.000 ms  #2  nominated for component 1
+
+    Result
+    component 1: nominated #2, srflx 203.0.113.7:61000 <-> host 198.51.100.2:6000
+
     """
-  with_file(lab, () => {
-    expect run_command("check lab --controlling remote") == CommandResult { stdout: expected }
-  })
+  expect run_command("check lab --controlling remote --interval 60ms --attempts 2") == 0
+  expect Stdout.out.utf8() == expected and Log.lines.is_empty()
 }
 
-test "a file that's missing or has a bad line is refused" with scenarios {
-  with_file("{lab}\nremote 1 host 10.0.0.2:1 4294967295", () => {
-    expect run_command("check x --controlling local") == refusal("\"x\": no such file or folder")
-    expect run_command("check lab --controlling local")
-      == refusal("line 4: the priority must be a whole number from 1 to 2147483647")
-  })
+test "the exit code is 1 if any component has no nomination" {
+  more = "local 3 host 10.0.0.1:3 1\nlocal 2 host 10.0.0.1:2 1\nremote 2 host 10.0.0.2:2 1"
+  expected = """
+    component 1: nominated #2, srflx 203.0.113.7:61000 <-> host 198.51.100.2:6000
+    component 2: no pair succeeded in both directions
+    component 3: no compatible pair
+
+    """
+  expect run_command("check lab --controlling local", "{lab}\n{more}") == 1
+  expect Stdout.out.ends_with(expected)
 }
 
-test "each side needs a candidate" with scenarios {
-  with_file("local 1 host 10.0.0.1:5000 1", () => {
-    expect run_command("check lab --controlling local")
-      == refusal("the remote side has no candidates")
-  })
+test "an option that's out of range is refused" {
+  (name, value) = each(("--interval", "0s"), ("--timeout", "9000h"), ("--attempts", "0"))
+  expect run_command("check lab --controlling local {name} {value}") == 2
+  expect Log.lines[0].contains(name)
 }
 
-test "the controlling side has to be given" with scenarios {
-  with_file(lab, () => {
-    result = run_command("check lab")
-    expect result.exit_code == 2 and result.stderr.contains("--controlling")
-  })
+test "a file that's missing or has a bad line is refused" {
+  expect run_command("check x --controlling local") == 2
+  expect run_command("check lab --controlling local", "{lab}\nremote 1 host 10.0.0.2:1 4294967295")
+    == 2
+  expect Log.lines == [
+    "nominator: \"x\": no such file or folder",
+    "nominator: line 4: the priority must be a whole number from 1 to 2147483647",
+  ]
+  expect Stdout.out.is_empty()
+}
+
+test "each side needs a candidate" {
+  expect run_command("check lab --controlling local", "local 1 host 10.0.0.1:5000 1") == 2
+  expect Log.lines == ["nominator: the remote side has no candidates"]
+}
+
+test "the controlling side has to be given" {
+  expect run_command("check lab") == 2 and Log.lines[0].contains("--controlling")
+}
+
+test "the exit code is 3 if the prober breaks" {
+  Prober.send.answer_next(:malformed)
+  expect run_command("check lab --controlling local") == 3
+  expect Log.lines == ["nominator: the prober gave no usable reply"]
 }

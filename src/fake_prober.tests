@@ -1,0 +1,60 @@
+// A prober for a made-up network, in simulated time.
+import tasks
+import ./checklist { Check }
+import ./prober { Outcome, Prober, Session, Socket, Verdict }
+
+// What happens to the checks from one address to another. With no link, they're all lost.
+pub data Link {
+  from: Text,
+  to: Text,
+  losses: Int = 0,  // This many are lost before one gets through.
+  latency: Duration = 10ms,
+  verdict: Verdict = :succeeded,
+}
+
+pub data Sent { check: Check, from: Text, to: Text, time: MonotonicTime }
+
+pub data FakeProber {
+  links: List<Link> = [],
+  timeout: Duration = 500ms,
+  send_delays: List<Duration> = [],  // How long each of the first sends takes.
+  sent: List<Sent> = [],
+  coming: List<(MonotonicTime, Outcome)> = [],
+}
+
+pub FakeProber is Prober {
+  forward open
+
+  fn send(edit self, _session: Session, check: Check, from: Socket, to: Socket) -> Prober.send {
+    if @send_delays.get(@sent.size) is some(delay) { _ = tasks.sleep(delay) }
+    now = Clock.monotonic()
+    earlier = @sent.count(other => other.from == from.address and other.to == to.address)
+    @sent.push(Sent { check, from: from.address, to: to.address, time: now })
+
+    found = @links.first_where(link => link.from == from.address and link.to == to.address)
+    if found is some(link) and earlier >= link.losses {
+      @coming.push((now + link.latency, Outcome { check, verdict: link.verdict }))
+    } else {
+      @coming.push((now + @timeout, Outcome { check, verdict: :no_answer }))
+    }
+
+    :ok
+  }
+
+  fn next_outcome(
+    edit self,
+    _session: Session,
+    _in_flight: [Check],
+    wait: Duration,
+  ) -> Prober.next_outcome {
+    now = Clock.monotonic()
+    if @coming.find_min_by(((time, _)) => time) is some(at) and @coming[at].0 <= now + wait {
+      (time, outcome) = @coming.remove(at)
+      _ = tasks.sleep(max(time - now, 0s))
+      return :ok(outcome)
+    }
+
+    _ = tasks.sleep(wait)
+    :ok(none)
+  }
+}

@@ -1,0 +1,61 @@
+// Runs the checks: paces them, feeds their outcomes back, and prints each event as it happens.
+import ./checklist { Attempts, Check, Checklist }
+import ./pacer { Interval, Pacer }
+import ./pairs { Pair }
+import ./prober { Outcome, Prober, Session, Socket }
+import ./report
+
+// The prober broke, so nothing can be said about the pairs that were still open.
+pub data ProberError { message: Text }
+
+// With nothing to send, only an outcome matters, so this is just how often to ask again.
+const idle_wait = 1s
+
+// Returns when no check is left to send or to wait for.
+pub fn run(session: Session, ranked: [Pair], interval: Interval, attempts: Attempts) -> Checklist {
+  var checks = Checklist(ranked.map(pair => pair.component()), attempts)
+  var pace = Pacer(interval)
+  began = Clock.monotonic()
+
+  loop {
+    next = checks.next_check()
+    in_flight = checks.in_flight()
+    if next is none and in_flight.is_empty() { return checks }
+
+    // Outcomes come first, since one may make the next check needless.
+    wait = if next is none { idle_wait } else { pace.delay(Clock.monotonic()) }
+    if receive(session, in_flight, wait) is some(outcome) {
+      elapsed = Clock.monotonic() - began
+      Console.print(report.outcome(elapsed, ranked, outcome))
+      if checks.record(outcome.check, outcome.verdict is :succeeded) is some(index) {
+        Console.print(report.nomination(elapsed, ranked, index))
+      }
+    } else if next is some(check) and pace.is_ready(Clock.monotonic()) {
+      send(session, check, ranked[check.pair])
+      sent = Clock.monotonic()
+      pace.count_start(sent)
+      attempt = checks.start(check)
+      Console.print(report.start(sent - began, ranked, check, attempt))
+    }
+  }
+}
+
+fn send(session: Session, check: Check, pair: Pair) {
+  from = Socket.of(pair.candidate(check.from))
+  to = Socket.of(pair.candidate(check.from.other()))
+  match session.send(check, from, to) {
+    :ok => {}
+    :failed(e) => fail ProberError { message: e.message }
+    :timed_out | :canceled | :malformed => fail no_reply()
+  }
+}
+
+fn receive(session: Session, in_flight: [Check], wait: Duration) -> Outcome? {
+  match session.next_outcome(in_flight, wait) {
+    :ok(outcome) => outcome
+    :failed(e) => fail ProberError { message: e.message }
+    :timed_out | :canceled | :malformed => fail no_reply()
+  }
+}
+
+pub fn no_reply() -> ProberError { ProberError { message: "the prober gave no usable reply" } }
