@@ -84,7 +84,7 @@ func Listen(name, otherName string, candidates []Candidate) *Peer {
 	return peer
 }
 
-// Send returns once the check has left. The caller has to call the Await.
+// Send sends one check. If the system refuses to, that is the check's result and not an error.
 func (p *Peer) Send(route Route, timeout time.Duration) (Await, error) {
 	socket := p.sockets[route.From.Base]
 	if socket == nil {

@@ -33,8 +33,8 @@ func listen(t *testing.T, name, otherName string) (*Peer, Candidate) {
 	return peer, candidate
 }
 
-func send(t *testing.T, peer *Peer, route Route, timeout time.Duration) Await {
-	await, err := peer.Send(route, timeout)
+func send(t *testing.T, sender Sender, route Route, timeout time.Duration) Await {
+	await, err := sender.Send(route, timeout)
 	if err != nil {
 		t.Fatal(err)
 	}

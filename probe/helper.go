@@ -1,0 +1,125 @@
+package probe
+
+import (
+	"errors"
+	"fmt"
+	"net"
+	"net/rpc"
+	"slices"
+	"sync"
+	"time"
+)
+
+// A Sender sends one side's checks. It's a Peer on this machine, or a Client of a Helper.
+type Sender interface {
+	// Send returns once the check has left. The caller has to call the Await.
+	Send(route Route, timeout time.Duration) (Await, error)
+	Close() error
+}
+
+// A Helper lends a Peer to a command on another machine, over TCP. That connection is apart from
+// the path under test, so a check can be sent in one direction while the other is blocked.
+//
+// It doesn't know who is calling, so it only sends from its own candidates to the other side's.
+type Helper struct {
+	Peer       *Peer
+	Own, Other []Candidate
+}
+
+// Serve returns when the listener fails or is closed.
+func (h Helper) Serve(listener net.Listener) error {
+	for {
+		connection, err := listener.Accept()
+		if err != nil {
+			return err
+		}
+		server := rpc.NewServer()
+		if err := server.RegisterName("Helper", &service{helper: h}); err != nil {
+			return err
+		}
+		go server.ServeConn(connection)
+	}
+}
+
+// A service answers the calls on one connection.
+type service struct {
+	helper Helper
+	awaits sync.Map // From a request's number to its Await.
+}
+
+type Request struct {
+	Number  int
+	Route   Route
+	Timeout time.Duration
+}
+
+func (s *service) Send(request Request, _ *struct{}) error {
+	route := request.Route
+	isTarget := func(candidate Candidate) bool { return candidate.Address == route.To }
+	if !slices.Contains(s.helper.Own, route.From) || !slices.ContainsFunc(s.helper.Other, isTarget) {
+		return fmt.Errorf("its file doesn't have the pair of %v and %v", route.To, route.From.Address)
+	}
+	await, err := s.helper.Peer.Send(route, request.Timeout)
+	if err == nil {
+		s.awaits.Store(request.Number, await)
+	}
+	return err
+}
+
+func (s *service) Await(number int, result *Result) (err error) {
+	await, wasSent := s.awaits.LoadAndDelete(number)
+	if !wasSent {
+		return fmt.Errorf("check %d wasn't sent", number)
+	}
+	*result, err = await.(Await)()
+	return err
+}
+
+// A Client has a Helper send checks. Only one goroutine may call its Send at a time.
+type Client struct {
+	connection *rpc.Client
+	patience   time.Duration
+	sent       int
+}
+
+// Dial connects to a Helper, which counts as lost if a reply is overdue by `patience`.
+func Dial(address string, patience time.Duration) (*Client, error) {
+	connection, err := net.DialTimeout("tcp", address, patience)
+	if err != nil {
+		return nil, fmt.Errorf("can't reach the helper: %w", err)
+	}
+	return &Client{connection: rpc.NewClient(connection), patience: patience}, nil
+}
+
+func (c *Client) Send(route Route, timeout time.Duration) (Await, error) {
+	c.sent++
+	number := c.sent
+	if err := c.call("Send", Request{number, route, timeout}, &struct{}{}, c.patience); err != nil {
+		return nil, err
+	}
+	return func() (Result, error) {
+		result := new(Result)
+		if err := c.call("Await", number, result, timeout+c.patience); err != nil {
+			return Result{}, err
+		}
+		return *result, nil
+	}, nil
+}
+
+func (c *Client) Close() error { return c.connection.Close() }
+
+func (c *Client) call(method string, argument, reply any, limit time.Duration) error {
+	select {
+	case call := <-c.connection.Go("Helper."+method, argument, reply, nil).Done:
+		var refusal rpc.ServerError
+		switch {
+		case errors.As(call.Error, &refusal):
+			return fmt.Errorf("the helper refused a check: %w", refusal)
+		case call.Error != nil:
+			return fmt.Errorf("lost the helper: %w", call.Error)
+		}
+		return nil
+	case <-time.After(limit):
+		return errors.New("lost the helper: it didn't reply in time")
+	}
+}

@@ -1,0 +1,82 @@
+package probe
+
+import (
+	"net"
+	"strings"
+	"sync"
+	"testing"
+	"time"
+)
+
+func listenTCP(t *testing.T) net.Listener {
+	listener, err := net.Listen("tcp", "127.0.0.1:0")
+	if err != nil {
+		t.Fatal(err)
+	}
+	t.Cleanup(func() { listener.Close() })
+	return listener
+}
+
+func dial(t *testing.T, listener net.Listener, patience time.Duration) *Client {
+	client, err := Dial(listener.Addr().String(), patience)
+	if err != nil {
+		t.Fatal(err)
+	}
+	t.Cleanup(func() { client.Close() })
+	return client
+}
+
+func expectError(t *testing.T, err error, words string) {
+	t.Helper()
+	if err == nil || !strings.Contains(err.Error(), words) {
+		t.Errorf("expected an error with %q, but got %v", words, err)
+	}
+}
+
+func TestClientsOfOneHelperGetTheirOwnResults(t *testing.T) {
+	_, here := listen(t, "local", "remote")
+	remote, there := listen(t, "remote", "local")
+	_, silent := openSocket(t)
+	listener := listenTCP(t)
+	go Helper{remote, []Candidate{there}, []Candidate{here, {silent, silent}}}.Serve(listener)
+
+	var clients sync.WaitGroup
+	for range 4 {
+		client := dial(t, listener, patient)
+		clients.Add(1)
+		go func() {
+			defer clients.Done()
+			lost := send(t, client, Route{there, silent}, brief)
+			answered := send(t, client, Route{there, here.Address}, patient)
+			expectResult(t, answered, Result{Verdict: Succeeded})
+			expectResult(t, lost, Result{Verdict: NoAnswer})
+		}()
+	}
+	clients.Wait()
+}
+
+func TestAHelperOnlySendsOnItsOwnPairs(t *testing.T) {
+	_, here := listen(t, "local", "remote")
+	remote, there := listen(t, "remote", "local")
+	_, stranger := openSocket(t)
+	listener := listenTCP(t)
+	go Helper{remote, []Candidate{there}, []Candidate{here}}.Serve(listener)
+
+	client := dial(t, listener, patient)
+	for _, route := range []Route{{there, stranger}, {Candidate{stranger, there.Base}, here.Address}} {
+		_, err := client.Send(route, brief)
+		expectError(t, err, "doesn't have the pair")
+	}
+}
+
+func TestALostHelperIsAnErrorAndNotAResult(t *testing.T) {
+	listener := listenTCP(t)
+	client := dial(t, listener, brief)
+	_, err := client.Send(Route{}, brief)
+	expectError(t, err, "didn't reply in time")
+
+	connection, _ := listener.Accept()
+	connection.Close()
+	_, err = client.Send(Route{}, brief)
+	expectError(t, err, "lost the helper")
+}
