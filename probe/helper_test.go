@@ -1,11 +1,11 @@
 package probe
 
 import (
+	"bufio"
 	"net"
 	"strings"
 	"sync"
 	"testing"
-	"time"
 )
 
 func listenTCP(t *testing.T) net.Listener {
@@ -17,13 +17,26 @@ func listenTCP(t *testing.T) net.Listener {
 	return listener
 }
 
-func dial(t *testing.T, listener net.Listener, patience time.Duration) *Client {
-	client, err := Dial(listener.Addr().String(), patience)
-	if err != nil {
-		t.Fatal(err)
-	}
-	t.Cleanup(func() { client.Close() })
-	return client
+// serve does the part that Stet does in the program.
+func serve(t *testing.T, helper Helper) Client {
+	listener := listenTCP(t)
+	go func() {
+		for {
+			connection, err := listener.Accept()
+			if err != nil {
+				return
+			}
+			go func() {
+				defer connection.Close()
+				line, _ := bufio.NewReader(connection).ReadBytes('\n')
+				helper.Answer(line, func(reply []byte) error {
+					_, err := connection.Write(reply)
+					return err
+				})
+			}()
+		}
+	}()
+	return Client{listener.Addr().String(), patient}
 }
 
 func expectError(t *testing.T, err error, words string) {
@@ -37,12 +50,10 @@ func TestClientsOfOneHelperGetTheirOwnResults(t *testing.T) {
 	_, here := listen(t, "local", "remote")
 	remote, there := listen(t, "remote", "local")
 	_, silent := openSocket(t)
-	listener := listenTCP(t)
-	go Helper{remote, []Candidate{there}, []Candidate{here, {silent, silent}}}.Serve(listener)
+	client := serve(t, Helper{remote, []Candidate{there}, []Candidate{here, {silent, silent}}})
 
 	var clients sync.WaitGroup
 	for range 4 {
-		client := dial(t, listener, patient)
 		clients.Add(1)
 		go func() {
 			defer clients.Done()
@@ -59,10 +70,7 @@ func TestAHelperOnlySendsOnItsOwnPairs(t *testing.T) {
 	_, here := listen(t, "local", "remote")
 	remote, there := listen(t, "remote", "local")
 	_, stranger := openSocket(t)
-	listener := listenTCP(t)
-	go Helper{remote, []Candidate{there}, []Candidate{here}}.Serve(listener)
-
-	client := dial(t, listener, patient)
+	client := serve(t, Helper{remote, []Candidate{there}, []Candidate{here}})
 	for _, route := range []Route{{there, stranger}, {Candidate{stranger, there.Base}, here.Address}} {
 		_, err := client.Send(route, brief)
 		expectError(t, err, "doesn't have the pair")
@@ -71,12 +79,11 @@ func TestAHelperOnlySendsOnItsOwnPairs(t *testing.T) {
 
 func TestALostHelperIsAnErrorAndNotAResult(t *testing.T) {
 	listener := listenTCP(t)
-	client := dial(t, listener, brief)
+	client := Client{listener.Addr().String(), brief}
 	_, err := client.Send(Route{}, brief)
-	expectError(t, err, "didn't reply in time")
+	expectError(t, err, "timeout")
 
-	connection, _ := listener.Accept()
-	connection.Close()
+	listener.Close()
 	_, err = client.Send(Route{}, brief)
-	expectError(t, err, "lost the helper")
+	expectError(t, err, "can't reach the helper")
 }

@@ -1,15 +1,21 @@
 // nominator check FILE --controlling SIDE [--interval TIME] [--timeout TIME] [--attempts N]
+//   [--helper ADDRESS]
+// nominator serve FILE --listen ADDRESS
 //
-// Ranks the pairs of the candidates in FILE, checks them, and nominates one for each component.
+// `check` ranks the pairs of the candidates in FILE, checks them, and nominates one for each
+// component. If the remote side is another machine, `serve` runs there as its helper.
+import addr { Endpoint }
 import cli
 import grants
 import io
+import net
 import system
 import ./candidates { Candidate, Side }
 import ./checklist { Attempts }
+import ./helping
 import ./pacer { Interval }
 import ./pairs
-import ./prober { Prober, Session, Socket }
+import ./prober { Helper, Prober, Session, Socket }
 import ./report
 import ./timeline { ProberError }
 
@@ -17,16 +23,27 @@ import ./timeline { ProberError }
 // SIDE COMPONENT KIND ADDRESS PRIORITY [BASE]
 type Command =
   | check(file: cli.File, CheckOptions)  // check the pairs, and nominate the best that works
+  | serve(file: cli.File, ServeOptions)  // be the helper on the remote side's machine
 
 data CheckOptions {
   controlling: Side,          // the side that controls
   interval: Interval = 50ms,  // the least time between the starts of two checks
   timeout: Interval = 500ms,  // how long a check waits for its answer
   attempts: Attempts = 3,     // how many checks to try in each direction of a pair
+  helper: Endpoint?,          // where `serve` is listening, if the remote side is another machine
+}
+
+data ServeOptions {
+  listen: net.Address,  // the host and TCP port at which `check` will reach this helper
 }
 
 Command is cli.Cli
-CheckOptions is cli.Cli { controlling as "--controlling" }
+
+CheckOptions is cli.Cli {
+  controlling as "--controlling SIDE", helper as "--helper ADDRESS"
+}
+
+ServeOptions is cli.Cli { listen as "--listen ADDRESS" }
 
 type BadInput { message: Text }
 
@@ -45,21 +62,14 @@ fn read_candidates(file: cli.File) -> List<Candidate> {
   listed
 }
 
-fn open_session(listed: [Candidate], options: CheckOptions) -> Session {
-  match Session.open(grants.any_host(), listed.map(Socket.of), options.timeout) {
-    :ok(session) => session
-    :failed(e) => fail ProberError { message: e.message }
-    :timed_out | :canceled | :malformed => fail timeline.no_reply()
-  }
-}
-
 // Returns 0 if every component has a nominated pair, and 1 otherwise.
 fn check_pairs(file: cli.File, options: CheckOptions) -> u8 {
   listed = read_candidates(file)
   ranked = pairs.rank(listed, options.controlling)
   Console.print(report.ranking(ranked, options.controlling))
 
-  session = open_session(listed, options)
+  helper = options.helper.map(address => "{address}")
+  session = Session.open(grants.any_host(), listed.map(Socket.of), options.timeout, helper)
   Console.print("\nTimeline")
   checks = timeline.run(session, ranked, options.interval, options.attempts)
 
@@ -72,6 +82,19 @@ fn check_pairs(file: cli.File, options: CheckOptions) -> u8 {
   if components.all(component => checks.nominee(component) is not none) { 0 } else { 1 }
 }
 
+// Runs until it's interrupted, so that one helper can serve many runs of `check`.
+fn serve(file: cli.File, options: ServeOptions) -> u8 {
+  sockets = read_candidates(file).map(Socket.of)
+  listener = net.listen(options.listen.host, options.listen.port) catch e {
+    fail BadInput { message: "{e}" }
+  }
+
+  helper = Helper.bind(grants.any_host(), sockets)
+  Console.print("Helping the remote side at {options.listen}")
+  helping.serve(helper, listener)
+  0
+}
+
 fn report_error(exit_code: u8, message: Str) -> u8 {
   io.report(exit_code, "nominator: {system.unquoted_line(message)}")
 }
@@ -80,6 +103,7 @@ fn main() -> u8 {
   command = cli.read<Command>("nominator") catch e { return cli.report(e) }
   match command {
     :check(file, options) => check_pairs(file, options)
+    :serve(file, options) => serve(file, options)
   } catch e {
     match e {
       BadInput(bad) => report_error(2, bad.message)

@@ -10,8 +10,11 @@ import (
 	"nominator/probe"
 )
 
+// How long a helper may keep a session waiting before it counts as lost.
+const helperPatience = 10 * time.Second
+
 type Session struct {
-	sides   map[Side]*probe.Peer
+	sides   map[Side]probe.Sender
 	timeout time.Duration
 	reports chan report
 	closed  chan struct{}
@@ -23,16 +26,20 @@ type report struct {
 	err    error
 }
 
-func SessionOpen(_ context.Context, sockets []Socket, timeout time.Duration) (*Session, error) {
+func SessionOpen(sockets []Socket, timeout time.Duration, helper *string) *Session {
+	sides := map[Side]probe.Sender{SideLocal: listen(SideLocal, SideRemote, sockets)}
+	if helper == nil {
+		sides[SideRemote] = listen(SideRemote, SideLocal, sockets)
+	} else {
+		sides[SideRemote] = probe.Client{Address: *helper, Patience: helperPatience}
+	}
+
 	return &Session{
-		sides: map[Side]*probe.Peer{
-			SideLocal:  listen(SideLocal, SideRemote, sockets),
-			SideRemote: listen(SideRemote, SideLocal, sockets),
-		},
+		sides:   sides,
 		timeout: timeout,
 		reports: make(chan report),
 		closed:  make(chan struct{}),
-	}, nil
+	}
 }
 
 func (s *Session) Send(_ context.Context, check Check, from Socket, to Socket) error {
@@ -99,6 +106,22 @@ func (r report) outcome() (*Outcome, error) {
 	}
 	return &Outcome{r.check, verdict}, nil
 }
+
+type Helper struct{ probe probe.Helper }
+
+func HelperBind(sockets []Socket) *Helper {
+	return &Helper{probe.Helper{
+		Peer:  listen(SideRemote, SideLocal, sockets),
+		Own:   candidatesOf(SideRemote, sockets),
+		Other: candidatesOf(SideLocal, sockets),
+	}}
+}
+
+func (h *Helper) Answer(_ context.Context, request []byte, write func([]byte) error) error {
+	return h.probe.Answer(request, write)
+}
+
+func (h *Helper) Close() { h.probe.Peer.Close() }
 
 func listen(side, other Side, sockets []Socket) *probe.Peer {
 	return probe.Listen(string(side), string(other), candidatesOf(side, sockets))

@@ -1,4 +1,4 @@
-// Sends the actual checks. prober.go answers the port, and the Go package probe does the work.
+// Sends the actual checks. prober.go answers the ports, and the Go package probe does the work.
 import glue
 import grants
 import ./candidates { Candidate, Side }
@@ -25,9 +25,14 @@ pub data Outcome { check: Check, verdict: Verdict }
 pub foreign type Session
 
 pub port Prober {
-  // A check fails if it has no answer after `timeout`.
-  Session.open(network: grants.Network, sockets: [Socket], timeout: Duration) within forever
-    -> ok(Session) | failed(glue.LibraryError)
+  // A check fails if it has no answer after `timeout`. The remote side's checks are sent by the
+  // helper at that address, or from this machine if there's none.
+  Session.open(
+    network: grants.Network,
+    sockets: [Socket],
+    timeout: Duration,
+    helper: Text?,
+  ) -> Session
 
   // Sends one datagram, and returns once that has left.
   Session.send(self, check: Check, from: Socket, to: Socket) within forever
@@ -38,4 +43,16 @@ pub port Prober {
   Session.next_outcome(self, in_flight: [Check], wait: Duration) within forever
     -> ok(Outcome?) | failed(glue.LibraryError)
     guarded claim if result is :ok(some(outcome)) { in_flight.has(outcome.check) }
+}
+
+// The remote side's half of a session, for when that side is another machine.
+pub foreign type Helper
+
+pub port Helpers {
+  // Binds the remote side's sockets, and answers the checks that reach them.
+  Helper.bind(network: grants.Network, sockets: [Socket]) -> Helper
+
+  // Sends the check that a session asks for, and passes the reply to `write` a line at a time.
+  Helper.answer(self, request: [u8], write: fn([u8]) fails glue.Stopped) within forever
+    -> ok | failed(glue.LibraryError)
 }

@@ -7,10 +7,7 @@ const there = Socket { side: :remote, address: "[2001:db8::2]:6000", base: "[200
 const outward = Check { pair: 7, from: :local }
 const inward = Check { pair: 7, from: :remote }
 
-fn open() -> Session {
-  :ok(session) = Session.open(grants.any_host(), [here, there], 1s) else panic("it didn't open")
-  session
-}
+fn open() -> Session { Session.open(grants.any_host(), [here, there], 1s, none) }
 
 test "each check has exactly one outcome" {
   session = open()

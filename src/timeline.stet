@@ -58,4 +58,4 @@ fn receive(session: Session, in_flight: [Check], wait: Duration) -> Outcome? {
   }
 }
 
-pub fn no_reply() -> ProberError { ProberError { message: "the prober gave no usable reply" } }
+fn no_reply() -> ProberError { ProberError { message: "the prober gave no usable reply" } }

@@ -9,7 +9,7 @@ import ./pairs
 with Prober = FakeProber {}, Stdout, Console = FakeStdout.new()
 
 fn run_on(ranked: [Pair], interval: Interval, attempts: Attempts) -> Checklist {
-  :ok(session) = Session.open(grants.any_host(), [], 1s) else panic("it didn't open")
+  session = Session.open(grants.any_host(), [], 1s, none)
   run(session, ranked, interval, attempts)
 }
 

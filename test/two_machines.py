@@ -1,0 +1,124 @@
+#!/usr/bin/env python3
+"""Runs `check` against a `serve` helper, with each side behind a make-believe NAT on loopback."""
+import os
+import re
+import select
+import socket
+import struct
+import subprocess
+import threading
+import time
+
+PROGRAM, PORT = os.environ["PROGRAM"], int(os.environ["PORT"])
+HOST = "127.0.0.1"
+HELPER = f"{HOST}:{PORT}"
+BASE = {"local": (HOST, PORT + 1), "remote": (HOST, PORT + 2)}
+OTHER = {"local": "remote", "remote": "local"}
+SO_TIMESTAMP = 29  # On Linux, this has the kernel note when each datagram arrived.
+
+
+class Nats:
+    """Each NAT drops what comes in until its own side has sent something out."""
+
+    def __init__(self):
+        self.public = {side: socket.socket(socket.AF_INET, socket.SOCK_DGRAM) for side in BASE}
+        for public in self.public.values():
+            public.setsockopt(socket.SOL_SOCKET, SO_TIMESTAMP, 1)
+            public.bind((HOST, 0))
+        self.reset()
+        threading.Thread(target=self.forward, daemon=True).start()
+
+    def reset(self, refuses_checks=None):
+        self.opened, self.check_times, self.refuses_checks = set(), [], refuses_checks
+
+    def address(self, side):
+        return "%s:%d" % self.public[side].getsockname()
+
+    def forward(self):
+        while True:
+            ready, _, _ = select.select(self.public.values(), [], [])
+            for target in (side for side in BASE if self.public[side] in ready):
+                packet, [(_, _, stamp)], _, _ = self.public[target].recvmsg(1500, 64)
+                is_check = packet[:2] == b"\0\1"
+                if is_check:
+                    seconds, micros = struct.unpack("ll", stamp)
+                    self.check_times.append(seconds * 1_000_000 + micros)
+                self.opened.add(OTHER[target])
+                if target in self.opened and not (is_check and target == self.refuses_checks):
+                    self.public[OTHER[target]].sendto(packet, BASE[target])
+
+
+def check_command(file, *options):
+    return [PROGRAM, "check", file, "--controlling", "local", "--helper", HELPER, *options]
+
+
+def check(exit_code, file, *options):
+    done = subprocess.run(check_command(file, *options), capture_output=True, text=True, timeout=60)
+    assert done.returncode == exit_code, done
+    return done
+
+
+def outcomes(output, arrow):
+    return re.findall(rf"{arrow} \S+  (succeeded|failed.*)", output)
+
+
+def test_a_retry_gets_through_both_nats():
+    nats.reset()
+    output = check(0, "lab", "--timeout", "2s").stdout
+    assert outcomes(output, "-->") == ["failed: no answer", "succeeded"], output
+    assert outcomes(output, "<--") == ["succeeded"], output
+    assert "component 1: nominated #1" in output, output
+
+
+def test_one_direction_is_not_enough():
+    nats.reset(refuses_checks="remote")
+    output = check(1, "lab", "--timeout", "1s", "--attempts", "2").stdout
+    assert outcomes(output, "-->") == ["failed: no answer"] * 2, output
+    assert outcomes(output, "<--") == ["succeeded"], output
+    assert "nominated" not in output, output
+
+
+def test_checks_are_paced_on_the_wire():
+    nats.reset(refuses_checks="remote")
+    output = check(1, "lab", "--interval", "30ms", "--timeout", "1us", "--attempts", "20").stdout
+    deadline = time.monotonic() + 10
+    while len(nats.check_times) < output.count("started") and time.monotonic() < deadline:
+        time.sleep(0.01)  # The NATs' thread may not have read the last check yet.
+    times = sorted(nats.check_times)
+    assert len(times) == output.count("started") > 20, output
+    assert min(later - earlier for earlier, later in zip(times, times[1:])) >= 30_000, times
+
+
+def test_a_helper_with_another_file_refuses():
+    with open("other", "w") as other:
+        other.write(lab.replace(nats.address("remote"), f"{HOST}:{PORT + 3}"))
+    assert "its file doesn't have the pair" in check(3, "other").stderr
+
+
+def test_a_lost_helper_is_an_error():
+    nats.reset(refuses_checks="local")
+    command = check_command("lab", "--timeout", "20s")
+    with subprocess.Popen(command, stdout=subprocess.PIPE, stderr=subprocess.PIPE, text=True) as run:
+        next(line for line in run.stdout if "<--" in line)
+        helper.terminate()
+        assert run.wait(timeout=15) == 3
+        assert "lost the helper" in run.stderr.read()
+    assert "can't reach the helper" in check(3, "lab").stderr
+
+
+nats = Nats()
+lab = "".join(f"{side} 1 srflx {nats.address(side)} 100 {HOST}:{BASE[side][1]}\n" for side in BASE)
+with open("lab", "w") as file:
+    file.write(lab)
+
+helper = subprocess.Popen([PROGRAM, "serve", "lab", "--listen", HELPER], stdout=subprocess.PIPE)
+try:
+    assert helper.stdout.readline().startswith(b"Helping")
+    test_a_retry_gets_through_both_nats()
+    test_one_direction_is_not_enough()
+    test_checks_are_paced_on_the_wire()
+    test_a_helper_with_another_file_refuses()
+    test_a_lost_helper_is_an_error()
+finally:
+    helper.terminate()
+    helper.wait()
