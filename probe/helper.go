@@ -1,10 +1,13 @@
 package probe
 
 import (
-	"encoding/json"
+	"errors"
 	"fmt"
 	"net"
+	"net/rpc"
+	"net/rpc/jsonrpc"
 	"slices"
+	"sync"
 	"time"
 )
 
@@ -15,20 +18,8 @@ type Sender interface {
 	Close() error
 }
 
-// Each check has a TCP connection of its own. The client writes a request, and the helper writes one
-// reply when the check has left and another with its result. Each of those is a line of JSON.
-type request struct {
-	Route   Route
-	Timeout time.Duration
-}
-
-type reply struct {
-	Refusal string  `json:",omitempty"`
-	Result  *Result `json:",omitempty"`
-}
-
-// A Helper lends a Peer to a command on another machine. Their connection is apart from the path
-// under test, so a check can be sent in one direction while the other is blocked.
+// A Helper lends a Peer to a command on another machine, over TCP. That connection is apart from
+// the path under test, so a check can be sent in one direction while the other is blocked.
 //
 // It doesn't know who is calling, so it only sends from its own candidates to the other side's.
 type Helper struct {
@@ -36,89 +27,94 @@ type Helper struct {
 	Own, Other []Candidate
 }
 
-// Answer carries out one request, and passes each line of the reply to write. The caller has the
-// connection, since Go may not listen on TCP in its sandbox.
-func (h Helper) Answer(line []byte, write func([]byte) error) error {
-	respond := func(response reply) error {
-		encoded, err := json.Marshal(response)
-		if err != nil {
-			return err
-		}
-		return write(append(encoded, '\n'))
+// Serve answers one Client, until the connection ends.
+func (h Helper) Serve(connection net.Conn) {
+	server := rpc.NewServer()
+	if err := server.RegisterName("Helper", &service{helper: h}); err != nil {
+		panic(err) // The methods of service don't have the form that net/rpc needs.
 	}
-
-	await, err := h.send(line)
-	if err != nil {
-		return respond(reply{Refusal: err.Error()})
-	}
-	if err := respond(reply{}); err != nil {
-		return err
-	}
-	result, err := await()
-	if err != nil {
-		return err
-	}
-	return respond(reply{Result: &result})
+	server.ServeCodec(jsonrpc.NewServerCodec(connection))
 }
 
-func (h Helper) send(line []byte) (Await, error) {
-	var asked request
-	if err := json.Unmarshal(line, &asked); err != nil {
-		return nil, err
-	}
-	route := asked.Route
+// A service answers the calls on one connection.
+type service struct {
+	helper Helper
+	awaits sync.Map // From a request's number to its Await.
+}
+
+type Request struct {
+	Number  int
+	Route   Route
+	Timeout time.Duration
+}
+
+func (s *service) Send(request Request, _ *struct{}) error {
+	route := request.Route
 	isTarget := func(candidate Candidate) bool { return candidate.Address == route.To }
-	if !slices.Contains(h.Own, route.From) || !slices.ContainsFunc(h.Other, isTarget) {
-		return nil, fmt.Errorf("its file doesn't have the pair of %v and %v", route.To, route.From.Address)
+	if !slices.Contains(s.helper.Own, route.From) || !slices.ContainsFunc(s.helper.Other, isTarget) {
+		return fmt.Errorf("its file doesn't have the pair of %v and %v", route.To, route.From.Address)
 	}
-	return h.Peer.Send(route, asked.Timeout)
+	await, err := s.helper.Peer.Send(route, request.Timeout)
+	if err == nil {
+		s.awaits.Store(request.Number, await)
+	}
+	return err
 }
 
-// A Client has the Helper at Address send checks. That counts as lost if it's late by Patience.
+func (s *service) Await(number int, result *Result) (err error) {
+	await, wasSent := s.awaits.LoadAndDelete(number)
+	if !wasSent {
+		return fmt.Errorf("check %d wasn't sent", number)
+	}
+	*result, err = await.(Await)()
+	return err
+}
+
+// A Client has a Helper send checks. Only one goroutine may call its Send at a time.
 type Client struct {
-	Address  string
-	Patience time.Duration
+	connection *rpc.Client
+	patience   time.Duration
+	sent       int
 }
 
-func (c Client) Send(route Route, timeout time.Duration) (Await, error) {
-	connection, err := net.DialTimeout("tcp", c.Address, c.Patience)
+// Dial connects to a Helper, which counts as lost if a reply is overdue by `patience`.
+func Dial(address string, patience time.Duration) (*Client, error) {
+	connection, err := net.DialTimeout("tcp", address, patience)
 	if err != nil {
 		return nil, fmt.Errorf("can't reach the helper: %w", err)
 	}
+	return &Client{connection: jsonrpc.NewClient(connection), patience: patience}, nil
+}
 
-	replies := json.NewDecoder(connection)
-	read := func(limit time.Duration) (response reply, err error) {
-		connection.SetDeadline(time.Now().Add(limit))
-		if err = replies.Decode(&response); err != nil {
-			err = fmt.Errorf("lost the helper: %w", err)
-		} else if response.Refusal != "" {
-			err = fmt.Errorf("the helper refused a check: %s", response.Refusal)
-		}
-		return response, err
-	}
-
-	if err = json.NewEncoder(connection).Encode(request{route, timeout}); err != nil {
-		err = fmt.Errorf("lost the helper: %w", err)
-	} else {
-		_, err = read(c.Patience)
-	}
-	if err != nil {
-		connection.Close()
+func (c *Client) Send(route Route, timeout time.Duration) (Await, error) {
+	c.sent++
+	number := c.sent
+	if err := c.call("Send", Request{number, route, timeout}, &struct{}{}, c.patience); err != nil {
 		return nil, err
 	}
-
 	return func() (Result, error) {
-		defer connection.Close()
-		response, err := read(timeout + c.Patience)
-		if err != nil {
+		result := new(Result)
+		if err := c.call("Await", number, result, timeout+c.patience); err != nil {
 			return Result{}, err
 		}
-		if response.Result == nil {
-			return Result{}, fmt.Errorf("%s doesn't reply like a helper", c.Address)
-		}
-		return *response.Result, nil
+		return *result, nil
 	}, nil
 }
 
-// Close has nothing to do, since each check closes its own connection.
-func (c Client) Close() error { return nil }
+func (c *Client) Close() error { return c.connection.Close() }
+
+func (c *Client) call(method string, argument, reply any, limit time.Duration) error {
+	select {
+	case call := <-c.connection.Go("Helper."+method, argument, reply, nil).Done:
+		var refusal rpc.ServerError
+		switch {
+		case errors.As(call.Error, &refusal):
+			return fmt.Errorf("the helper refused a check: %w", refusal)
+		case call.Error != nil:
+			return fmt.Errorf("lost the helper: %w", call.Error)
+		}
+		return nil
+	case <-time.After(limit):
+		return errors.New("lost the helper: it didn't reply in time")
+	}
+}

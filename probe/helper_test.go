@@ -1,11 +1,11 @@
 package probe
 
 import (
-	"bufio"
 	"net"
 	"strings"
 	"sync"
 	"testing"
+	"time"
 )
 
 func listenTCP(t *testing.T) net.Listener {
@@ -17,26 +17,23 @@ func listenTCP(t *testing.T) net.Listener {
 	return listener
 }
 
-// serve does the part that Stet does in the program.
-func serve(t *testing.T, helper Helper) Client {
-	listener := listenTCP(t)
-	go func() {
-		for {
-			connection, err := listener.Accept()
-			if err != nil {
-				return
-			}
-			go func() {
-				defer connection.Close()
-				line, _ := bufio.NewReader(connection).ReadBytes('\n')
-				helper.Answer(line, func(reply []byte) error {
-					_, err := connection.Write(reply)
-					return err
-				})
-			}()
+func serve(helper Helper, listener net.Listener) {
+	for {
+		connection, err := listener.Accept()
+		if err != nil {
+			return
 		}
-	}()
-	return Client{listener.Addr().String(), patient}
+		go helper.Serve(connection)
+	}
+}
+
+func dial(t *testing.T, listener net.Listener, patience time.Duration) *Client {
+	client, err := Dial(listener.Addr().String(), patience)
+	if err != nil {
+		t.Fatal(err)
+	}
+	t.Cleanup(func() { client.Close() })
+	return client
 }
 
 func expectError(t *testing.T, err error, words string) {
@@ -50,10 +47,12 @@ func TestClientsOfOneHelperGetTheirOwnResults(t *testing.T) {
 	_, here := listen(t, "local", "remote")
 	remote, there := listen(t, "remote", "local")
 	_, silent := openSocket(t)
-	client := serve(t, Helper{remote, []Candidate{there}, []Candidate{here, {silent, silent}}})
+	listener := listenTCP(t)
+	go serve(Helper{remote, []Candidate{there}, []Candidate{here, {silent, silent}}}, listener)
 
 	var clients sync.WaitGroup
 	for range 4 {
+		client := dial(t, listener, patient)
 		clients.Add(1)
 		go func() {
 			defer clients.Done()
@@ -70,7 +69,10 @@ func TestAHelperOnlySendsOnItsOwnPairs(t *testing.T) {
 	_, here := listen(t, "local", "remote")
 	remote, there := listen(t, "remote", "local")
 	_, stranger := openSocket(t)
-	client := serve(t, Helper{remote, []Candidate{there}, []Candidate{here}})
+	listener := listenTCP(t)
+	go serve(Helper{remote, []Candidate{there}, []Candidate{here}}, listener)
+
+	client := dial(t, listener, patient)
 	for _, route := range []Route{{there, stranger}, {Candidate{stranger, there.Base}, here.Address}} {
 		_, err := client.Send(route, brief)
 		expectError(t, err, "doesn't have the pair")
@@ -79,11 +81,12 @@ func TestAHelperOnlySendsOnItsOwnPairs(t *testing.T) {
 
 func TestALostHelperIsAnErrorAndNotAResult(t *testing.T) {
 	listener := listenTCP(t)
-	client := Client{listener.Addr().String(), brief}
+	client := dial(t, listener, brief)
 	_, err := client.Send(Route{}, brief)
-	expectError(t, err, "timeout")
+	expectError(t, err, "didn't reply in time")
 
-	listener.Close()
+	connection, _ := listener.Accept()
+	connection.Close()
 	_, err = client.Send(Route{}, brief)
-	expectError(t, err, "can't reach the helper")
+	expectError(t, err, "lost the helper")
 }

@@ -1,33 +1,33 @@
-// Carries a helper's requests and replies over TCP. Go, which has the sockets, does the rest.
+// Takes a helper's TCP connections, which Go may not do in its sandbox, and relays their bytes.
 import net
-import streams
 import tasks
-import ./prober { Helper }
+import ./prober { Channel, Helper }
 
-// A request has three addresses and a time, and is written as soon as its connection is open.
-const max_request_bytes = 1024
-const max_request_wait = 10s
-
-// Each check that's in flight holds a connection. Any more than this wait for their turn.
-const max_connections = 1000
+// Each session keeps up to two calls waiting in Go, and only about 128 can wait there at once.
+const max_sessions = 50
 
 pub fn serve(helper: Helper, listener: net.Conn) {
   tasks.workers(
-    max_tasks: max_connections,
+    max_tasks: max_sessions,
     () => listener.next_client(),
     client => {
-      answer(helper, client) catch e { Log.line("nominator: a request failed: {e}") }
+      channel = helper.open_channel()
+
+      // Whichever way the connection ends, it's the session that reports it, so it's just closed.
+      tasks.cancel_when(() => relay_requests(client, channel), () => relay_replies(channel, client))
     },
   )
 }
 
-fn answer(helper: Helper, client: net.Conn) {
-  var lines = streams.LineReader.new(max_request_bytes)
-  if not tasks.limit_waits(max_request_wait, () => client.next_line(edit lines)) { return }
+fn relay_requests(client: net.Conn, channel: Channel) {
+  loop {
+    bytes = (client.next() catch _ { return }) else return
+    if channel.write(bytes) is not :ok { return }
+  }
+}
 
-  match helper.answer(lines.line(), reply => client.add(reply)) {
-    :ok => {}
-    :failed(e) => fail e
-    :timed_out | :canceled | :malformed => fail NoAnswer {}
+fn relay_replies(channel: Channel, client: net.Conn) {
+  while channel.read() is :ok(bytes) {
+    client.add(bytes) catch _ { return }
   }
 }

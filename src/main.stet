@@ -69,7 +69,15 @@ fn check_pairs(file: cli.File, options: CheckOptions) -> u8 {
   Console.print(report.ranking(ranked, options.controlling))
 
   helper = options.helper.map(address => "{address}")
-  session = Session.open(grants.any_host(), listed.map(Socket.of), options.timeout, helper)
+  session = Session.open(
+    grants.any_host(),
+    listed.map(Socket.of),
+    options.timeout,
+    helper,
+  ) catch e {
+    fail ProberError { message: e.message }
+  }
+
   Console.print("\nTimeline")
   checks = timeline.run(session, ranked, options.interval, options.attempts)
 

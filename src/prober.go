@@ -4,6 +4,7 @@ package main
 import (
 	"context"
 	"fmt"
+	"net"
 	"net/netip"
 	"time"
 
@@ -26,20 +27,18 @@ type report struct {
 	err    error
 }
 
-func SessionOpen(sockets []Socket, timeout time.Duration, helper *string) *Session {
-	sides := map[Side]probe.Sender{SideLocal: listen(SideLocal, SideRemote, sockets)}
-	if helper == nil {
-		sides[SideRemote] = listen(SideRemote, SideLocal, sockets)
-	} else {
-		sides[SideRemote] = probe.Client{Address: *helper, Patience: helperPatience}
+func SessionOpen(sockets []Socket, timeout time.Duration, helper *string) (*Session, error) {
+	remote, err := remoteSender(sockets, helper)
+	if err != nil {
+		return nil, err
 	}
 
 	return &Session{
-		sides:   sides,
+		sides:   map[Side]probe.Sender{SideLocal: listen(SideLocal, SideRemote, sockets), SideRemote: remote},
 		timeout: timeout,
 		reports: make(chan report),
 		closed:  make(chan struct{}),
-	}
+	}, nil
 }
 
 func (s *Session) Send(_ context.Context, check Check, from Socket, to Socket) error {
@@ -117,11 +116,38 @@ func HelperBind(sockets []Socket) *Helper {
 	}}
 }
 
-func (h *Helper) Answer(_ context.Context, request []byte, write func([]byte) error) error {
-	return h.probe.Answer(request, write)
+func (h *Helper) Close() { h.probe.Peer.Close() }
+
+// A Channel is Stet's end of a pipe, whose other end the helper serves.
+type Channel struct{ pipe net.Conn }
+
+func (h *Helper) OpenChannel() *Channel {
+	ours, theirs := net.Pipe()
+	go h.probe.Serve(theirs)
+	return &Channel{ours}
 }
 
-func (h *Helper) Close() { h.probe.Peer.Close() }
+func (c *Channel) Write(ctx context.Context, bytes []byte) error {
+	defer context.AfterFunc(ctx, c.Close)()
+	_, err := c.pipe.Write(bytes)
+	return err
+}
+
+func (c *Channel) Read(ctx context.Context) ([]byte, error) {
+	defer context.AfterFunc(ctx, c.Close)()
+	buffer := make([]byte, 4096)
+	size, err := c.pipe.Read(buffer)
+	return buffer[:size], err
+}
+
+func (c *Channel) Close() { c.pipe.Close() }
+
+func remoteSender(sockets []Socket, helper *string) (probe.Sender, error) {
+	if helper == nil {
+		return listen(SideRemote, SideLocal, sockets), nil
+	}
+	return probe.Dial(*helper, helperPatience)
+}
 
 func listen(side, other Side, sockets []Socket) *probe.Peer {
 	return probe.Listen(string(side), string(other), candidatesOf(side, sockets))

@@ -32,7 +32,7 @@ pub port Prober {
     sockets: [Socket],
     timeout: Duration,
     helper: Text?,
-  ) -> Session
+  ) -> Session fails glue.LibraryError
 
   // Sends one datagram, and returns once that has left.
   Session.send(self, check: Check, from: Socket, to: Socket) within forever
@@ -48,11 +48,14 @@ pub port Prober {
 // The remote side's half of a session, for when that side is another machine.
 pub foreign type Helper
 
+// Carries the bytes of one session's conversation with a Helper.
+pub foreign type Channel
+
 pub port Helpers {
   // Binds the remote side's sockets, and answers the checks that reach them.
   Helper.bind(network: grants.Network, sockets: [Socket]) -> Helper
 
-  // Sends the check that a session asks for, and passes the reply to `write` a line at a time.
-  Helper.answer(self, request: [u8], write: fn([u8]) fails glue.Stopped) within forever
-    -> ok | failed(glue.LibraryError)
+  Helper.open_channel(self) -> Channel
+  Channel.write(self, bytes: [u8]) within forever -> ok | failed(glue.LibraryError)
+  Channel.read(self) within forever -> ok(List<u8>) | failed(glue.LibraryError)
 }

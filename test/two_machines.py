@@ -89,6 +89,13 @@ def test_checks_are_paced_on_the_wire():
     assert min(later - earlier for earlier, later in zip(times, times[1:])) >= 30_000, times
 
 
+def test_many_checks_can_be_in_flight():
+    # Nothing answers these checks, and none of them may wait for an earlier one's timeout.
+    output = check(1, "crowd", "--interval", "1ms", "--timeout", "10s", "--attempts", "1").stdout
+    assert output.count("started") == 800, output
+    assert output.rindex("started") < output.index("no answer"), output
+
+
 def test_a_helper_with_another_file_refuses():
     with open("other", "w") as other:
         other.write(lab.replace(nats.address("remote"), f"{HOST}:{PORT + 3}"))
@@ -108,15 +115,23 @@ def test_a_lost_helper_is_an_error():
 
 nats = Nats()
 lab = "".join(f"{side} 1 srflx {nats.address(side)} 100 {HOST}:{BASE[side][1]}\n" for side in BASE)
-with open("lab", "w") as file:
-    file.write(lab)
+silent = [socket.socket(socket.AF_INET, socket.SOCK_DGRAM) for _ in range(40)]
+crowd = ""
+for side, sink in zip(list(BASE) * 20, silent):
+    sink.bind((HOST, 0))
+    crowd += f"{side} 2 srflx {HOST}:{sink.getsockname()[1]} 100 {HOST}:{BASE[side][1]}\n"
 
-helper = subprocess.Popen([PROGRAM, "serve", "lab", "--listen", HELPER], stdout=subprocess.PIPE)
+for name, text in [("lab", lab), ("crowd", crowd), ("both", lab + crowd)]:
+    with open(name, "w") as file:
+        file.write(text)
+
+helper = subprocess.Popen([PROGRAM, "serve", "both", "--listen", HELPER], stdout=subprocess.PIPE)
 try:
     assert helper.stdout.readline().startswith(b"Helping")
     test_a_retry_gets_through_both_nats()
     test_one_direction_is_not_enough()
     test_checks_are_paced_on_the_wire()
+    test_many_checks_can_be_in_flight()
     test_a_helper_with_another_file_refuses()
     test_a_lost_helper_is_an_error()
 finally:
