@@ -46,6 +46,8 @@ fn Entry.next_sender(self) -> Side? {
 }
 
 pub type Checklist { entries: List<Entry>, max_attempts: Attempts }
+  claim every method { @components() == (old self).components() }
+
   // A nomination is never withdrawn or moved to another pair.
   claim every method {
     every component: Component {
@@ -63,6 +65,8 @@ pub fn Checklist.new(components: [Component], max_attempts: Attempts) -> Checkli
 fn Checklist.status(self, check: Check) -> Status {
   @entries[check.pair].direction(check.from).status
 }
+
+pub spec fn Checklist.components(self) -> [Component] { @entries.map(entry => entry.component) }
 
 pub spec fn Checklist.has_succeeded(self, check: Check) -> Bool {
   check.pair < @entries.size and @status(check) is :succeeded

@@ -19,6 +19,9 @@ import ./prober { Helper, Prober, Session, Socket }
 import ./report
 import ./timeline { ProberError }
 
+// No check gets round the pacing that's proved of `timeline.run`.
+claim never uses Prober.send except [timeline.run]
+
 // Finds out which pair of addresses connects two peers. Each line of FILE is one candidate:
 // SIDE COMPONENT KIND ADDRESS PRIORITY [BASE]
 type Command =

@@ -1,4 +1,5 @@
 // Runs the checks: paces them, feeds their outcomes back, and prints each event as it happens.
+import ./candidates { Component }
 import ./checklist { Attempts, Check, Checklist }
 import ./pacer { Interval, Pacer }
 import ./pairs { Pair }
@@ -11,13 +12,61 @@ pub data ProberError { message: Text }
 // With nothing to send, only an outcome matters, so this is just how often to ask again.
 const idle_wait = 1s
 
+// Whether the prober has said that this check succeeded.
+spec fn was_reported(check: Check) -> Bool {
+  any Prober.next_outcome returned reply {
+    reply is :ok(some(outcome)) and outcome.check == check and outcome.verdict is :succeeded
+  }
+}
+
+spec fn was_reported_both_ways(pair: Size) -> Bool {
+  was_reported(Check { pair, from: :local }) and was_reported(Check { pair, from: :remote })
+}
+
 // Returns when no check is left to send or to wait for.
 pub fn run(session: Session, ranked: [Pair], interval: Interval, attempts: Attempts) -> Checklist {
+  // A pair is only nominated after the prober has reported success in both directions.
+  claim before report.nomination(_, _, pair) { was_reported_both_ways(pair) }
+  claim if succeeds {
+    every component: Component {
+      if result.nominee(component) is some(pair) { was_reported_both_ways(pair) }
+    }
+  }
+
+  // No component has a second nomination.
+  claim before report.nomination(_, _, pair) {
+    every report.nomination(_, _, earlier) returned _ {
+      ranked[earlier].component() != ranked[pair].component()
+    }
+  }
+
+  // Before a check is sent, the clock has shown a whole interval since each earlier one had left.
+  claim before Prober.send {
+    last Clock.monotonic returned now
+      and after Prober.send returned _ {
+        any Clock.monotonic returned sent { now - sent >= interval }
+      }
+  }
+
   var checks = Checklist(ranked.map(pair => pair.component()), attempts)
   var pace = Pacer(interval)
   began = Clock.monotonic()
 
   loop {
+    invariant every check: Check {
+      if checks.has_succeeded(check) { was_reported(check) }
+    }
+
+    invariant checks.components() == ranked.map(pair => pair.component())
+    invariant every report.nomination(_, _, pair) returned _ {
+      pair < ranked.size and checks.nominee(ranked[pair].component()) == pair
+    }
+
+    invariant pace.interval() == interval
+    invariant after Prober.send returned _ {
+      any Clock.monotonic returned sent { pace.last_start == sent }
+    }
+
     next = checks.next_check()
     in_flight = checks.in_flight()
     if next is none and in_flight.is_empty() { return checks }
