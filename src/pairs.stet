@@ -67,12 +67,19 @@ fn ranks_above(a: Pair, b: Pair) -> Bool {
     < (b.component(), address_key(b.local.address), address_key(b.remote.address))
 }
 
+// The claims have their own wording of this, so that a slip in `is_compatible` can't pass.
+spec fn belong_together(local: Candidate, remote: Candidate) -> Bool {
+  (local.side, remote.side) is (:local, :remote)
+    and local.component == remote.component
+    and (local.address.address, remote.address.address) is (:v4(_), :v4(_)) | (:v6(_, _), :v6(_, _))
+}
+
 // Whether the pair is a compatible one of these candidates, with the priority that the spec gives.
 spec fn is_sound(pair: Pair, candidates: [Candidate], controlling: Side) -> Bool {
   (local, remote) = (pair.local.priority, pair.remote.priority)
   candidates.has(pair.local)
     and candidates.has(pair.remote)
-    and is_compatible(pair.local, pair.remote)
+    and belong_together(pair.local, pair.remote)
     and pair.priority
       == if controlling is :local { formula(local, remote) } else { formula(remote, local) }
 }
@@ -86,7 +93,7 @@ pub fn rank(candidates: [Candidate], controlling: Side) -> List<Pair> {
   claim every pair in result { is_sound(pair, candidates, controlling) }
   claim every local in candidates {
     every remote in candidates {
-      if is_compatible(local, remote) { has_pair(result, local, remote) }
+      if belong_together(local, remote) { has_pair(result, local, remote) }
     }
   }
 
