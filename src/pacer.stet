@@ -48,6 +48,5 @@ pub fn Pacer.count_start(edit self, now: MonotonicTime) {
     if later < micros_of(now) + @limit.per.micros() { @window.used_at(@limit, later) >= 1 }
   } by {
     rate_limit.take_counts_once(before, @window, @limit, now, 1, max(later, micros_of(now)))
-    rate_limit.used_never_grows(@window, @limit, later, max(later, micros_of(now)))
   }
 }
