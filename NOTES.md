@@ -18,3 +18,24 @@
 5. At most one pair is nominated for each component.
 6. A pair that works is never passed over for one that ranks lower.
 7. An outcome counts only for a check that was asked for.
+
+## Other rules
+- A check is one STUN Binding request over UDP, with no credentials, sent from the candidate's base.
+  A retry is a new check, and is paced like any other. The prober or its helper answers it.
+- A check succeeds only if it arrives from the pair's own address, and is answered from the other.
+  If a NAT gave it another address, the timeline shows which, but no new candidate is made from it.
+- A candidate's kind is only shown, and doesn't affect its rank. The prober doesn't speak TURN, so a
+  relay's pairs succeed only if the relay forwards plain UDP both ways.
+- A base that can't be bound fails its own checks, with the reason, and the run goes on. That
+  includes a link-local IPv6 address, since the file has no way to name an interface.
+- The next check is for the best pair that has one waiting, in the direction with fewer attempts,
+  or else from the local side. Each direction is tried to the end even if the other has failed.
+- Once a pair works, no more checks start on the lower pairs of its component. Those in flight are
+  still waited for and shown.
+- In a tie, lower numbers come first, and IPv4 comes before IPv6. The order of the lines never matters.
+- An IPv4-mapped IPv6 address counts as the IPv4 one.
+- A file is refused if a side has no candidates, or lists an address twice for one component, or if
+  an address is unspecified or multicast, or has port 0.
+- The interval and the timeout have to be above zero, and at most 366 days.
+- The interval is counted from when a check has left, so gaps run a little long, and never short.
+- A helper that's 10 seconds late with a reply counts as lost. It serves up to 50 runs at once.
