@@ -5,6 +5,7 @@ import system { FakeStdout }
 import ./candidates { Side }
 import ./fake_prober { FakeProber, Link }
 import ./pairs
+import ./prober { Verdict }
 
 with Prober = FakeProber {}, Stdout, Console = FakeStdout.new()
 
@@ -71,6 +72,22 @@ test "a check doesn't wait for the outcomes of earlier ones" {
     expect sent.check == Check { pair: i / 2, from: Side.all[i % 2] }
     expect sent.time - Prober.sent[0].time == i * 20ms
   }
+}
+
+test "no kind of failure in one direction gets a pair nominated" {
+  (verdict, words) = each(
+    (Verdict.no_answer, "failed: no answer"),
+    (Verdict.seen_as("10.9.9.9:9"), "failed: it arrived from 10.9.9.9:9"),
+    (Verdict.answered_from("10.9.9.9:9"), "failed: the answer came from 10.9.9.9:9"),
+    (Verdict.not_sent("no route"), "failed: not sent: no route"),
+  )
+  (from, to) = each(("10.0.0.1:1", "10.0.0.2:1"), ("10.0.0.2:1", "10.0.0.1:1"))
+  Prober.links = [Link { from, to, verdict }, Link { from: to, to: from }]
+
+  expect run_on(lab()[..1], 20ms, 2).nominee(1) is none
+  printed = Stdout.out.utf8_lossy()
+  expect printed.count(words) == 2 and printed.count("succeeded") == 1
+  expect not printed.contains("nominated")
 }
 
 test "a prober that breaks ends the run, and isn't taken for a failed check" {
