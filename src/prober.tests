@@ -1,4 +1,5 @@
 // These tests call the real Go code. It has no network here, so no check can be sent.
+import addr { Addr, Endpoint }
 import sim
 import tasks
 
@@ -37,4 +38,21 @@ test "an outcome for a check that isn't in flight is never believed" {
 test "a check from a socket that the session doesn't have is an error" {
   stranger = Socket { ..here, base: "192.0.2.9:1" }
   expect open().send(outward, stranger, there) is :failed(_)
+}
+
+test "Go reads every address as the one that Stet wrote" (address: Addr, port: u16) {
+  base = Endpoint { address: address.unmapped(), port }
+  candidate = Candidate {
+    side: :local,
+    component: 1,
+    kind: :host,
+    address: base,
+    priority: 1,
+    base,
+  }
+
+  // A session with no sockets refuses the check, and its message has the address as Go read it.
+  session = Session.open(grants.any_host(), [], 1s, none)
+  :failed(e) = session.send(outward, Socket.of(candidate), there) else panic("expected a refusal")
+  expect addr.parse_endpoint(e.message.cut(' ').0) == base
 }

@@ -1,0 +1,35 @@
+#!/usr/bin/env python3
+"""Runs the built program on IPv6 sockets, with and without a helper that's reached over IPv6."""
+import os
+import re
+import sys
+
+from verdicts import PORT, check, open_socket, test_only_the_sound_path_is_nominated
+
+
+def test_the_better_ip_version_wins(has_helper):
+    # Both versions use the same ports, so a socket that took both would get in the other's way.
+    for better, worse in [("[::1]", "127.0.0.1"), ("127.0.0.1", "[::1]")]:
+        lines = [
+            f"{side} 1 host {host}:{port} {priority}"
+            for side, port in [("local", PORT + 1), ("remote", PORT + 2)]
+            for host, priority in [(worse, 1), (better, 2)]
+        ]
+        done = check(lines, "::1", has_helper)
+        assert done.returncode == 0, done
+        assert re.findall(r"^#\d+", done.stdout, re.MULTILINE) == ["#1", "#2"], done.stdout
+        assert "failed" not in done.stdout, done.stdout
+        nominee = f"nominated #1, host {better}:{PORT + 1} <-> host {better}:{PORT + 2}\n"
+        assert done.stdout.endswith(nominee), done.stdout
+
+
+try:
+    open_socket("::1").close()
+except OSError as error:
+    with open(os.environ["SKIP_FILE"], "w") as reason:
+        reason.write(f"this machine has no IPv6 loopback: {error}")
+    sys.exit()
+
+for has_helper in [False, True]:
+    test_the_better_ip_version_wins(has_helper)
+    test_only_the_sound_path_is_nominated("::1", has_helper)
