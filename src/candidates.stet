@@ -1,5 +1,5 @@
 // Reads the file that lists both sides' candidate addresses.
-import addr { Endpoint }
+import addr { Addr, Endpoint }
 
 pub type Side = local | remote
 pub type Kind = host | srflx | prflx | relay
@@ -72,9 +72,15 @@ fn parse_priority(word: Str) -> Priority? { Priority.of(try word.parse_digits(10
 fn parse_address(word: Str) -> Endpoint {
   written = addr.parse_endpoint(word) else fail Problem.bad_address
   address = written.address.unmapped()
-  if written.port == 0 or address.scope() is :unspecified | :multicast {
-    fail Problem.vague_address
-  }
-
+  if written.port == 0 or is_unspecified_or_multicast(address) { fail Problem.vague_address }
   Endpoint { address, port: written.port }
+}
+
+// `Addr.scope` won't do here. It judges an address such as 2002::1 by the IPv4 one that 6to4 would
+// find inside it, and a lab may use that as an ordinary address.
+fn is_unspecified_or_multicast(address: Addr) -> Bool {
+  match address {
+    :v4(bits) => bits == 0 or (bits >> 28) == 0xe
+    :v6(high, low) => (high == 0 and low == 0) or (high >> 56) == 0xff
+  }
 }

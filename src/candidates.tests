@@ -34,6 +34,16 @@ test problem_in {
   "local 1 host 10.0.0.1:0 1"                    => :vague_address
   "local 1 host 0.0.0.0:1 1"                     => :vague_address
   "local 1 host [ff02::1]:1 1"                   => :vague_address
+  "local 1 host [::]:1 1"                        => :vague_address
+  "local 1 host [::ffff:0.0.0.0]:1 1"            => :vague_address
+  "local 1 host 224.0.0.0:1 1"                   => :vague_address
+  "local 1 host 239.255.255.255:1 1"             => :vague_address
+  "local 1 srflx 10.0.0.1:1 1 0.0.0.0:1"         => :vague_address
+  "local 1 host 223.255.255.255:1 1"             => none
+  "local 1 host 240.0.0.0:1 1"                   => none
+  "local 1 host [feff::1]:1 1"                   => none
+  "local 1 host [2002::1]:1 1"                   => none
+  "local 1 host [2002:e000::1]:1 1"              => none
   "local 1 host 10.0.0.1:1 0"                    => :bad_priority
   "local 1 host 10.0.0.1:1 -1"                   => :bad_priority
   "local 1 host 10.0.0.1:1 2147483648"           => :bad_priority
