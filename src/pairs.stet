@@ -62,6 +62,8 @@ fn address_key(endpoint: Endpoint) -> (Int, u64, u64, u16) {
 
 // The tiebreak doesn't look at where a candidate was listed, so reordering a file changes nothing.
 fn ranks_above(a: Pair, b: Pair) -> Bool {
+  claim result == belongs_before(a, b)
+
   if a.priority != b.priority { return a.priority > b.priority }
   (a.component(), address_key(a.local.address), address_key(a.remote.address))
     < (b.component(), address_key(b.local.address), address_key(b.remote.address))
@@ -88,6 +90,30 @@ spec fn has_pair(pairs: [Pair], local: Candidate, remote: Candidate) -> Bool {
   any pair in pairs { pair.local == local and pair.remote == remote }
 }
 
+// An address and its port as one number, with all of IPv6 above all of IPv4.
+spec fn as_number(endpoint: Endpoint) -> Int {
+  host = match endpoint.address {
+    :v4(bits) => Int(bits)
+    :v6(high, low) => (1 << 32) + Int(high) * (1 << 64) + Int(low)
+  }
+
+  host * 65_536 + endpoint.port
+}
+
+// The order that the claims ask for. It shares nothing with `ranks_above`, which it's here to
+// check.
+spec fn belongs_before(a: Pair, b: Pair) -> Bool {
+  if a.priority != b.priority {
+    a.priority > b.priority
+  } else if a.local.component != b.local.component {
+    a.local.component < b.local.component
+  } else if a.local.address != b.local.address {
+    as_number(a.local.address) < as_number(b.local.address)
+  } else {
+    as_number(a.remote.address) < as_number(b.remote.address)
+  }
+}
+
 // Returns every compatible pair, best first.
 pub fn rank(candidates: [Candidate], controlling: Side) -> List<Pair> {
   claim every pair in result { is_sound(pair, candidates, controlling) }
@@ -97,7 +123,7 @@ pub fn rank(candidates: [Candidate], controlling: Side) -> List<Pair> {
     }
   }
 
-  claim result.sorted(ranks_above)
+  claim result.sorted(belongs_before)
   claim every i in 1..result.size { result[i - 1].priority >= result[i].priority }
 
   var pairs = List<Pair>()

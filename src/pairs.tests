@@ -60,6 +60,27 @@ test "ties go by component, local address and remote address, in any order of li
   expect ranking(lines.reversed(), each(Side.all)) == expected
 }
 
+test "in a tie, either half of an address counts before its port, on either side" {
+  ascending = [
+    "9.0.0.2:9",
+    "200.0.0.1:1",
+    "[::2]:9",
+    "[2001:db8::1]:9",
+    "[2001:db8::1]:10",
+    "[2001:db8::2]:1",
+    "[2001:db8:0:0:ffff::]:1",
+    "[2001:db8:0:1::1]:9",
+    "[fd00::1]:9",
+  ]
+  side = each(Side.all)
+  var lines = ascending.map(address => "{side} 1 host {address} 7")
+  lines += ["{side.other()} 1 host 10.0.0.1:1 7", "{side.other()} 1 host [fd00::9]:1 7"]
+  if each(true, false) { lines.reverse() }
+
+  ranked = rank(candidates.parse(lines.join("\n")), :local)
+  expect ranked.map(pair => "{pair.candidate(side).address}") == ascending.map(text => "{text}")
+}
+
 // With so few values, generated candidates often match and tie.
 type OneOrTwo = Int where 1 <= it <= 2
 data Sketch { side: Side, component: OneOrTwo, is_v6: Bool, priority: OneOrTwo }
