@@ -34,10 +34,22 @@ pub table Problem | message: Str {
 
 pub data BadLine { number: Int, problem: Problem }
 
+// Whether no side has an address twice for one component.
+pub spec fn has_no_repeats(candidates: [Candidate]) -> Bool {
+  candidates.all_distinct(candidate => (candidate.side, candidate.component, candidate.address))
+}
+
 // Returns the candidates in the file's order. A # begins a comment.
 pub fn parse(text: Str) -> List<Candidate> {
+  claim if succeeds { has_no_repeats(result) }
+
   var candidates = List<Candidate>(), seen = Set<(Side, Component, Endpoint)>()
   for index, line in text.trim_prefix("\u{feff}").lines() {
+    invariant has_no_repeats(candidates)
+    invariant every earlier in candidates {
+      seen.has((earlier.side, earlier.component, earlier.address))
+    }
+
     (content, _) = line.cut('#')
     if content.is_blank() { continue }
     number = index + 1

@@ -1,6 +1,6 @@
 // Forms the pairs of candidates, and ranks them.
 import addr { Endpoint }
-import ./candidates { Candidate, Component, Priority, Side }
+import ./candidates { Candidate, Component, Priority, Side, has_no_repeats }
 
 pub data Pair { local: Candidate, remote: Candidate, priority: u64 }
 
@@ -114,8 +114,14 @@ spec fn belongs_before(a: Pair, b: Pair) -> Bool {
   }
 }
 
-// Returns every compatible pair, best first.
+// What a user would call the same pair.
+spec fn identity(pair: Pair) -> (Component, Endpoint, Endpoint) {
+  (pair.local.component, pair.local.address, pair.remote.address)
+}
+
+// Returns every compatible pair once, best first.
 pub fn rank(candidates: [Candidate], controlling: Side) -> List<Pair> {
+  proved require has_no_repeats(candidates)
   claim every pair in result { is_sound(pair, candidates, controlling) }
   claim every local in candidates {
     every remote in candidates {
@@ -123,16 +129,53 @@ pub fn rank(candidates: [Candidate], controlling: Side) -> List<Pair> {
     }
   }
 
-  claim result.sorted(belongs_before)
+  claim result.all_distinct(identity)
+  claim result.strictly_sorted(belongs_before)
   claim every i in 1..result.size { result[i - 1].priority >= result[i].priority }
 
   var pairs = List<Pair>()
-  for local in candidates {
-    for remote in candidates {
+  for i, local in candidates {
+    invariant pairs.all_distinct(identity)
+    invariant every pair in pairs {
+      is_sound(pair, candidates, controlling) and candidates[..i].has(pair.local)
+    }
+
+    invariant every a in candidates[..i] {
+      every b in candidates {
+        if belong_together(a, b) { has_pair(pairs, a, b) }
+      }
+    }
+
+    for j, remote in candidates {
+      invariant pairs.all_distinct(identity)
+      invariant every pair in pairs { is_sound(pair, candidates, controlling) }
+      invariant every pair in pairs {
+        candidates[..i].has(pair.local)
+          or (pair.local == local and candidates[..j].has(pair.remote))
+      }
+
+      invariant every a in candidates[..i] {
+        every b in candidates {
+          if belong_together(a, b) { has_pair(pairs, a, b) }
+        }
+      }
+
+      invariant every b in candidates[..j] {
+        if belong_together(local, b) { has_pair(pairs, local, b) }
+      }
+
       if is_compatible(local, remote) { pairs.push(pair_of(local, remote, controlling)) }
     }
   }
 
   pairs.sort_with(ranks_above)
   pairs
+}
+
+// The order of a file's lines never matters.
+pub proof fn order_is_ignored(a: [Candidate], b: [Candidate], controlling: Side) {
+  require has_no_repeats(a), has_no_repeats(b), is_permutation(a, b)
+  claim rank(a, controlling) == rank(b, controlling)
+
+  same_members_sorted(rank(a, controlling), rank(b, controlling), belongs_before)
 }
