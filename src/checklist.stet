@@ -57,7 +57,9 @@ pub type Checklist { entries: List<Entry>, max_attempts: Attempts }
 
 // `components` has the component of each pair, in the order of their ranks.
 pub fn Checklist.new(components: [Component], max_attempts: Attempts) -> Checklist {
-  claim every check: Check { not result.has_succeeded(check) }
+  claim every check: Check {
+    not result.has_succeeded(check) and not result.is_in_flight(check)
+  }
 
   Checklist { entries: components.map(component => Entry { component }), max_attempts }
 }
@@ -70,6 +72,10 @@ pub spec fn Checklist.components(self) -> [Component] { @entries.map(entry => en
 
 pub spec fn Checklist.has_succeeded(self, check: Check) -> Bool {
   check.pair < @entries.size and @status(check) is :succeeded
+}
+
+pub spec fn Checklist.is_in_flight(self, check: Check) -> Bool {
+  check.pair < @entries.size and @status(check) is :in_flight
 }
 
 // Returns the best check that's waiting. Below a pair that works, there's nothing left to learn
@@ -89,6 +95,8 @@ pub fn Checklist.next_check(self) -> Check? {
 
 // Returns the checks that have started and have no outcome yet.
 pub fn Checklist.in_flight(self) -> List<Check> {
+  claim every check in result { @is_in_flight(check) }
+
   var checks = List<Check>()
   for pair, entry in @entries {
     if entry.from_local.status is :in_flight { checks.push(Check { pair, from: :local }) }
@@ -102,6 +110,9 @@ pub fn Checklist.in_flight(self) -> List<Check> {
 pub fn Checklist.start(edit self, check: Check) -> Int {
   require check.pair < @entries.size and @status(check) is :waiting
   claim every other: Check { @has_succeeded(other) == (old self).has_succeeded(other) }
+  claim every other: Check {
+    @is_in_flight(other) == ((old self).is_in_flight(other) or other == check)
+  }
 
   edit direction = @entries[check.pair].direction(check.from)
   direction.status = :in_flight
@@ -115,6 +126,10 @@ pub fn Checklist.record(edit self, check: Check, is_success: Bool) -> Size? {
   require check.pair < @entries.size and @status(check) is :in_flight
   claim every other: Check {
     @has_succeeded(other) == ((old self).has_succeeded(other) or (other == check and is_success))
+  }
+
+  claim every other: Check {
+    @is_in_flight(other) == ((old self).is_in_flight(other) and other != check)
   }
 
   claim if result is some(pair) {

@@ -1,5 +1,5 @@
 // Runs the checks: paces them, feeds their outcomes back, and prints each event as it happens.
-import ./candidates { Component }
+import ./candidates { Candidate, Component }
 import ./checklist { Attempts, Check, Checklist }
 import ./pacer { Interval, Pacer }
 import ./pairs { Pair }
@@ -23,13 +23,62 @@ spec fn was_reported_both_ways(pair: Size) -> Bool {
   was_reported(Check { pair, from: :local }) and was_reported(Check { pair, from: :remote })
 }
 
+// The claims have their own wording of a check's route, so that a slip in `Socket.of`,
+// `Pair.candidate` or `Side.other` can't pass.
+spec fn stands_for(socket: Socket, candidate: Candidate) -> Bool {
+  socket.side == candidate.side
+    and socket.address == "{candidate.address}"
+    and socket.base == "{candidate.base}"
+}
+
+spec fn is_route_of(check: Check, ranked: [Pair], from: Socket, to: Socket) -> Bool {
+  pair = ranked.get(check.pair) else return false
+  match check.from {
+    :local => stands_for(from, pair.local) and stands_for(to, pair.remote)
+    :remote => stands_for(from, pair.remote) and stands_for(to, pair.local)
+  }
+}
+
+spec fn was_sent(check: Check, ranked: [Pair]) -> Bool {
+  any Prober.send(_, sent, from, to) returned reply {
+    reply is :ok and sent == check and is_route_of(check, ranked, from, to)
+  }
+}
+
+// Whether a check was sent from one candidate to the other, and the prober said that it succeeded.
+spec fn got_through(source: Candidate, target: Candidate) -> Bool {
+  any Prober.send(_, check, from, to) returned reply {
+    reply is :ok and stands_for(from, source) and stands_for(to, target) and was_reported(check)
+  }
+}
+
+spec fn is_connected(ranked: [Pair], index: Size) -> Bool {
+  index < ranked.size
+    and got_through(ranked[index].local, ranked[index].remote)
+    and got_through(ranked[index].remote, ranked[index].local)
+}
+
 // Returns when no check is left to send or to wait for.
 pub fn run(session: Session, ranked: [Pair], interval: Interval, attempts: Attempts) -> Checklist {
+  // Every check goes between the two addresses of the pair that it names, in the direction it
+  // names.
+  claim before Prober.send(_, check, from, to) { is_route_of(check, ranked, from, to) }
+
+  // The prober's outcomes are held to a list of checks that have all really been sent.
+  claim before Prober.next_outcome(_, in_flight, _) {
+    every check in in_flight { was_sent(check, ranked) }
+  }
+
   // A pair is only nominated after the prober has reported success in both directions.
-  claim before report.nomination(_, _, pair) { was_reported_both_ways(pair) }
+  claim before report.nomination(_, shown, pair) {
+    shown == ranked and was_reported_both_ways(pair) and is_connected(ranked, pair)
+  }
+
   claim if succeeds {
     every component: Component {
-      if result.nominee(component) is some(pair) { was_reported_both_ways(pair) }
+      if result.nominee(component) is some(pair) {
+        was_reported_both_ways(pair) and is_connected(ranked, pair)
+      }
     }
   }
 
@@ -55,6 +104,10 @@ pub fn run(session: Session, ranked: [Pair], interval: Interval, attempts: Attem
   loop {
     invariant every check: Check {
       if checks.has_succeeded(check) { was_reported(check) }
+    }
+
+    invariant every check: Check {
+      if checks.is_in_flight(check) or checks.has_succeeded(check) { was_sent(check, ranked) }
     }
 
     invariant checks.components() == ranked.map(pair => pair.component())
