@@ -45,8 +45,22 @@ fn Entry.next_sender(self) -> Side? {
   }
 }
 
-pub type Checklist { entries: List<Entry>, max_attempts: Attempts }
-  claim every method { @components() == (old self).components() }
+// A direction only fails when its last attempt does.
+spec fn Direction.is_within(self, max_attempts: Int) -> Bool {
+  match @status {
+    :waiting => 0 <= @attempts < max_attempts
+    :in_flight | :succeeded => 1 <= @attempts <= max_attempts
+    :failed => @attempts == max_attempts
+  }
+}
+
+pub type Checklist { entries: List<Entry>, pub readonly max_attempts: Attempts }
+  claim every entry in @entries {
+    entry.from_local.is_within(@max_attempts) and entry.from_remote.is_within(@max_attempts)
+  }
+  claim every method {
+    @components() == (old self).components() and @max_attempts == old @max_attempts
+  }
 
   // A nomination is never withdrawn or moved to another pair.
   claim every method {
@@ -58,7 +72,9 @@ pub type Checklist { entries: List<Entry>, max_attempts: Attempts }
 // `components` has the component of each pair, in the order of their ranks.
 pub fn Checklist.new(components: [Component], max_attempts: Attempts) -> Checklist {
   claim every check: Check {
-    not result.has_succeeded(check) and not result.is_in_flight(check)
+    not result.has_succeeded(check)
+      and not result.is_in_flight(check)
+      and result.failures(check) == 0
   }
 
   Checklist { entries: components.map(component => Entry { component }), max_attempts }
@@ -78,11 +94,49 @@ pub spec fn Checklist.is_in_flight(self, check: Check) -> Bool {
   check.pair < @entries.size and @status(check) is :in_flight
 }
 
+// How many of the check's attempts have failed.
+pub spec fn Checklist.failures(self, check: Check) -> Int {
+  entry = @entries.get(check.pair) else return 0
+  direction = entry.direction(check.from)
+  if direction.status is :in_flight | :succeeded {
+    direction.attempts - 1
+  } else {
+    direction.attempts
+  }
+}
+
+pub spec fn Checklist.is_exhausted(self, check: Check) -> Bool {
+  not @has_succeeded(check) and @failures(check) == @max_attempts
+}
+
+// Whether the check is waiting, and no better pair of its component is known to work.
+spec fn Checklist.is_due(self, check: Check) -> Bool {
+  @status(check) is :waiting and not any better in @entries[..check.pair] {
+    better.component == @entries[check.pair].component and better.works()
+  }
+}
+
 // Returns the best check that's waiting. Below a pair that works, there's nothing left to learn
 // about its component.
 pub fn Checklist.next_check(self) -> Check? {
+  claim if result is some(check) { check.pair < @entries.size and @is_due(check) }
+  claim every other: Check {
+    if other.pair < @entries.size and @is_due(other) {
+      result is some(check) and check.pair <= other.pair
+    }
+  }
+
   var settled = Set<Component>()
   for pair, entry in @entries {
+    invariant every component: Component {
+      settled.has(component)
+        == any better in @entries[..pair] { better.component == component and better.works() }
+    }
+
+    invariant every other: Check {
+      if other.pair < pair { not @is_due(other) }
+    }
+
     if entry.works() {
       settled.add(entry.component)
     } else if entry.next_sender() is some(from) and not settled.has(entry.component) {
@@ -95,7 +149,7 @@ pub fn Checklist.next_check(self) -> Check? {
 
 // Returns the checks that have started and have no outcome yet.
 pub fn Checklist.in_flight(self) -> List<Check> {
-  claim every check in result { @is_in_flight(check) }
+  claim every check: Check { result.has(check) == @is_in_flight(check) }
 
   var checks = List<Check>()
   for pair, entry in @entries {
@@ -110,6 +164,7 @@ pub fn Checklist.in_flight(self) -> List<Check> {
 pub fn Checklist.start(edit self, check: Check) -> Int {
   require check.pair < @entries.size and @status(check) is :waiting
   claim every other: Check { @has_succeeded(other) == (old self).has_succeeded(other) }
+  claim every other: Check { @failures(other) == (old self).failures(other) }
   claim every other: Check {
     @is_in_flight(other) == ((old self).is_in_flight(other) or other == check)
   }
@@ -130,6 +185,11 @@ pub fn Checklist.record(edit self, check: Check, is_success: Bool) -> Size? {
 
   claim every other: Check {
     @is_in_flight(other) == ((old self).is_in_flight(other) and other != check)
+  }
+
+  claim every other: Check {
+    @failures(other)
+      == (old self).failures(other) + if other == check and not is_success { 1 } else { 0 }
   }
 
   claim if result is some(pair) {
@@ -172,4 +232,25 @@ pub fn Checklist.nominee(self, component: Component) -> Size? {
 
   best = try @entries.find_where(entry => entry.component == component and not entry.is_ruled_out())
   if @entries[best].works() { best } else { none }
+}
+
+// Once there's nothing to send or to wait for, every pair has been accounted for.
+pub proof fn ends_with_the_best(checks: Checklist) {
+  require checks.next_check() is none, checks.in_flight().is_empty()
+  claim every pair, component in checks.components() {
+    (checks.nominee(component) is some(nominee) and nominee <= pair)
+      or checks.is_exhausted(Check { pair, from: :local })
+      or checks.is_exhausted(Check { pair, from: :remote })
+  } by {
+    // The best pair that's left has no check due or in flight, so it works and is the nominee.
+    if checks.entries.find_where(entry => entry.component == component and not entry.is_ruled_out())
+        is some(best) {
+      prove not checks.is_due(Check { pair: best, from: :local })
+        and not checks.is_due(Check { pair: best, from: :remote })
+      prove not checks.is_in_flight(Check { pair: best, from: :local })
+        and not checks.is_in_flight(Check { pair: best, from: :remote })
+      prove checks.entries[best].works()
+      prove checks.nominee(component) == best
+    }
+  }
 }

@@ -58,6 +58,24 @@ spec fn is_connected(ranked: [Pair], index: Size) -> Bool {
     and got_through(ranked[index].remote, ranked[index].local)
 }
 
+// How many times the prober has said that this check failed.
+spec fn reported_failures(check: Check) -> Int {
+  Prober.next_outcome.calls.count(
+    call => call.result is some(:ok(some(outcome)))
+      and outcome.check == check
+      and outcome.verdict is not :succeeded
+  )
+}
+
+spec fn failed_every_time(check: Check, attempts: Int) -> Bool {
+  reported_failures(check) == attempts and not was_reported(check)
+}
+
+spec fn is_blocked(pair: Size, attempts: Int) -> Bool {
+  failed_every_time(Check { pair, from: :local }, attempts)
+    or failed_every_time(Check { pair, from: :remote }, attempts)
+}
+
 // Returns when no check is left to send or to wait for.
 pub fn run(session: Session, ranked: [Pair], interval: Interval, attempts: Attempts) -> Checklist {
   // Every check goes between the two addresses of the pair that it names, in the direction it
@@ -82,6 +100,15 @@ pub fn run(session: Session, ranked: [Pair], interval: Interval, attempts: Attem
     }
   }
 
+  // A pair is only passed over, for a lower one or for none, if every attempt in one direction
+  // failed.
+  claim if succeeds {
+    every index, pair in ranked {
+      (result.nominee(pair.local.component) is some(nominee) and nominee <= index)
+        or is_blocked(index, attempts)
+    }
+  }
+
   // No component has a second nomination.
   claim before report.nomination(_, _, pair) {
     every report.nomination(_, _, earlier) returned _ {
@@ -102,9 +129,10 @@ pub fn run(session: Session, ranked: [Pair], interval: Interval, attempts: Attem
   began = Clock.monotonic()
 
   loop {
-    invariant every check: Check {
-      if checks.has_succeeded(check) { was_reported(check) }
-    }
+    invariant every check: Check { checks.has_succeeded(check) == was_reported(check) }
+
+    invariant checks.max_attempts == attempts
+    invariant every check: Check { checks.failures(check) == reported_failures(check) }
 
     invariant every check: Check {
       if checks.is_in_flight(check) or checks.has_succeeded(check) { was_sent(check, ranked) }
@@ -122,7 +150,10 @@ pub fn run(session: Session, ranked: [Pair], interval: Interval, attempts: Attem
 
     next = checks.next_check()
     in_flight = checks.in_flight()
-    if next is none and in_flight.is_empty() { return checks }
+    if next is none and in_flight.is_empty() {
+      proof checklist.ends_with_the_best(checks)
+      return checks
+    }
 
     // Outcomes come first, since one may make the next check needless.
     wait = if next is none { idle_wait } else { pace.delay(Clock.monotonic()) }
