@@ -165,6 +165,7 @@ pub fn Checklist.start(edit self, check: Check) -> Int {
   require check.pair < @entries.size and @status(check) is :waiting
   claim every other: Check { @has_succeeded(other) == (old self).has_succeeded(other) }
   claim every other: Check { @failures(other) == (old self).failures(other) }
+  claim every component: Component { @nominee(component) == (old self).nominee(component) }
   claim every other: Check {
     @is_in_flight(other) == ((old self).is_in_flight(other) or other == check)
   }
@@ -196,6 +197,13 @@ pub fn Checklist.record(edit self, check: Check, is_success: Bool) -> Size? {
     pair < @entries.size
       and (old self).nominee(@entries[pair].component) is none
       and @nominee(@entries[pair].component) == pair
+  }
+
+  // No nomination goes unannounced.
+  claim every any_component: Component {
+    if @nominee(any_component) is some(pair) {
+      (old self).nominee(any_component) == pair or result == pair
+    }
   }
 
   component = @entries[check.pair].component

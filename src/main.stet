@@ -19,8 +19,10 @@ import ./prober { Helper, Prober, Session, Socket }
 import ./report
 import ./timeline { ProberError }
 
-// No check gets round the pacing that's proved of `timeline.run`.
+// No check or nomination gets round what's proved of one call of `timeline.run`.
 claim never uses Prober.send except [timeline.run]
+claim never uses report.nomination except [timeline.run]
+claim before timeline.run { not timeline.run called }
 
 // Finds out which pair of addresses connects two peers. Each line of FILE is one candidate:
 // SIDE COMPONENT KIND ADDRESS PRIORITY [BASE]
@@ -67,6 +69,41 @@ fn read_candidates(file: cli.File) -> List<Candidate> {
 
 // Returns 0 if every component has a nominated pair, and 1 otherwise.
 fn check_pairs(file: cli.File, options: CheckOptions) -> u8 {
+  // What's checked is the ranking of the file's candidates, as it was shown, with the user's
+  // options.
+  claim before pairs.rank(given, controlling) {
+    last read_candidates returned in_file
+      and given == in_file
+      and controlling == options.controlling
+  }
+
+  claim before Prober.open(_, _, timeout, _) { timeout == options.timeout }
+  claim before timeline.run(_, checked, interval, attempts) {
+    last pairs.rank returned ranking
+      and checked == ranking
+      and report.ranking(checked, options.controlling) called
+      and interval == options.interval
+      and attempts == options.attempts
+  }
+
+  // The result and the exit code follow the run's own nominations.
+  claim before report.conclusion(shown, component, nominee) {
+    any timeline.run(_, checked, _, _) returned run {
+      shown == checked and nominee == run.nominee(component)
+    }
+  }
+
+  claim if succeeds {
+    last read_candidates returned in_file
+      and last timeline.run returned run
+      and result
+        == if in_file.all(candidate => run.nominee(candidate.component) is not none) {
+          0
+        } else {
+          1
+        }
+  }
+
   listed = read_candidates(file)
   ranked = pairs.rank(listed, options.controlling)
   Console.print(report.ranking(ranked, options.controlling))

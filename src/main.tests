@@ -79,6 +79,14 @@ test "the exit code is 1 if any component has no nomination" {
   expect Stdout.out.ends_with(expected)
 }
 
+test "by default, checks are 50ms apart, wait 500ms and are tried three times" {
+  sim.set_max_delay(0ms)
+  Prober.links = []
+  expect run_command("check lab --controlling local") == 1
+  expect Prober.open.calls[0].args.timeout == 500ms
+  expect Prober.sent.size == 2 * 2 * 3 and Prober.sent[1].time - Prober.sent[0].time == 50ms
+}
+
 test "an option that's out of range is refused" {
   (name, value) = each(("--interval", "0s"), ("--timeout", "9000h"), ("--attempts", "0"))
   expect run_command("check lab --controlling local {name} {value}") == 2

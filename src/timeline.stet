@@ -76,6 +76,10 @@ spec fn is_blocked(pair: Size, attempts: Int) -> Bool {
     or failed_every_time(Check { pair, from: :remote }, attempts)
 }
 
+spec fn was_announced(pair: Size) -> Bool {
+  any report.nomination(_, _, announced) returned _ { announced == pair }
+}
+
 // Returns when no check is left to send or to wait for.
 pub fn run(session: Session, ranked: [Pair], interval: Interval, attempts: Attempts) -> Checklist {
   // Every check goes between the two addresses of the pair that it names, in the direction it
@@ -109,10 +113,17 @@ pub fn run(session: Session, ranked: [Pair], interval: Interval, attempts: Attem
     }
   }
 
+  // The timeline announces just the nominations that are returned.
+  claim if succeeds {
+    every index, pair in ranked {
+      (result.nominee(pair.local.component) == index) == was_announced(index)
+    }
+  }
+
   // No component has a second nomination.
   claim before report.nomination(_, _, pair) {
     every report.nomination(_, _, earlier) returned _ {
-      ranked[earlier].component() != ranked[pair].component()
+      ranked[earlier].local.component != ranked[pair].local.component
     }
   }
 
@@ -141,6 +152,10 @@ pub fn run(session: Session, ranked: [Pair], interval: Interval, attempts: Attem
     invariant checks.components() == ranked.map(pair => pair.component())
     invariant every report.nomination(_, _, pair) returned _ {
       pair < ranked.size and checks.nominee(ranked[pair].component()) == pair
+    }
+
+    invariant every component: Component {
+      if checks.nominee(component) is some(pair) { was_announced(pair) }
     }
 
     invariant pace.interval() == interval
