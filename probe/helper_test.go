@@ -90,3 +90,31 @@ func TestALostHelperIsAnErrorAndNotAResult(t *testing.T) {
 	_, err = client.Send(Route{}, brief)
 	expectError(t, err, "lost the helper")
 }
+
+func TestAHelperThatIsLostDuringACheckIsAnErrorToo(t *testing.T) {
+	remote, there := listen(t, "remote", "local")
+	_, silent := openSocket(t)
+	listener := listenTCP(t)
+	client := dial(t, listener, patient)
+	connection, _ := listener.Accept()
+	go Helper{remote, []Candidate{there}, []Candidate{{silent, silent}}}.Serve(connection)
+
+	await := send(t, client, Route{there, silent}, patient)
+	connection.Close()
+	_, err := await()
+	expectError(t, err, "lost the helper")
+}
+
+func TestAHelperIsNotLateWhileItsCheckMayStillBeAnswered(t *testing.T) {
+	remote, there := listen(t, "remote", "local")
+	target, targetAddress := openSocket(t)
+	listener := listenTCP(t)
+	go serve(Helper{remote, []Candidate{there}, []Candidate{{targetAddress, targetAddress}}}, listener)
+
+	client := dial(t, listener, patient)
+	await := send(t, client, Route{there, targetAddress}, patient)
+	client.patience = brief
+	answer := encodeAnswer(nextMessage(t, target).id, there.Address)
+	time.AfterFunc(5*brief, func() { target.WriteToUDPAddrPort(answer, there.Address) })
+	expectResult(t, await, Result{Verdict: Succeeded})
+}

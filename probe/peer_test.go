@@ -48,6 +48,19 @@ func expectResult(t *testing.T, await Await, expected Result) {
 	}
 }
 
+// nextMessage returns the next datagram that reaches the socket, which has to be STUN.
+func nextMessage(t *testing.T, socket *net.UDPConn) message {
+	t.Helper()
+	socket.SetReadDeadline(time.Now().Add(patient))
+	buffer := make([]byte, 1500)
+	size, err := socket.Read(buffer)
+	received, isSTUN := decode(buffer[:size])
+	if err != nil || !isSTUN {
+		t.Fatalf("read %x, %v", buffer[:size], err)
+	}
+	return received
+}
+
 func TestOverlappingChecksInBothDirections(t *testing.T) {
 	local, here := listen(t, "local", "remote")
 	remote, there := listen(t, "remote", "local")
@@ -88,13 +101,99 @@ func TestOnlyTheRightAnswerCounts(t *testing.T) {
 	stranger, strangerAddress := openSocket(t)
 	await := send(t, local, Route{here, targetAddress}, patient)
 
-	buffer := make([]byte, 1500)
-	size, _ := target.Read(buffer)
-	request, _ := decode(buffer[:size])
-	target.WriteToUDPAddrPort([]byte("noise"), here.Address)
-	target.WriteToUDPAddrPort(encodeAnswer(sampleID, here.Address), here.Address)
+	request := nextMessage(t, target)
+	refusal := encodeAnswer(request.id, here.Address)
+	refusal[1] = 0x11 // This makes it a Binding error response.
+	noCookie := encodeAnswer(request.id, here.Address)
+	noCookie[4] = 0
+	for _, packet := range [][]byte{
+		[]byte("noise"),
+		encodeAnswer(sampleID, here.Address),
+		encodeRequest(request.id, request.username), // An echo server would send this back.
+		encode(bindingSuccess, request.id, attributeUsername, nil),
+		refusal,
+		noCookie,
+	} {
+		target.WriteToUDPAddrPort(packet, here.Address)
+	}
 	stranger.WriteToUDPAddrPort(encodeAnswer(request.id, here.Address), here.Address)
 	expectResult(t, await, Result{AnsweredFrom, strangerAddress.String()})
+}
+
+func TestBothTheHostAndThePortHaveToMatch(t *testing.T) {
+	parse := netip.MustParseAddrPort
+	for _, addresses := range [][]string{
+		{"192.0.2.1:1", "192.0.2.2:2", "192.0.2.1:9", "192.0.2.9:1", "192.0.2.2:9", "192.0.2.9:2"},
+		{"[fd00::1]:1", "[fd00::2]:2", "[fd00::1]:9", "[fd09::1]:1", "[fd00::2]:9", "[fd09::2]:2"},
+	} {
+		route := Route{Candidate{parse(addresses[0]), parse(addresses[2])}, parse(addresses[1])}
+		for _, sender := range addresses {
+			for _, mapped := range addresses {
+				isRight := mapped == addresses[0] && sender == addresses[1]
+				if result := judge(route, parse(sender), parse(mapped)); (result.Verdict == Succeeded) != isRight {
+					t.Errorf("got %+v when %s saw the check come from %s", result, sender, mapped)
+				}
+			}
+		}
+	}
+}
+
+func TestAnAnswerAtAnotherSocketDoesNotCount(t *testing.T) {
+	first, here := openSocket(t)
+	second, beside := openSocket(t)
+	first.Close()
+	second.Close()
+	local := Listen("local", "remote", []Candidate{{here, here}, {beside, beside}})
+	defer local.Close()
+
+	target, targetAddress := openSocket(t)
+	await := send(t, local, Route{Candidate{here, here}, targetAddress}, 10*brief)
+	target.WriteToUDPAddrPort(encodeAnswer(nextMessage(t, target).id, here), beside)
+	expectResult(t, await, Result{Verdict: NoAnswer})
+}
+
+func TestALateAnswerDoesNotCountForTheRetry(t *testing.T) {
+	local, here := listen(t, "local", "remote")
+	target, targetAddress := openSocket(t)
+	expectResult(t, send(t, local, Route{here, targetAddress}, brief), Result{Verdict: NoAnswer})
+	late := encodeAnswer(nextMessage(t, target).id, here.Address)
+
+	retry := send(t, local, Route{here, targetAddress}, 10*brief)
+	target.WriteToUDPAddrPort(late, here.Address)
+	expectResult(t, retry, Result{Verdict: NoAnswer})
+}
+
+// A second datagram would get round the pacing.
+func TestACheckIsOneDatagram(t *testing.T) {
+	local, here := listen(t, "local", "remote")
+	target, targetAddress := openSocket(t)
+	expectResult(t, send(t, local, Route{here, targetAddress}, 20*brief), Result{Verdict: NoAnswer})
+	target.WriteToUDPAddrPort(encodeRequest(sampleID, "the end"), targetAddress)
+
+	if first := nextMessage(t, target); first.kind != bindingRequest || first.username != "remote" {
+		t.Errorf("the check was %+v", first)
+	}
+	if second := nextMessage(t, target); second.id != sampleID {
+		t.Errorf("it was followed by %+v", second)
+	}
+}
+
+func TestOnlyARequestIsAnswered(t *testing.T) {
+	_, here := listen(t, "local", "remote")
+	asker, askerAddress := openSocket(t)
+	asker.WriteToUDPAddrPort(encode(bindingSuccess, transactionID{}, attributeUsername, []byte("local")), here.Address)
+	asker.WriteToUDPAddrPort(encodeRequest(sampleID, "local"), here.Address)
+	if answer := nextMessage(t, asker); answer != (message{kind: bindingSuccess, id: sampleID, mapped: askerAddress}) {
+		t.Errorf("the first answer was %+v", answer)
+	}
+}
+
+func TestACheckThatTheSystemRefusesSaysWhy(t *testing.T) {
+	local, here := listen(t, "local", "remote")
+	result, _ := send(t, local, Route{here, netip.MustParseAddrPort("[::1]:9")}, patient)()
+	if result.Verdict != NotSent || !strings.Contains(result.Detail, "non-IPv4") {
+		t.Errorf("got %+v", result)
+	}
 }
 
 func TestABaseThatCannotBeBoundSaysWhy(t *testing.T) {
