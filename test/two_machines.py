@@ -1,5 +1,6 @@
 #!/usr/bin/env python3
 """Runs `check` against a `serve` helper, with each side behind a make-believe NAT on loopback."""
+import json
 import os
 import re
 import select
@@ -96,6 +97,35 @@ def test_many_checks_can_be_in_flight():
     assert output.rindex("started") < output.index("no answer"), output
 
 
+def test_a_helper_serves_fifty_runs_at_once():
+    def ask(session, method, argument):
+        session.write(json.dumps({"id": 1, "method": f"Helper.{method}", "params": [argument]}))
+        session.flush()
+
+    def reply(session):
+        answer = json.loads(session.readline())
+        assert answer["error"] is None, answer
+        return answer["result"]
+
+    local, remote = ("%s:%d" % sink.getsockname() for sink in silent[:2])
+    route = {"From": {"Address": remote, "Base": "%s:%d" % BASE["remote"]}, "To": local}
+    for _ in range(2):  # The second round needs the first one's places to have been freed.
+        connections = [socket.create_connection((HOST, PORT), timeout=30) for _ in range(50)]
+        sessions = [connection.makefile("rw") for connection in connections]
+
+        # Every run numbers its first check 1, and none may get another's result.
+        for session in sessions:
+            ask(session, "Send", {"Number": 1, "Route": route, "Timeout": 200_000_000})
+        for session in sessions:
+            reply(session)
+        for session in sessions:
+            ask(session, "Await", 1)
+        assert [reply(session) for session in sessions] == [{"Verdict": 0, "Detail": ""}] * 50
+
+        for opened in sessions + connections:
+            opened.close()
+
+
 def test_a_helper_with_another_file_refuses():
     with open("other", "w") as other:
         other.write(lab.replace(nats.address("remote"), f"{HOST}:{PORT + 3}"))
@@ -132,6 +162,7 @@ try:
     test_one_direction_is_not_enough()
     test_checks_are_paced_on_the_wire()
     test_many_checks_can_be_in_flight()
+    test_a_helper_serves_fifty_runs_at_once()
     test_a_helper_with_another_file_refuses()
     test_a_lost_helper_is_an_error()
 finally:
