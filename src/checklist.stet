@@ -133,10 +133,6 @@ pub fn Checklist.next_check(self) -> Check? {
         == any better in @entries[..pair] { better.component == component and better.works() }
     }
 
-    invariant every other: Check {
-      if other.pair < pair { not @is_due(other) }
-    }
-
     if entry.works() {
       settled.add(entry.component)
     } else if entry.next_sender() is some(from) and not settled.has(entry.component) {

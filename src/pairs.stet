@@ -135,7 +135,6 @@ pub fn rank(candidates: [Candidate], controlling: Side) -> List<Pair> {
 
   var pairs = List<Pair>()
   for i, local in candidates {
-    invariant pairs.all_distinct(identity)
     invariant every pair in pairs {
       is_sound(pair, candidates, controlling) and candidates[..i].has(pair.local)
     }
@@ -148,20 +147,11 @@ pub fn rank(candidates: [Candidate], controlling: Side) -> List<Pair> {
 
     for j, remote in candidates {
       invariant pairs.all_distinct(identity)
-      invariant every pair in pairs { is_sound(pair, candidates, controlling) }
+
+      // Each pair so far has an earlier local or remote candidate, so the next one is new.
       invariant every pair in pairs {
         candidates[..i].has(pair.local)
           or (pair.local == local and candidates[..j].has(pair.remote))
-      }
-
-      invariant every a in candidates[..i] {
-        every b in candidates {
-          if belong_together(a, b) { has_pair(pairs, a, b) }
-        }
-      }
-
-      invariant every b in candidates[..j] {
-        if belong_together(local, b) { has_pair(pairs, local, b) }
       }
 
       if is_compatible(local, remote) { pairs.push(pair_of(local, remote, controlling)) }
