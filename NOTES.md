@@ -33,7 +33,8 @@
 - Once a pair works, no more checks start on the lower pairs of its component. Those in flight are
   still waited for and shown.
 - In a tie, lower numbers come first, and IPv4 comes before IPv6. The order of the lines never matters.
-- An IPv4-mapped IPv6 address counts as the IPv4 one.
+- An IPv4-mapped IPv6 address counts as the IPv4 one. A 6to4 or NAT64 one, such as 2002::1, is an
+  ordinary IPv6 address.
 - A file is refused if a side has no candidates, or lists an address twice for one component, or if
   an address is unspecified or multicast, or has port 0.
 - The interval and the timeout have to be above zero, and at most 366 days.

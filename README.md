@@ -66,23 +66,37 @@ out/nominator check lab.txt --controlling local --helper 127.0.0.1:7000
 
 ## What's proved
 
-- The ranking has every compatible pair and no other, with higher priorities first. Each priority is
-  exactly the formula's, and working it out never overflows 64 bits.
-- The prober is never told to send a check until a whole interval has passed since it sent the last.
-- A pair is nominated only after the prober has reported success for it in both directions, and
-  every better pair of its component has been marked as failed.
-- A run nominates at most one pair for each component, and never changes a nomination.
+- The ranking has every compatible pair of the candidates that were read, once, and no other. Each
+  priority is exactly the formula's, and working it out never overflows 64 bits.
+- Higher priorities come first, and ties go by component, then local address, then remote. The
+  ranking is the same in whatever order the candidates are listed.
+- The prober is never told to send a check until a whole `--interval` has passed since it said that
+  it had sent the last.
+- Each check is handed to the prober with its own pair's two addresses and bases, in the direction
+  that it names.
+- A pair is nominated only after the prober has sent a check from each of its addresses to the
+  other, and has reported success for both.
+- If a run finishes, a pair was only passed over, for a lower one or for none, if the prober reported
+  that all of its `--attempts` in one direction failed.
+- A run nominates at most one pair for each component, and never changes a nomination. If it
+  finishes, the result has the same nominations as the timeline, and the exit code is 0 just if
+  every component has one.
+
+The proofs begin with the candidates and the options once they've been read. They stop at the calls
+to the Go prober, which they take at its word, and at the functions that word the output.
 
 ## What's checked as it runs
 
 Each outcome from the prober has to name a check that's in flight. Otherwise the program stops.
+It's proved that every check that counts as in flight was handed to the prober first.
 
 ## What's only tested
 
-- All of the Go code: that a check goes between the right addresses, leaves before the prober says
-  so, and has a true outcome. The tests use real UDP on loopback, with make-believe NATs, and
-  measure the pacing there. Nothing has been tried across two real machines.
-- That no pair is ranked twice, and that ties go by component, then local address, then remote.
-- That checks go out best first, a pair is only marked as failed when its attempts have run out, a
-  run ends, and a component that has a working pair does get a nomination.
-- Reading the file and the options, and the wording of the output.
+- All of the Go code, and the helper: that a check is one datagram between the addresses it was
+  given, leaves before the prober says so, and has a true outcome that reaches Stet unchanged.
+  The tests use real UDP on IPv4 and IPv6 loopback, with make-believe NATs, and measure the pacing
+  on IPv4. The IPv6 script is skipped on a machine without `::1`. Nothing has been tried across two
+  real machines.
+- That an address's text, which is what the prober gets, means the same address to Go.
+- That a run sends its checks best first, with the sides taking turns, and that it ends.
+- Reading the file and the options, the exit codes for errors, and the wording of the output.
