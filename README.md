@@ -79,8 +79,8 @@ out/nominator check lab.txt --controlling local --helper 127.0.0.1:7000
 - If a run finishes, a pair was only passed over, for a lower one or for none, if the prober reported
   that all of its `--attempts` in one direction failed.
 - A run nominates at most one pair for each component, and never changes a nomination. If it
-  finishes, the result has the same nominations as the timeline, and the exit code is 0 just if
-  every component has one.
+  finishes, each line of the result agrees with the timeline's nominations, and the exit code is 0
+  exactly when every component has one.
 
 The proofs begin with the candidates and the options once they've been read. They stop at the calls
 to the Go prober, which they take at its word, and at the functions that word the output.
@@ -99,4 +99,5 @@ It's proved that every check that counts as in flight was handed to the prober f
   real machines.
 - That an address's text, which is what the prober gets, means the same address to Go.
 - That a run sends its checks best first, with the sides taking turns, and that it ends.
-- Reading the file and the options, the exit codes for errors, and the wording of the output.
+- Reading the file and the options, the exit codes for errors, the wording of the output, and that
+  the result has a line for every component.
