@@ -23,9 +23,9 @@ def written(address):
     return f"[{host}]:{port}" if ":" in host else f"{host}:{port}"
 
 
-def open_socket(host):
+def open_socket(host, port=0):
     udp = socket.socket(socket.AF_INET6 if ":" in host else socket.AF_INET, socket.SOCK_DGRAM)
-    udp.bind((host, 0))
+    udp.bind((host, port))
     return udp
 
 

@@ -1,0 +1,90 @@
+#!/usr/bin/env python3
+"""Stops the helper in the middle of a run. That mustn't pass for a fault in the network."""
+import select
+import subprocess
+import threading
+import time
+
+from verdicts import PORT, PROGRAM, open_socket, written
+
+HOST = "127.0.0.1"
+HELPER = f"{HOST}:{PORT}"
+BASES = {"local": (HOST, PORT + 1), "better": (HOST, PORT + 2), "worse": (HOST, PORT + 3)}
+
+
+class Network:
+    """Forwards between the local candidate and two remote ones, but loses some routes' first checks.
+
+    `losses` says how many, by sender and target. The helper is stopped just before the first
+    datagram for which `is_fatal` is true of the routes of all those so far.
+    """
+
+    def __init__(self, losses, is_fatal):
+        self.losses, self.is_fatal = dict(losses), is_fatal
+        self.public = {name: open_socket(HOST) for name in BASES}
+        self.routes, self.is_over = [], False
+
+    def line(self, side, name, priority):
+        return f"{side} 1 srflx {written(self.public[name].getsockname())} {priority} {written(BASES[name])}\n"
+
+    def forward(self, helper):
+        senders = {base: name for name, base in BASES.items()}
+        targets = {public: name for name, public in self.public.items()}
+        while not self.is_over:
+            for ready in select.select(targets, [], [], 0.05)[0]:
+                packet, source = ready.recvfrom(1500)
+                sender, target = route = senders[source], targets[ready]
+                self.routes.append(route)
+                if helper.poll() is None and self.is_fatal(self.routes):
+                    stop(helper)
+                if packet[:2] == b"\0\1" and self.losses.get(route, 0) > 0:
+                    self.losses[route] -= 1
+                else:
+                    self.public[sender].sendto(packet, BASES[target])
+
+    def check(self):
+        with open("lab", "w") as file:
+            file.writelines([self.line("local", "local", 9), self.line("remote", "better", 2), self.line("remote", "worse", 1)])
+        helper = subprocess.Popen([PROGRAM, "serve", "lab", "--listen", HELPER], stdout=subprocess.PIPE)
+        forwarder = threading.Thread(target=self.forward, args=[helper])
+        forwarder.start()
+        try:
+            assert helper.stdout.readline().startswith(b"Helping")
+            command = [PROGRAM, "check", "lab", "--controlling", "local", "--helper", HELPER, "--interval", "10ms"]
+            return subprocess.run(command, capture_output=True, text=True, timeout=60)
+        finally:
+            self.is_over = True
+            forwarder.join()
+            stop(helper)
+
+
+def stop(helper):
+    """Returns once nothing answers for the helper, whose Go process outlives it by a moment."""
+    helper.terminate()
+    helper.wait()
+    deadline = time.monotonic() + 20
+    while not (is_free(BASES["better"]) and is_free(BASES["worse"])):
+        assert time.monotonic() < deadline, "the helper's ports are still bound"
+        time.sleep(0.01)
+
+
+def is_free(address):
+    try:
+        open_socket(*address).close()
+        return True
+    except OSError:
+        return False
+
+
+def expect_lost(done):
+    assert done.returncode == 3 and "lost the helper" in done.stderr, done.stdout + done.stderr
+    assert "nominated" not in done.stdout and "Result" not in done.stdout, done.stdout
+
+
+def test_a_helper_that_has_only_checks_left_to_answer_is_missed():
+    # The local side's third datagram is its retry, after its first check and one answer.
+    route = ("local", "better")
+    expect_lost(Network({route: 1}, lambda routes: routes.count(route) == 3).check())
+
+
+test_a_helper_that_has_only_checks_left_to_answer_is_missed()
