@@ -1,5 +1,6 @@
 #!/usr/bin/env python3
 """Stops the helper in the middle of a run. That mustn't pass for a fault in the network."""
+import itertools
 import select
 import subprocess
 import threading
@@ -87,4 +88,23 @@ def test_a_helper_that_has_only_checks_left_to_answer_is_missed():
     expect_lost(Network({route: 1}, lambda routes: routes.count(route) == 3).check())
 
 
+def test_losing_the_helper_never_changes_the_answer(slow_route, worse_losses):
+    # The better pair works at its second attempt, so a run that gives an answer has to name it.
+    losses = {slow_route: 1, ("local", "worse"): worse_losses}
+    for moment in itertools.count(1):
+        network = Network(losses, lambda routes: len(routes) == moment)
+        done = network.check()
+        is_undisturbed = len(network.routes) < moment
+        if is_undisturbed or done.returncode != 3:
+            assert done.returncode == 0 and "component 1: nominated #1," in done.stdout, (moment, done)
+        else:
+            assert "lost the helper" in done.stderr and "Result" not in done.stdout, (moment, done)
+            assert "#2  nominated" not in done.stdout, (moment, done)
+        if is_undisturbed:
+            return
+
+
 test_a_helper_that_has_only_checks_left_to_answer_is_missed()
+for slow_route in [("local", "better"), ("better", "local")]:
+    for worse_losses in [0, 3]:
+        test_losing_the_helper_never_changes_the_answer(slow_route, worse_losses)
