@@ -18,6 +18,7 @@
 5. At most one pair is nominated for each component.
 6. A pair that works is never passed over for one that ranks lower.
 7. An outcome counts only for a check that was asked for.
+8. Losing the helper never changes a run's answer. The run gives the same one, or stops with an error.
 
 ## Other rules
 - A check is one STUN Binding request over UDP, with no credentials, sent from the candidate's base.
@@ -39,4 +40,6 @@
   an address is unspecified or multicast, or has port 0.
 - The interval and the timeout have to be above zero, and at most 366 days.
 - The interval is counted from when a check has left, so gaps run a little long, and never short.
+- A check from the local side only fails with "no answer" once the helper has said that it's still
+  there, so that line comes one round trip to the helper after the timeout.
 - A helper that's 10 seconds late with a reply counts as lost. It serves up to 50 runs at once.

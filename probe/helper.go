@@ -15,6 +15,8 @@ import (
 type Sender interface {
 	// Send returns once the check has left. The caller has to call the Await.
 	Send(route Route, timeout time.Duration) (Await, error)
+	// Ping returns an error unless this side is still there to answer the other's checks.
+	Ping() error
 	Close() error
 }
 
@@ -70,6 +72,8 @@ func (s *service) Await(number int, result *Result) (err error) {
 	return err
 }
 
+func (s *service) Ping(struct{}, *struct{}) error { return nil }
+
 // A Client has a Helper send checks. Only one goroutine may call its Send at a time.
 type Client struct {
 	connection *rpc.Client
@@ -100,6 +104,8 @@ func (c *Client) Send(route Route, timeout time.Duration) (Await, error) {
 		return *result, nil
 	}, nil
 }
+
+func (c *Client) Ping() error { return c.call("Ping", struct{}{}, &struct{}{}, c.patience) }
 
 func (c *Client) Close() error { return c.connection.Close() }
 

@@ -84,11 +84,13 @@ func TestALostHelperIsAnErrorAndNotAResult(t *testing.T) {
 	client := dial(t, listener, brief)
 	_, err := client.Send(Route{}, brief)
 	expectError(t, err, "didn't reply in time")
+	expectError(t, client.Ping(), "didn't reply in time")
 
 	connection, _ := listener.Accept()
 	connection.Close()
 	_, err = client.Send(Route{}, brief)
 	expectError(t, err, "lost the helper")
+	expectError(t, client.Ping(), "lost the helper")
 }
 
 func TestAHelperThatIsLostDuringACheckIsAnErrorToo(t *testing.T) {

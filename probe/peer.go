@@ -113,6 +113,9 @@ func (p *Peer) Send(route Route, timeout time.Duration) (Await, error) {
 	}, nil
 }
 
+// Ping never fails, since a Peer is in its caller's own process.
+func (p *Peer) Ping() error { return nil }
+
 func (p *Peer) Close() error {
 	var errs []error
 	for _, socket := range p.sockets {

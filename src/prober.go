@@ -50,6 +50,10 @@ func (s *Session) Send(_ context.Context, check Check, from Socket, to Socket) e
 
 	go func() {
 		result, err := await()
+		if err == nil && result.Verdict == probe.NoAnswer {
+			// Silence only says something about the path if the other side was there to answer.
+			err = s.sides[to.Side].Ping()
+		}
 		select {
 		case s.reports <- report{check, result, err}:
 		case <-s.closed:
