@@ -4,9 +4,8 @@ import itertools
 import select
 import subprocess
 import threading
-import time
 
-from verdicts import PORT, PROGRAM, open_socket, written
+from verdicts import PORT, PROGRAM, open_socket, take_over, written
 
 HOST = "127.0.0.1"
 HELPER = f"{HOST}:{PORT}"
@@ -60,21 +59,11 @@ class Network:
 
 
 def stop(helper):
-    """Returns once nothing answers for the helper, whose Go process outlives it by a moment."""
+    """Returns once nothing answers for the helper."""
     helper.terminate()
     helper.wait()
-    deadline = time.monotonic() + 20
-    while not (is_free(BASES["better"]) and is_free(BASES["worse"])):
-        assert time.monotonic() < deadline, "the helper's ports are still bound"
-        time.sleep(0.01)
-
-
-def is_free(address):
-    try:
-        open_socket(*address).close()
-        return True
-    except OSError:
-        return False
+    for name in ["better", "worse"]:
+        take_over(*BASES[name]).close()
 
 
 def expect_lost(done):

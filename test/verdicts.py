@@ -11,6 +11,7 @@ import select
 import socket
 import subprocess
 import threading
+import time
 
 PROGRAM, PORT = os.environ["PROGRAM"], int(os.environ["PORT"])
 OTHER = {"local": "remote", "remote": "local"}
@@ -27,6 +28,15 @@ def open_socket(host, port=0):
     udp = socket.socket(socket.AF_INET6 if ":" in host else socket.AF_INET, socket.SOCK_DGRAM)
     udp.bind((host, port))
     return udp
+
+
+def take_over(host, port):
+    """Binds a port that a helper may have just had. Its Go process outlives it by a moment."""
+    for _ in range(2000):
+        with contextlib.suppress(OSError):
+            return open_socket(host, port)
+        time.sleep(0.01)
+    return open_socket(host, port)
 
 
 class Path:
