@@ -29,6 +29,7 @@
   relay's pairs succeed only if the relay forwards plain UDP both ways.
 - A base that can't be bound fails its own checks, with the reason, and the run goes on. That
   includes a link-local IPv6 address, since the file has no way to name an interface.
+- A helper tries its unbound bases again as each run begins, and the run sends nothing until it has.
 - The next check is for the best pair that has one waiting, in the direction with fewer attempts,
   or else from the local side. Each direction is tried to the end even if the other has failed.
 - Once a pair works, no more checks start on the lower pairs of its component. Those in flight are

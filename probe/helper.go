@@ -31,6 +31,9 @@ type Helper struct {
 
 // Serve answers one Client, until the connection ends.
 func (h Helper) Serve(connection net.Conn) {
+	// Since the last run, the user may have freed a port or added an address.
+	h.Peer.bindMissing()
+
 	server := rpc.NewServer()
 	if err := server.RegisterName("Helper", &service{helper: h}); err != nil {
 		panic(err) // The methods of service don't have the form that net/rpc needs.

@@ -44,11 +44,11 @@ type Await func() (Result, error)
 // A Peer has one side's sockets. It answers the other side's checks until it's closed.
 type Peer struct {
 	name, otherName string
-	sockets         map[netip.AddrPort]*net.UDPConn
-	bindErrors      map[netip.AddrPort]error
 
-	mutex   sync.Mutex
-	pending map[transactionID]pendingCheck
+	mutex      sync.Mutex
+	sockets    map[netip.AddrPort]*net.UDPConn
+	bindErrors map[netip.AddrPort]error // Has each base that has no socket.
+	pending    map[transactionID]pendingCheck
 }
 
 type pendingCheck struct {
@@ -70,27 +70,37 @@ func Listen(name, otherName string, candidates []Candidate) *Peer {
 		pending:    map[transactionID]pendingCheck{},
 	}
 	for _, candidate := range candidates {
-		if peer.sockets[candidate.Base] != nil {
-			continue
-		}
-		socket, err := net.ListenUDP("udp", net.UDPAddrFromAddrPort(candidate.Base))
-		if err != nil {
-			peer.bindErrors[candidate.Base] = err
-			continue
-		}
-		peer.sockets[candidate.Base] = socket
-		go peer.receive(candidate.Base, socket)
+		peer.bindErrors[candidate.Base] = net.ErrClosed
 	}
+	peer.bindMissing()
 	return peer
+}
+
+// bindMissing tries to bind each base that has no socket.
+func (p *Peer) bindMissing() {
+	p.mutex.Lock()
+	defer p.mutex.Unlock()
+	for base := range p.bindErrors {
+		socket, err := net.ListenUDP("udp", net.UDPAddrFromAddrPort(base))
+		if err != nil {
+			p.bindErrors[base] = err
+			continue
+		}
+		delete(p.bindErrors, base)
+		p.sockets[base] = socket
+		go p.receive(base, socket)
+	}
 }
 
 // Send sends one check. If the system refuses to, that is the check's result and not an error.
 func (p *Peer) Send(route Route, timeout time.Duration) (Await, error) {
-	socket := p.sockets[route.From.Base]
+	p.mutex.Lock()
+	socket, bindError := p.sockets[route.From.Base], p.bindErrors[route.From.Base]
+	p.mutex.Unlock()
+	if bindError != nil {
+		return notSent(bindError), nil
+	}
 	if socket == nil {
-		if err := p.bindErrors[route.From.Base]; err != nil {
-			return notSent(err), nil
-		}
 		return nil, fmt.Errorf("%v isn't a base of the %s side", route.From.Base, p.name)
 	}
 
@@ -117,6 +127,9 @@ func (p *Peer) Send(route Route, timeout time.Duration) (Await, error) {
 func (p *Peer) Ping() error { return nil }
 
 func (p *Peer) Close() error {
+	p.mutex.Lock()
+	defer p.mutex.Unlock()
+	clear(p.bindErrors) // Nothing may be bound after this.
 	var errs []error
 	for _, socket := range p.sockets {
 		errs = append(errs, socket.Close())

@@ -150,7 +150,17 @@ func remoteSender(sockets []Socket, helper *string) (probe.Sender, error) {
 	if helper == nil {
 		return listen(SideRemote, SideLocal, sockets), nil
 	}
-	return probe.Dial(*helper, helperPatience)
+	client, err := probe.Dial(*helper, helperPatience)
+	if err != nil {
+		return nil, err
+	}
+
+	// A helper binds its sockets before it replies, so no check may leave until then.
+	if err := client.Ping(); err != nil {
+		client.Close()
+		return nil, err
+	}
+	return client, nil
 }
 
 func listen(side, other Side, sockets []Socket) *probe.Peer {
