@@ -132,6 +132,16 @@ def test_a_helper_with_another_file_refuses():
     assert "its file doesn't have the pair" in check(3, "other").stderr
 
 
+def test_a_helper_says_which_port_it_was_given():
+    command = [PROGRAM, "serve", "lab", "--listen", f"{HOST}:0"]
+    with subprocess.Popen(command, stdout=subprocess.PIPE, text=True) as second:
+        try:
+            host, port = second.stdout.readline().split()[-1].split(":")
+            socket.create_connection((host, int(port)), timeout=30).close()
+        finally:
+            second.terminate()
+
+
 def test_a_lost_helper_is_an_error():
     nats.reset(refuses_checks="local")
     command = check_command("lab", "--timeout", "20s")
@@ -164,6 +174,7 @@ try:
     test_many_checks_can_be_in_flight()
     test_a_helper_serves_fifty_runs_at_once()
     test_a_helper_with_another_file_refuses()
+    test_a_helper_says_which_port_it_was_given()
     test_a_lost_helper_is_an_error()
 finally:
     helper.terminate()
