@@ -138,7 +138,8 @@ fn serve(file: cli.File, options: ServeOptions) -> u8 {
   }
 
   helper = Helper.bind(grants.any_host(), sockets)
-  Console.print("Helping the remote side at {options.listen}")
+  port = net.LocalPort.of_conn(listener) else panic("a TCP listener has a port")
+  Console.print("Helping the remote side at {options.listen.line_with_port(port)}")
   helping.serve(helper, listener)
   0
 }
