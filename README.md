@@ -74,6 +74,8 @@ out/nominator check lab.txt --controlling local --helper 127.0.0.1:7000
   it had sent the last.
 - Each check is handed to the prober with its own pair's two addresses and bases, in the direction
   that it names.
+- The timeline shows each check that the prober sent, in that order, and no other. If the run
+  finishes, it has also shown every outcome that the prober reported.
 - A pair is nominated only after the prober has sent a check from each of its addresses to the
   other, and has reported success for both.
 - If a run finishes, a pair was only passed over, for a lower one or for none, if the prober reported

@@ -80,6 +80,19 @@ spec fn was_announced(pair: Size) -> Bool {
   any report.nomination(_, _, announced) returned _ { announced == pair }
 }
 
+// Whether each check so far was followed by a line that says that it started.
+spec fn has_shown_each_start() -> Bool {
+  after Prober.send(_, check, _, _) returned _ {
+    any report.start(_, _, shown, _) returned _ { shown == check }
+  }
+}
+
+spec fn has_shown_each_outcome() -> Bool {
+  after Prober.next_outcome returned :ok(some(outcome)) {
+    any report.outcome(_, _, shown) returned _ { shown == outcome }
+  }
+}
+
 // Returns when no check is left to send or to wait for.
 pub fn run(session: Session, ranked: [Pair], interval: Interval, attempts: Attempts) -> Checklist {
   // Every check goes between the two addresses of the pair that it names, in the direction it
@@ -120,6 +133,13 @@ pub fn run(session: Session, ranked: [Pair], interval: Interval, attempts: Attem
     }
   }
 
+  // The timeline shows each check before the next is sent, and each outcome as it was reported.
+  claim before Prober.send { has_shown_each_start() }
+  claim if succeeds { has_shown_each_start() and has_shown_each_outcome() }
+  claim before report.start(_, shown, check, _) {
+    shown == ranked and last Prober.send(_, sent, _, _) returned :ok and sent == check
+  }
+
   // No component has a second nomination.
   claim before report.nomination(_, _, pair) {
     every report.nomination(_, _, earlier) returned _ {
@@ -157,6 +177,8 @@ pub fn run(session: Session, ranked: [Pair], interval: Interval, attempts: Attem
     invariant every component: Component {
       if checks.nominee(component) is some(pair) { was_announced(pair) }
     }
+
+    invariant has_shown_each_start() and has_shown_each_outcome()
 
     invariant pace.interval() == interval
     invariant after Prober.send returned _ {
