@@ -146,6 +146,7 @@ pub fn rank(candidates: [Candidate], controlling: Side) -> List<Pair> {
     }
 
     for j, remote in candidates {
+      // No pair has been formed twice.
       invariant pairs.all_distinct(identity)
 
       // Each pair so far has an earlier local or remote candidate, so the next one is new.
