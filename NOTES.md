@@ -8,6 +8,17 @@
   formula past 64 bits. We take ICE's range (RFC 8445), 1 to 2,147,483,647, and refuse the rest.
 - **Which pairs are compatible?** We take those with the same component and the same IP version.
 - **Which pair is nominated if several work?** We take the highest ranked, even if it answers last.
+- **Do link-local IPv6 candidates have to work?** They can't now, so their pairs are passed over even
+  if the peers could use them. The file would need a way to name an interface, as in `fe80::1%eth0`.
+- **Do TURN relays have to work?** A pair that needs one fails here, though the peers could use it.
+  The prober would need to speak TURN, and the file to have the relay's credentials.
+- **Can everyone who can reach a helper be trusted?** We assume so. A stranger can have it send
+  checks to the file's candidates with no pacing, hold all 50 of its places, or fill its memory. It
+  could ask for a shared secret instead.
+- **Should 255.255.255.255 be refused, as multicast is?** It's accepted, and checks are sent to it,
+  though its pairs never succeed. A subnet's broadcast address can't be told from the file anyway.
+- **Should a prober whose process is killed give exit code 3?** It gives 101, like any other crash,
+  and no result. Catching that would also catch the command's own bugs, and blame the prober for them.
 
 ## Rules that must always hold
 1. Every compatible pair is ranked, once, and no other pair is.
@@ -18,7 +29,7 @@
 5. At most one pair is nominated for each component.
 6. A pair that works is never passed over for one that ranks lower.
 7. An outcome counts only for a check that was asked for.
-8. Losing the helper never changes a run's answer. The run gives the same one, or stops with an error.
+8. Losing the helper never changes a run's answer. It gives the same one, or stops with an error.
 
 ## Other rules
 - A check is one STUN Binding request over UDP, with no credentials, sent from the candidate's base.
@@ -42,5 +53,6 @@
 - The interval and the timeout have to be above zero, and at most 366 days.
 - The interval is counted from when a check has left, so gaps run a little long, and never short.
 - A check from the local side only fails with "no answer" once the helper has said that it's still
-  there, so that line comes one round trip to the helper after the timeout.
+  there. The timeline has the times at which the command heard of things, so a distant helper makes
+  them late, and adds its round trip to the gap around each of its checks.
 - A helper that's 10 seconds late with a reply counts as lost. It serves up to 50 runs at once.

@@ -51,13 +51,15 @@ component 1: nominated #2, host 127.0.0.1:5000 <-> host 127.0.0.1:6000
 | `--helper ADDRESS` | none | The IP address and port of a helper, as below |
 
 It exits with 0 if every component has a nominated pair, 1 if not, 2 for a bad file or option, and 3
-if the prober or the helper breaks.
+if the prober reports an error or the helper is lost. It exits with 101 if it crashes, as when the
+prober's process is killed, or if it can't write its output.
 
 ### On two machines
 
 Run `check` on the local side's machine, and a helper with the same file on the remote side's. The
 helper sends that side's checks when it's told to, over TCP, so give it an address that works, such
-as one on a management network. It has no sign-in, but only sends checks to the file's candidates.
+as one on a management network. Use the same build on both machines. The helper only sends checks to
+the file's candidates, but it has no sign-in, so anyone who can reach it can flood those or tie it up.
 
 ```sh
 out/nominator serve lab.txt --listen 127.0.0.1:7000                        # until Ctrl-C
@@ -74,8 +76,8 @@ out/nominator check lab.txt --controlling local --helper 127.0.0.1:7000
   it had sent the last.
 - Each check is handed to the prober with its own pair's two addresses and bases, in the direction
   that it names.
-- The timeline shows each check that the prober sent, in that order, and no other. If the run
-  finishes, it has also shown every outcome that the prober reported.
+- If a run finishes, its timeline has every check that the prober sent, in that order, and no other.
+  It also has every outcome that the prober reported.
 - A pair is nominated only after the prober has sent a check from each of its addresses to the
   other, and has reported success for both.
 - If a run finishes, a pair was only passed over, for a lower one or for none, if the prober reported
@@ -99,7 +101,9 @@ It's proved that every check that counts as in flight was handed to the prober f
   The tests use real UDP on IPv4 and IPv6 loopback, with make-believe NATs, and measure the pacing
   on IPv4. The IPv6 script is skipped on a machine without `::1`. Nothing has been tried across two
   real machines.
+- That losing the helper never changes a run's answer, and that a helper uses a port that has been
+  freed since it started.
 - That an address's text, which is what the prober gets, means the same address to Go.
 - That a run sends its checks best first, with the sides taking turns, and that it ends.
-- Reading the file and the options, the exit codes for errors, the wording of the output, and that
-  the result has a line for every component.
+- Reading the file and the options, the exit codes for errors, wording and printing the output, and
+  that the result has a line for every component.
