@@ -1,46 +1,52 @@
 # Notes
 
 ## Open questions
-- **Who sends the remote side's checks?** The spec wants checks in both directions, but names one
-  command. By default the prober sends from both sides' addresses, which suits two peers on one
-  machine. For two machines, a helper on the remote one sends that side's checks when it's told to.
-- **What range may a priority have?** The spec gives none, but two 32-bit priorities can take the
-  formula past 64 bits. We take ICE's range (RFC 8445), 1 to 2,147,483,647, and refuse the rest.
-- **Which pairs are compatible?** We take those with the same component and the same IP version.
-- **Which pair is nominated if several work?** We take the highest ranked, even if it answers last.
-- **Do link-local IPv6 candidates have to work?** They can't now, so their pairs are passed over even
-  if the peers could use them. The file would need a way to name an interface, as in `fe80::1%eth0`.
-- **Do TURN relays have to work?** A pair that needs one fails here, though the peers could use it.
-  The prober would need to speak TURN, and the file to have the relay's credentials.
-- **Can everyone who can reach a helper be trusted?** We assume so. A stranger can have it send
-  checks to the file's candidates with no pacing, hold all 50 of its places, or fill its memory. It
-  could ask for a shared secret instead.
-- **Should 255.255.255.255 be refused, as multicast is?** It's accepted, and checks are sent to it,
-  though its pairs never succeed. A subnet's broadcast address can't be told from the file anyway.
-- **Should a prober whose process is killed give exit code 3?** It gives 101, like any other crash,
-  and no result. Catching that would also catch the command's own bugs, and blame the prober for them.
+- **Should a run go on if its helper refuses a learned address?** That happens when something other
+  than the helper, such as a STUN server at a candidate's address, answers a check and says where it
+  came from. The run stops with exit code 3, as for any refusal. It could fail just that check.
 
 ## Rules that must always hold
-1. Every compatible pair is ranked, once, and no other pair is.
+1. Every compatible pair of the file's candidates is in the Ranking, once, and no other pair is.
 2. A pair's priority is exactly what the formula gives, and equal priorities are always ordered the
    same way.
 3. No two checks start closer together than the pacing interval.
-4. A pair is nominated only after checks on it have succeeded in both directions.
+4. Learned or not, a pair is nominated only after its own checks have succeeded in both directions.
 5. At most one pair is nominated for each component.
-6. A pair that works is never passed over for one that ranks lower.
+6. Learned or not, a pair that works is never passed over for one that ranks lower.
 7. An outcome counts only for a check that was asked for.
 8. Losing the helper never changes a run's answer. It gives the same one, or stops with an error.
+9. A pair is learned only from a check that the prober reported as arriving from that address, and
+   no pair is ever listed twice.
+10. The summary agrees with what the timeline would have shown.
+11. A helper only sends checks to the file's candidates, or to an address from which a check has
+    reached it.
 
 ## Other rules
+- A candidate's priority is from 1 to 2,147,483,647, which is ICE's range (RFC 8445).
+- Two candidates are compatible if they have the same component and the same IP version.
+- If several pairs work, the highest ranked is nominated, even if it answers last.
+- Without a helper, the prober sends both sides' checks from this machine.
 - A check is one STUN Binding request over UDP, with no credentials, sent from the candidate's base.
   A retry is a new check, and is paced like any other. The prober or its helper answers it.
 - A check succeeds only if it arrives from the pair's own address, and is answered from the other.
-  If a NAT gave it another address, the timeline shows which, but no new candidate is made from it.
+  If a NAT gave it another address, the timeline shows which. Only `--learn` makes a candidate of it.
+- With `--learn`, a check on one of the file's pairs that arrived from A makes A a `prflx` candidate
+  of the sender's side and component. It has the sender's base, and its priority is 110 × 2^24 plus
+  the sender's modulo 2^24. If A is learned again, it keeps its first priority and base.
+- A learned candidate is paired only with the one that the check was sent to, unless that pair
+  exists. The check that taught it stays a failure of its own pair.
+- Nothing is learned if the file lists A for that side and component, or if A's IP version isn't the
+  receiver's. No other failure teaches anything, and nor does a check on a learned pair.
+- A learned pair takes the next unused number, and its place by the usual formula and tiebreak. It
+  starts with no attempts used, and is checked, paced and nominated like any pair in that place.
+- With `--learn`, a component's nomination waits until none of its checks is in flight.
+- `--summary` changes no check, nomination or exit code. A run that stops with an error prints none.
 - A candidate's kind is only shown, and doesn't affect its rank. The prober doesn't speak TURN, so a
   relay's pairs succeed only if the relay forwards plain UDP both ways.
 - A base that can't be bound fails its own checks, with the reason, and the run goes on. That
   includes a link-local IPv6 address, since the file has no way to name an interface.
 - A helper tries its unbound bases again as each run begins, and the run sends nothing until it has.
+- A helper remembers the addresses that checks have reached it from until it's stopped.
 - The next check is for the best pair that has one waiting, in the direction with fewer attempts,
   or else from the local side. Each direction is tried to the end even if the other has failed.
 - Once a pair works, no more checks start on the lower pairs of its component. Those in flight are
@@ -49,7 +55,8 @@
 - An IPv4-mapped IPv6 address counts as the IPv4 one. A 6to4 or NAT64 one, such as 2002::1, is an
   ordinary IPv6 address.
 - A file is refused if a side has no candidates, or lists an address twice for one component, or if
-  an address is unspecified or multicast, or has port 0.
+  an address is unspecified or multicast, or has port 0. 255.255.255.255 is accepted, though its
+  pairs never succeed.
 - The interval and the timeout have to be above zero, and at most 366 days.
 - The interval is counted from when a check has left, so gaps run a little long, and never short.
 - A check from the local side only fails with "no answer" once the helper has said that it's still
