@@ -54,6 +54,8 @@ It exits with 0 if every component has a nominated pair, 1 if not, 2 for a bad f
 if the prober reports an error or the helper is lost. It exits with 101 if it crashes, as when the
 prober's process is killed, or if it can't write its output.
 
+Link-local IPv6 pairs always fail, and so do pairs that need TURN, even if the peers could use them.
+
 ### On two machines
 
 Run `check` on the local side's machine, and a helper with the same file on the remote side's. The
