@@ -143,6 +143,11 @@ pub fn Checklist.next_check(self) -> Check? {
   none
 }
 
+// Returns how many of the check's attempts have started.
+pub fn Checklist.attempts(self, check: Check) -> Int {
+  @entries[check.pair].direction(check.from).attempts
+}
+
 // Returns the checks that have started and have no outcome yet.
 pub fn Checklist.in_flight(self) -> List<Check> {
   claim every check: Check { result.has(check) == @is_in_flight(check) }

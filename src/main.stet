@@ -1,5 +1,5 @@
 // nominator check FILE --controlling SIDE [--interval TIME] [--timeout TIME] [--attempts N]
-//   [--helper ADDRESS]
+//   [--helper ADDRESS] [--summary]
 // nominator serve FILE --listen ADDRESS
 //
 // `check` ranks the pairs of the candidates in FILE, checks them, and nominates one for each
@@ -17,7 +17,7 @@ import ./pacer { Interval }
 import ./pairs
 import ./prober { Helper, Prober, Session, Socket }
 import ./report
-import ./timeline { ProberError }
+import ./timeline { Plan, ProberError }
 
 // No check or nomination gets round what's proved of one call of `timeline.run`.
 claim never uses Prober.send except [timeline.run]
@@ -31,11 +31,12 @@ type Command =
   | serve(file: cli.File, ServeOptions)  // be the helper on the remote side's machine
 
 data CheckOptions {
-  controlling: Side,          // the side that controls
+  controlling: Side,  // the side that controls
   interval: Interval = 50ms,  // the least time between the starts of two checks
   timeout: Interval = 500ms,  // how long a check waits for its answer
-  attempts: Attempts = 3,     // how many checks to try in each direction of a pair
-  helper: Endpoint?,          // where `serve` is listening, if the remote side is another machine
+  attempts: Attempts = 3,  // how many checks to try in each direction of a pair
+  helper: Endpoint?,  // where `serve` is listening, if the remote side is another machine
+  summary: Bool,  // print what became of each pair, in place of the ranking and timeline
 }
 
 data ServeOptions {
@@ -78,17 +79,18 @@ fn check_pairs(file: cli.File, options: CheckOptions) -> u8 {
   }
 
   claim before Prober.open(_, _, timeout, _) { timeout == options.timeout }
-  claim before timeline.run(_, checked, interval, attempts) {
+  claim before timeline.run(_, checked, plan) {
     last pairs.rank returned ranking
       and checked == ranking
-      and report.ranking(checked, options.controlling) called
-      and interval == options.interval
-      and attempts == options.attempts
+      and (options.summary or report.ranking(checked, options.controlling) called)
+      and plan.interval == options.interval
+      and plan.attempts == options.attempts
+      and plan.summarizes == options.summary
   }
 
   // The result and the exit code follow the run's own nominations.
   claim before report.conclusion(shown, component, nominee) {
-    any timeline.run(_, checked, _, _) returned run {
+    any timeline.run(_, checked, _) returned run {
       shown == checked and nominee == run.nominee(component)
     }
   }
@@ -106,7 +108,7 @@ fn check_pairs(file: cli.File, options: CheckOptions) -> u8 {
 
   listed = read_candidates(file)
   ranked = pairs.rank(listed, options.controlling)
-  Console.print(report.ranking(ranked, options.controlling))
+  if not options.summary { Console.print(report.ranking(ranked, options.controlling)) }
 
   helper = options.helper.map(address => "{address}")
   session = Session.open(
@@ -118,8 +120,14 @@ fn check_pairs(file: cli.File, options: CheckOptions) -> u8 {
     fail ProberError { message: e.message }
   }
 
-  Console.print("\nTimeline")
-  checks = timeline.run(session, ranked, options.interval, options.attempts)
+  if not options.summary { Console.print("\nTimeline") }
+  plan = Plan {
+    interval: options.interval,
+    attempts: options.attempts,
+    summarizes: options.summary,
+  }
+
+  checks = timeline.run(session, ranked, plan)
 
   Console.print("\nResult")
   components = Set.of(listed.map(candidate => candidate.component)).keys().sorted()

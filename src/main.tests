@@ -118,3 +118,39 @@ test "the exit code is 3 if the prober breaks" {
   expect run_command("check lab --controlling local") == 3
   expect Log.lines == ["nominator: the prober gave no usable reply"]
 }
+
+test "the summary has each direction's last outcome, in place of the ranking and the timeline" {
+  more = "local 1 relay 192.0.2.9:7000 100"
+  expected = """
+    Pairs
+    #1  component 1, priority 9151314442783293438, host 10.0.0.1:5000 <-> host 198.51.100.2:6000
+      --> failed: it arrived from 203.0.113.7:61000 (attempt 2)
+      <-- failed: no answer (attempt 2)
+    #2  component 1, priority 7277816997797167103, srflx 203.0.113.7:61000 <-> host 198.51.100.2:6000
+      --> succeeded (attempt 1)
+      <-- succeeded (attempt 2)
+    #3  component 1, priority 433758142463, relay 192.0.2.9:7000 <-> host 198.51.100.2:6000
+      --> not tried
+      <-- not tried
+
+    Result
+    component 1: nominated #2, srflx 203.0.113.7:61000 <-> host 198.51.100.2:6000
+
+    """
+  arguments = "check lab --controlling remote --interval 1s --attempts 2 --summary"
+  expect run_command(arguments, "{lab}\n{more}") == 0
+  expect Stdout.out.utf8() == expected and Log.lines.is_empty()
+}
+
+test "with no pairs, the summary is just its heading" {
+  text = "local 1 host 10.0.0.1:1 1\nremote 1 host [fd00::1]:1 1"
+  expect run_command("check lab --controlling local --summary", text) == 1
+  expect Stdout.out.utf8() == "Pairs\n\nResult\ncomponent 1: no compatible pair\n"
+}
+
+test "a run that stops with an error prints no summary" {
+  Prober.next_outcome.answer_next(:ok(none))
+  Prober.next_outcome.answer_next(:malformed)
+  expect run_command("check lab --controlling local --summary") == 3
+  expect Prober.sent.size == 1 and Stdout.out.is_empty()
+}

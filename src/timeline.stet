@@ -1,13 +1,20 @@
-// Runs the checks: paces them, feeds their outcomes back, and prints each event as it happens.
+// Runs the checks: paces them, feeds their outcomes back, and prints each event as it happens, or
+// else a summary at the end.
 import ./candidates { Candidate, Component }
 import ./checklist { Attempts, Check, Checklist }
 import ./pacer { Interval, Pacer }
 import ./pairs { Pair }
 import ./prober { Outcome, Prober, Session, Socket }
-import ./report
+import ./report { Latest }
 
 // The prober broke, so nothing can be said about the pairs that were still open.
 pub data ProberError { message: Text }
+
+pub data Plan {
+  interval: Interval,
+  attempts: Attempts,
+  summarizes: Bool = false,  // Whether a summary is printed in place of the timeline.
+}
 
 // With nothing to send, only an outcome matters, so this is just how often to ask again.
 const idle_wait = 1s
@@ -93,8 +100,28 @@ spec fn has_shown_each_outcome() -> Bool {
   }
 }
 
+// The calls in which the prober reported this check's outcomes, in order.
+spec fn reports_of(check: Check) -> [CallOf<Prober.next_outcome>] {
+  Prober.next_outcome.calls.filter(
+    call => call.result is some(:ok(some(outcome))) and outcome.check == check
+  )
+}
+
+spec fn agrees_with_prober(latest: Map<Check, Latest>) -> Bool {
+  every check: Check {
+    reports = reports_of(check)
+    match latest.get(check) {
+      none => reports.size == 0
+      some(ended) => ended.attempt == reports.size
+        and reports.last() is some(call)
+        and call.result is some(:ok(some(outcome)))
+        and outcome.verdict == ended.verdict
+    }
+  }
+}
+
 // Returns when no check is left to send or to wait for.
-pub fn run(session: Session, ranked: [Pair], interval: Interval, attempts: Attempts) -> Checklist {
+pub fn run(session: Session, ranked: [Pair], plan: Plan) -> Checklist {
   // Every check goes between the two addresses of the pair that it names, in the direction it
   // names.
   claim before Prober.send(_, check, from, to) { is_route_of(check, ranked, from, to) }
@@ -122,7 +149,7 @@ pub fn run(session: Session, ranked: [Pair], interval: Interval, attempts: Attem
   claim if succeeds {
     every index, pair in ranked {
       (result.nominee(pair.local.component) is some(nominee) and nominee <= index)
-        or is_blocked(index, attempts)
+        or is_blocked(index, plan.attempts)
     }
   }
 
@@ -140,6 +167,13 @@ pub fn run(session: Session, ranked: [Pair], interval: Interval, attempts: Attem
     shown == ranked and last Prober.send(_, sent, _, _) returned :ok and sent == check
   }
 
+  // The summary has each check's last outcome, and that attempt's number in the timeline. It comes
+  // last, so a run that stops with an error has none.
+  claim before report.summary(shown, latest) { shown == ranked and agrees_with_prober(latest) }
+  claim before report.start(_, _, check, attempt) { attempt == reports_of(check).size + 1 }
+  claim before report.outcome { not report.summary called }
+  claim report.summary.calls.size == if succeeds and plan.summarizes { 1 } else { 0 }
+
   // No component has a second nomination.
   claim before report.nomination(_, _, pair) {
     every report.nomination(_, _, earlier) returned _ {
@@ -151,18 +185,19 @@ pub fn run(session: Session, ranked: [Pair], interval: Interval, attempts: Attem
   claim before Prober.send {
     last Clock.monotonic returned now
       and after Prober.send returned _ {
-        any Clock.monotonic returned sent { now - sent >= interval }
+        any Clock.monotonic returned sent { now - sent >= plan.interval }
       }
   }
 
-  var checks = Checklist(ranked.map(pair => pair.component()), attempts)
-  var pace = Pacer(interval)
+  var checks = Checklist(ranked.map(pair => pair.component()), plan.attempts)
+  var pace = Pacer(plan.interval)
+  var latest = Map<Check, Latest>()
   began = Clock.monotonic()
 
   loop {
     invariant every check: Check { checks.has_succeeded(check) == was_reported(check) }
 
-    invariant checks.max_attempts == attempts
+    invariant checks.max_attempts == plan.attempts
     invariant every check: Check { checks.failures(check) == reported_failures(check) }
 
     invariant every check: Check {
@@ -179,8 +214,9 @@ pub fn run(session: Session, ranked: [Pair], interval: Interval, attempts: Attem
     }
 
     invariant has_shown_each_start() and has_shown_each_outcome()
+    invariant agrees_with_prober(latest)
 
-    invariant pace.interval() == interval
+    invariant pace.interval() == plan.interval
     invariant after Prober.send returned _ {
       any Clock.monotonic returned sent { pace.last_start == sent }
     }
@@ -189,6 +225,7 @@ pub fn run(session: Session, ranked: [Pair], interval: Interval, attempts: Attem
     in_flight = checks.in_flight()
     if next is none and in_flight.is_empty() {
       proof checklist.ends_with_the_best(checks)
+      if plan.summarizes { Console.print(report.summary(ranked, latest)) }
       return checks
     }
 
@@ -196,18 +233,24 @@ pub fn run(session: Session, ranked: [Pair], interval: Interval, attempts: Attem
     wait = if next is none { idle_wait } else { pace.delay(Clock.monotonic()) }
     if receive(session, in_flight, wait) is some(outcome) {
       elapsed = Clock.monotonic() - began
-      Console.print(report.outcome(elapsed, ranked, outcome))
+      show(plan, report.outcome(elapsed, ranked, outcome))
+      attempt = checks.attempts(outcome.check)
+      latest[outcome.check] = Latest { verdict: outcome.verdict, attempt }
       if checks.record(outcome.check, outcome.verdict is :succeeded) is some(index) {
-        Console.print(report.nomination(elapsed, ranked, index))
+        show(plan, report.nomination(elapsed, ranked, index))
       }
     } else if next is some(check) and pace.is_ready(Clock.monotonic()) {
       send(session, check, ranked[check.pair])
       sent = Clock.monotonic()
       pace.count_start(sent)
       attempt = checks.start(check)
-      Console.print(report.start(sent - began, ranked, check, attempt))
+      show(plan, report.start(sent - began, ranked, check, attempt))
     }
   }
+}
+
+fn show(plan: Plan, line: Str) {
+  if not plan.summarizes { Console.print(line) }
 }
 
 fn send(session: Session, check: Check, pair: Pair) {
