@@ -1,8 +1,13 @@
-// Forms the pairs of candidates, and ranks them.
+// Forms the pairs of candidates, both the file's and those that checks teach, and ranks them.
 import addr { Endpoint }
 import ./candidates { Candidate, Component, Priority, Side, has_no_repeats }
 
-pub data Pair { local: Candidate, remote: Candidate, priority: u64 }
+pub data Pair {
+  local: Candidate,
+  remote: Candidate,
+  priority: u64,
+  learned_from: Size? = none,  // The index of the pair whose check taught this one.
+}
 
 pub fn Pair.component(self) -> Component { @local.component }
 
@@ -76,14 +81,19 @@ spec fn belong_together(local: Candidate, remote: Candidate) -> Bool {
     and (local.address.address, remote.address.address) is (:v4(_), :v4(_)) | (:v6(_, _), :v6(_, _))
 }
 
-// Whether the pair is a compatible one of these candidates, with the priority that the spec gives.
-spec fn is_sound(pair: Pair, candidates: [Candidate], controlling: Side) -> Bool {
+// Whether the pair is a compatible one, with the priority that the spec gives.
+spec fn is_well_formed(pair: Pair, controlling: Side) -> Bool {
   (local, remote) = (pair.local.priority, pair.remote.priority)
-  candidates.has(pair.local)
-    and candidates.has(pair.remote)
-    and belong_together(pair.local, pair.remote)
+  belong_together(pair.local, pair.remote)
     and pair.priority
       == if controlling is :local { formula(local, remote) } else { formula(remote, local) }
+}
+
+spec fn is_sound(pair: Pair, candidates: [Candidate], controlling: Side) -> Bool {
+  candidates.has(pair.local)
+    and candidates.has(pair.remote)
+    and is_well_formed(pair, controlling)
+    and pair.learned_from is none
 }
 
 spec fn has_pair(pairs: [Pair], local: Candidate, remote: Candidate) -> Bool {
@@ -169,4 +179,111 @@ pub proof fn order_is_ignored(a: [Candidate], b: [Candidate], controlling: Side)
   claim rank(a, controlling) == rank(b, controlling)
 
   same_members_sorted(rank(a, controlling), rank(b, controlling), belongs_before)
+}
+
+// A check of the pair at this index, sent by the side `from`, arrived from `source`.
+pub data Sighting { pair: Size, from: Side, source: Endpoint }
+
+// The pair's candidate on this side, and then the other.
+spec fn facing(pair: Pair, side: Side) -> (Candidate, Candidate) {
+  if side is :local { (pair.local, pair.remote) } else { (pair.remote, pair.local) }
+}
+
+// Whether the check was on one of the file's pairs, and shows a usable pair that isn't known yet.
+pub spec fn is_news(seen: Sighting, known: [Pair]) -> Bool {
+  teacher = known.get(seen.pair) else return false
+  (_, receiver) = facing(teacher, seen.from)
+  teacher.learned_from is none
+    and (seen.source.address, receiver.address.address) is (:v4(_), :v4(_)) | (:v6(_, _), :v6(_, _))
+    and not any other in known {
+      other.local.component == teacher.local.component
+        and facing(other, seen.from).0.address == seen.source
+        and facing(other, seen.from).1.address == receiver.address
+    }
+}
+
+// Whether the pair joins the address that the check came from to the candidate that it was sent to.
+pub spec fn joins(pair: Pair, seen: Sighting, teacher: Pair) -> Bool {
+  pair.learned_from == seen.pair
+    and pair.local.component == teacher.local.component
+    and facing(pair, seen.from).0.address == seen.source
+    and facing(pair, seen.from).1 == facing(teacher, seen.from).1
+}
+
+// Returns the pair that a sighting teaches. `known` has the ranking, and then the pairs learned so
+// far.
+pub fn learn(known: [Pair], seen: Sighting, controlling: Side) -> Pair? {
+  require seen.pair < known.size
+  proved require every pair in known { belong_together(pair.local, pair.remote) }
+  claim (result is not none) == is_news(seen, known)
+  claim if result is some(pair) {
+    joins(pair, seen, known[seen.pair]) and is_well_formed(pair, controlling)
+  }
+
+  claim if result is some(pair) {
+    every other in known { identity(other) != identity(pair) }
+  }
+
+  // An address that's been learned before stays the candidate that it first was.
+  claim if result is some(pair) {
+    (sender, _) = facing(known[seen.pair], seen.from)
+    (candidate, _) = facing(pair, seen.from)
+    first = known
+      .map(other => facing(other, seen.from).0)
+      .first_where(other => other.component == sender.component and other.address == seen.source)
+    match first {
+      some(earlier) => candidate == earlier
+      none => candidate.kind is :prflx
+        and candidate.base == sender.base
+        and candidate.priority == 110 * 16_777_216 + sender.priority % 16_777_216
+    }
+  }
+
+  teacher = known[seen.pair]
+  if teacher.learned_from is not none { return none }
+
+  candidate = candidate_at(seen.source, teacher.candidate(seen.from), known)
+  (local, remote) = match seen.from {
+    :local => (candidate, teacher.remote)
+    :remote => (teacher.local, candidate)
+  }
+
+  // If the file lists the address, then the ranking has this pair, so that's refused here too.
+  exists = known.any(other => {
+    other.component() == local.component
+      and other.local.address == local.address
+      and other.remote.address == remote.address
+  })
+
+  if exists or not is_compatible(local, remote) { return none }
+  Pair { ..pair_of(local, remote, controlling), learned_from: seen.pair }
+}
+
+// Returns the candidate that the sender's side and component have at this address, or a new one.
+fn candidate_at(address: Endpoint, sender: Candidate, known: [Pair]) -> Candidate {
+  for pair in known {
+    candidate = pair.candidate(sender.side)
+    if candidate.component == sender.component and candidate.address == address { return candidate }
+  }
+
+  // In ICE, the top byte of a priority stands for the kind, and 110 is a peer-reflexive one's.
+  priority = (110 << 24) + sender.priority % (1 << 24)
+  Candidate { ..sender, kind: :prflx, address, priority }
+}
+
+// An address that the file lists for the sender's side and component teaches nothing.
+pub proof fn listed_is_not_learned(
+  candidates: [Candidate],
+  controlling: Side,
+  known: [Pair],
+  seen: Sighting,
+) {
+  require has_no_repeats(candidates), rank(candidates, controlling).is_prefix_of(known)
+  require seen.pair < rank(candidates, controlling).size
+  claim every listed in candidates {
+    if (listed.side, listed.component, listed.address)
+        == (seen.from, known[seen.pair].local.component, seen.source) {
+      not is_news(seen, known)
+    }
+  }
 }

@@ -1,3 +1,4 @@
+import addr
 import ./candidates
 
 test combined_priority {
@@ -101,4 +102,67 @@ test "each compatible pair is ranked once, whatever the order" (sketches: Sketch
   ranked = ranking(lines.map(line => line[..]), side)
   expect ranked.sorted() == expected.sorted()
   expect ranked == ranking(lines.map(line => line[..]).reversed(), side)
+}
+
+// Returns what each check teaches in turn, given its pair's index, its side and where it came from.
+fn lessons(lines: [Str], sightings: [(Size, Side, Str)]) -> List<Text> {
+  var known = rank(candidates.parse(lines.join("\n")), :local), taught = List<Text>()
+  for (index, from, written) in sightings {
+    source = addr.parse_endpoint(written) else panic("expected an address")
+    if learn(known, Sighting { pair: index, from, source }, :local) is some(pair) {
+      expect pair.learned_from == index
+      new = pair.candidate(from)
+      receiver = pair.candidate(from.other()).address
+      taught.push("{new.side} {new.component} {new.kind} {new.priority} {new.base} to {receiver}")
+      known.push(pair)
+    } else {
+      taught.push("nothing")
+    }
+  }
+
+  taught
+}
+
+const two_by_two = [
+  "local 1 srflx 1.0.0.1:1 2147483647 10.0.0.1:1",
+  "local 1 host 10.0.0.2:1 16777216",
+  "remote 1 host 2.0.0.1:1 2130706430",
+  "remote 1 relay 2.0.0.2:1 16777217",
+]
+
+test "either side learns an address, with the sender's base and the low bytes of its priority" {
+  expect lessons(two_by_two, [(0, :local, "9.0.0.1:1"), (3, :local, "9.0.0.1:2")]) == [
+    "local 1 prflx 1862270975 10.0.0.1:1 to 2.0.0.1:1",
+    "local 1 prflx 1845493760 10.0.0.2:1 to 2.0.0.2:1",
+  ]
+  expect lessons(two_by_two, [(1, :remote, "9.0.0.1:1")])
+    == ["remote 1 prflx 1845493761 2.0.0.2:1 to 1.0.0.1:1"]
+}
+
+test "an address that's learned again keeps its first priority and base, and forms no pair twice" {
+  source = "9.0.0.1:1"
+  expect lessons(two_by_two, [(2, :local, source), (0, :local, source), (1, :local, source)]) == [
+    "local 1 prflx 1845493760 10.0.0.2:1 to 2.0.0.1:1",
+    "nothing",
+    "local 1 prflx 1845493760 10.0.0.2:1 to 2.0.0.2:1",
+  ]
+}
+
+test "a listed address, another IP version and a check on a learned pair teach nothing" {
+  expect lessons(two_by_two, [(0, :local, each("10.0.0.2:1", "[fd00::1]:1"))]) == ["nothing"]
+  expect lessons(two_by_two, [(0, :local, "9.0.0.1:1"), (4, each(Side.all), "9.0.0.1:2")])[1]
+    == "nothing"
+}
+
+test "an address is new even if another side or component has it" {
+  lines = [
+    "local 1 host 1.0.0.1:1 9",
+    "remote 1 host 2.0.0.1:1 9",
+    "local 2 host 1.0.0.1:2 8",
+    "remote 2 host 2.0.0.1:1 8",
+  ]
+  expect lessons(lines, [(0, :local, each("1.0.0.1:2", "2.0.0.1:1"))])
+    == ["local 1 prflx 1845493769 1.0.0.1:1 to 2.0.0.1:1"]
+  expect lessons(lines, [(0, :local, "9.0.0.1:1"), (1, :local, "9.0.0.1:1")])[1]
+    == "local 2 prflx 1845493768 1.0.0.1:2 to 2.0.0.1:1"
 }
