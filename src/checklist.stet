@@ -1,6 +1,7 @@
-// Decides which check to send next, and which pair to nominate. A pair is known here by its index
-// in the ranking, so a lower index is a better pair.
+// Decides which check to send next, and which pair to nominate. A pair is known here by its index,
+// which never changes. The ranking's pairs come first, and then those that were learned.
 import ./candidates { Component, Side }
+import ./pairs { Pair, belongs_before, identity, ranks_above }
 
 pub type Attempts = Int where it >= 1
 
@@ -25,6 +26,10 @@ fn Entry.direction(self, from: Side) -> edit Direction {
 
 fn Entry.works(self) -> Bool {
   @from_local.status is :succeeded and @from_remote.status is :succeeded
+}
+
+fn Entry.has_check_in_flight(self) -> Bool {
+  @from_local.status is :in_flight or @from_remote.status is :in_flight
 }
 
 // When one direction fails, the other is still tried, since that shows which way is blocked.
@@ -54,12 +59,32 @@ spec fn Direction.is_within(self, max_attempts: Int) -> Bool {
   }
 }
 
-pub type Checklist { entries: List<Entry>, pub readonly max_attempts: Attempts }
+// Whether `order` has the index of each pair once, best first.
+pub spec fn is_best_first(order: [Size], pairs: [Pair]) -> Bool {
+  (every pair in order { pair < pairs.size })
+    and (every pair in 0..pairs.size { order.has(pair) })
+    and every j in 0..order.size {
+      every i in 0..j { belongs_before(pairs[order[i]], pairs[order[j]]) }
+    }
+}
+
+pub type Checklist {
+  pub readonly pairs: List<Pair>,
+  pub readonly order: List<Size>,
+  entries: List<Entry>,  // These are apart from the pairs, since every step goes through them all.
+  pub readonly max_attempts: Attempts,
+  pub readonly is_learning: Bool,
+}
+  claim @entries.size == @pairs.size
+    and every pair, entry in @entries { entry.component == @pairs[pair].local.component }
+  claim is_best_first(@order, @pairs)
   claim every entry in @entries {
     entry.from_local.is_within(@max_attempts) and entry.from_remote.is_within(@max_attempts)
   }
   claim every method {
-    @components() == (old self).components() and @max_attempts == old @max_attempts
+    (old @pairs).is_prefix_of(@pairs)
+      and @max_attempts == old @max_attempts
+      and @is_learning == old @is_learning
   }
 
   // A nomination is never withdrawn or moved to another pair.
@@ -69,22 +94,29 @@ pub type Checklist { entries: List<Entry>, pub readonly max_attempts: Attempts }
     }
   }
 
-// `components` has the component of each pair, in the order of their ranks.
-pub fn Checklist.new(components: [Component], max_attempts: Attempts) -> Checklist {
+pub fn Checklist.new(ranked: [Pair], max_attempts: Attempts, is_learning: Bool) -> Checklist {
+  proved require ranked.strictly_sorted(belongs_before)
+  claim result.pairs == ranked
   claim every check: Check {
     not result.has_succeeded(check)
       and not result.is_in_flight(check)
       and result.failures(check) == 0
   }
 
-  Checklist { entries: components.map(component => Entry { component }), max_attempts }
+  Checklist {
+    pairs: ranked,
+    order: List.filled_by(ranked.size, pair => Size(pair)),
+    entries: ranked.map(pair => Entry { component: pair.component() }),
+    max_attempts,
+    is_learning,
+  }
 }
 
 fn Checklist.status(self, check: Check) -> Status {
   @entries[check.pair].direction(check.from).status
 }
 
-pub spec fn Checklist.components(self) -> [Component] { @entries.map(entry => entry.component) }
+spec fn Checklist.is_above(self, a: Size, b: Size) -> Bool { belongs_before(@pairs[a], @pairs[b]) }
 
 pub spec fn Checklist.has_succeeded(self, check: Check) -> Bool {
   check.pair < @entries.size and @status(check) is :succeeded
@@ -110,29 +142,33 @@ pub spec fn Checklist.is_exhausted(self, check: Check) -> Bool {
 }
 
 // Whether the check is waiting, and no better pair of its component is known to work.
-spec fn Checklist.is_due(self, check: Check) -> Bool {
-  @status(check) is :waiting and not any better in @entries[..check.pair] {
-    better.component == @entries[check.pair].component and better.works()
+pub spec fn Checklist.is_due(self, check: Check) -> Bool {
+  check.pair < @entries.size and @status(check) is :waiting and not any better, entry in @entries {
+    entry.component == @entries[check.pair].component
+      and entry.works()
+      and @is_above(better, check.pair)
   }
 }
 
 // Returns the best check that's waiting. Below a pair that works, there's nothing left to learn
 // about its component.
 pub fn Checklist.next_check(self) -> Check? {
-  claim if result is some(check) { check.pair < @entries.size and @is_due(check) }
+  claim if result is some(check) { @is_due(check) }
   claim every other: Check {
-    if other.pair < @entries.size and @is_due(other) {
-      result is some(check) and check.pair <= other.pair
+    if @is_due(other) {
+      result is some(check) and (check.pair == other.pair or @is_above(check.pair, other.pair))
     }
   }
 
   var settled = Set<Component>()
-  for pair, entry in @entries {
+  for place, pair in @order {
     invariant every component: Component {
-      settled.has(component)
-        == any better in @entries[..pair] { better.component == component and better.works() }
+      settled.has(component) == any better in @order[..place] {
+        @entries[better].component == component and @entries[better].works()
+      }
     }
 
+    entry = @entries[pair]
     if entry.works() {
       settled.add(entry.component)
     } else if entry.next_sender() is some(from) and not settled.has(entry.component) {
@@ -164,6 +200,8 @@ pub fn Checklist.in_flight(self) -> List<Check> {
 // Notes that a check has started, and returns which attempt it is, counting from 1.
 pub fn Checklist.start(edit self, check: Check) -> Int {
   require check.pair < @entries.size and @status(check) is :waiting
+  proved require @is_due(check)
+  claim @pairs == old @pairs
   claim every other: Check { @has_succeeded(other) == (old self).has_succeeded(other) }
   claim every other: Check { @failures(other) == (old self).failures(other) }
   claim every component: Component { @nominee(component) == (old self).nominee(component) }
@@ -177,10 +215,36 @@ pub fn Checklist.start(edit self, check: Check) -> Int {
   direction.attempts
 }
 
+// Adds a learned pair, and returns its index. Call this before recording the check that taught it,
+// since that check is what holds back the component's nomination.
+pub fn Checklist.add(edit self, pair: Pair) -> Size {
+  proved require @is_learning and any check: Check {
+    @is_in_flight(check) and @pairs[check.pair].local.component == pair.local.component
+  }
+
+  proved require every known in @pairs { identity(known) != identity(pair) }
+  claim @pairs == old @pairs + [pair] and result == (old @pairs).size
+  claim every check: Check {
+    @has_succeeded(check) == (old self).has_succeeded(check)
+      and @is_in_flight(check) == (old self).is_in_flight(check)
+      and @failures(check) == (old self).failures(check)
+  }
+
+  claim every component: Component { @nominee(component) == (old self).nominee(component) }
+
+  index = @pairs.size
+  place = @order.find_where(known => ranks_above(pair, @pairs[known])) else @order.size
+  @order.insert(place, index)
+  @pairs.push(pair)
+  @entries.push(Entry { component: pair.component() })
+  index
+}
+
 // Notes a check's outcome, and returns the pair that's nominated because of it. A failure can
 // nominate a pair too, by ruling out the last one above it.
 pub fn Checklist.record(edit self, check: Check, is_success: Bool) -> Size? {
   require check.pair < @entries.size and @status(check) is :in_flight
+  claim @pairs == old @pairs
   claim every other: Check {
     @has_succeeded(other) == ((old self).has_succeeded(other) or (other == check and is_success))
   }
@@ -223,6 +287,8 @@ pub fn Checklist.record(edit self, check: Check, is_success: Bool) -> Size? {
 }
 
 // A component's nominee is its best pair that hasn't been ruled out, once that works both ways.
+// When pairs are being learned, it also waits for the checks in flight, which may teach a better
+// one.
 pub fn Checklist.nominee(self, component: Component) -> Size? {
   claim if result is some(pair) {
     @has_succeeded(Check { pair, from: :local })
@@ -232,34 +298,49 @@ pub fn Checklist.nominee(self, component: Component) -> Size? {
 
   // Each better pair has failed in some direction, so none of them works or still could.
   claim if result is some(pair) {
-    every better in @entries[..pair] {
-      if better.component == component {
-        better.from_local.status is :failed or better.from_remote.status is :failed
+    every better, entry in @entries {
+      if entry.component == component and @is_above(better, pair) {
+        entry.from_local.status is :failed or entry.from_remote.status is :failed
       }
     }
   }
 
-  best = try @entries.find_where(entry => entry.component == component and not entry.is_ruled_out())
-  if @entries[best].works() { best } else { none }
+  claim if @is_learning and result is not none {
+    every check: Check {
+      if @is_in_flight(check) { @pairs[check.pair].local.component != component }
+    }
+  }
+
+  best = try @best_left(component)
+  if not @entries[best].works() { return none }
+  may_learn = @is_learning
+    and @entries.any(entry => entry.component == component and entry.has_check_in_flight())
+  if may_learn { none } else { best }
+}
+
+fn Checklist.best_left(self, component: Component) -> Size? {
+  @order.first_where(
+    pair => @entries[pair].component == component and not @entries[pair].is_ruled_out()
+  )
 }
 
 // Once there's nothing to send or to wait for, every pair has been accounted for.
 pub proof fn ends_with_the_best(checks: Checklist) {
   require checks.next_check() is none, checks.in_flight().is_empty()
-  claim every pair, component in checks.components() {
-    (checks.nominee(component) is some(nominee) and nominee <= pair)
+  claim every pair, known in checks.pairs {
+    (checks.nominee(known.local.component) is some(nominee)
+        and (nominee == pair or checks.is_above(nominee, pair)))
       or checks.is_exhausted(Check { pair, from: :local })
       or checks.is_exhausted(Check { pair, from: :remote })
   } by {
     // The best pair that's left has no check due or in flight, so it works and is the nominee.
-    if checks.entries.find_where(entry => entry.component == component and not entry.is_ruled_out())
-        is some(best) {
+    if checks.best_left(known.local.component) is some(best) {
       prove not checks.is_due(Check { pair: best, from: :local })
         and not checks.is_due(Check { pair: best, from: :remote })
       prove not checks.is_in_flight(Check { pair: best, from: :local })
         and not checks.is_in_flight(Check { pair: best, from: :remote })
       prove checks.entries[best].works()
-      prove checks.nominee(component) == best
+      prove checks.nominee(known.local.component) == best
     }
   }
 }

@@ -1,4 +1,23 @@
+import addr { Endpoint }
 import sim
+import ./candidates { Candidate }
+
+// A pair that's told from the others by its priority.
+fn pair_in(component: Component, priority: u16) -> Pair {
+  base = Endpoint { address: :v4(1), port: priority }
+  here = Candidate { side: :local, component, kind: :host, address: base, priority: 1, base }
+  Pair { local: here, remote: Candidate { ..here, side: :remote }, priority }
+}
+
+// `components` has the component of each pair. Their priorities are 100, 90, 80 and so on.
+fn checklist_of(
+  components: [Component],
+  max_attempts: Attempts,
+  is_learning: Bool = false,
+) -> Checklist {
+  ranked = List.filled_by(components.size, at => pair_in(components[at], u16(100 - 10 * at)))
+  Checklist(ranked, max_attempts, is_learning)
+}
 
 fn local(pair: Size) -> Check { Check { pair, from: :local } }
 fn remote(pair: Size) -> Check { Check { pair, from: :remote } }
@@ -15,13 +34,13 @@ fn Checklist.start_all(edit self) -> List<Check> {
 }
 
 test "checks go out in the order of their ranks, in both directions" {
-  var checklist = Checklist([1, 2], 1)
+  var checklist = checklist_of([1, 2], 1)
   expect checklist.start_all() == [local(0), remote(0), local(1), remote(1)]
   expect checklist.in_flight() == [local(0), remote(0), local(1), remote(1)]
 }
 
 test "one direction isn't enough for a nomination" {
-  var checklist = Checklist([1], 1)
+  var checklist = checklist_of([1], 1)
   _ = checklist.start_all()
   is_local_open = each(true, false)
   expect checklist.record(local(0), is_local_open) is none
@@ -30,7 +49,7 @@ test "one direction isn't enough for a nomination" {
 }
 
 test "a pair that works waits for the verdict on a better one" {
-  var checklist = Checklist([1, 1], 1)
+  var checklist = checklist_of([1, 1], 1)
   _ = checklist.start_all()
   expect checklist.record(local(1), true) is none
   expect checklist.record(remote(1), true) is none
@@ -41,7 +60,7 @@ test "a pair that works waits for the verdict on a better one" {
 }
 
 test "a pair that works ends the checks below it, in its own component only" {
-  var checklist = Checklist([1, 1, 2], 1)
+  var checklist = checklist_of([1, 1, 2], 1)
   for check in [local(0), remote(0)] {
     _ = checklist.start(check)
     _ = checklist.record(check, true)
@@ -51,13 +70,57 @@ test "a pair that works ends the checks below it, in its own component only" {
 }
 
 test "the sides take turns until their attempts run out" {
-  var checklist = Checklist([1], 2), tried = List<(Check, Int)>()
+  var checklist = checklist_of([1], 2), tried = List<(Check, Int)>()
   while checklist.next_check() is some(check) {
     tried.push((check, checklist.start(check)))
     expect checklist.record(check, false) is none
   }
 
   expect tried == [(local(0), 1), (remote(0), 1), (local(0), 2), (remote(0), 2)]
+}
+
+test "a learned pair takes the next index, and is checked in its place" {
+  var checklist = checklist_of([1, 1], 1, is_learning: true)
+  _ = checklist.start(local(0))
+  expect checklist.add(pair_in(1, 95)) == 2
+  expect checklist.add(pair_in(1, 5)) == 3
+  expect checklist.add(pair_in(1, 105)) == 4
+  expect checklist.order == [4, 0, 2, 1, 3]
+  expect checklist.start_all() == [
+    local(4),
+    remote(4),
+    remote(0),
+    local(2),
+    remote(2),
+    local(1),
+    remote(1),
+    local(3),
+    remote(3),
+  ]
+}
+
+test "only when learning does a nomination wait for its own component's checks in flight" {
+  is_learning = each(true, false)
+  var checklist = checklist_of([1, 1, 2], 1, is_learning)
+  _ = checklist.start_all()
+  expect checklist.record(local(0), true) is none
+  nominations = [(remote(0), true), (local(1), false), (remote(1), false)]
+  var announced = List<Size?>()
+  for (check, is_success) in nominations { announced.push(checklist.record(check, is_success)) }
+  expect announced == if is_learning { [none, none, some(0)] } else { [some(0), none, none] }
+}
+
+test "a pair that works waits for a better one that a lower pair's last check teaches" {
+  var checklist = checklist_of([1, 1], 1, is_learning: true)
+  _ = checklist.start_all()
+  for check in [local(0), remote(0), local(1)] { expect checklist.record(check, true) is none }
+  _ = checklist.add(pair_in(1, 105))
+  expect checklist.record(remote(1), false) is none
+
+  expect checklist.start_all() == [local(2), remote(2)]
+  expect checklist.record(local(2), true) is none
+  learned_works = each(true, false)
+  expect checklist.record(remote(2), learned_works) == if learned_works { 2 } else { 0 }
 }
 
 // A link loses this many checks in each direction before it lets one through.
@@ -70,7 +133,7 @@ test "however outcomes overlap, each component's best working pair is nominated 
   links: Links,
   max_attempts: OneOrTwo,
 ) {
-  var checklist = Checklist(links.map(link => Component(link.component)), max_attempts)
+  var checklist = checklist_of(links.map(link => Component(link.component)), max_attempts)
   var sent = Map<Check, Int>(), nominated = List<Size>()
   loop {
     in_flight = checklist.in_flight()

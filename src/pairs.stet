@@ -66,7 +66,7 @@ fn address_key(endpoint: Endpoint) -> (Int, u64, u64, u16) {
 }
 
 // The tiebreak doesn't look at where a candidate was listed, so reordering a file changes nothing.
-fn ranks_above(a: Pair, b: Pair) -> Bool {
+pub fn ranks_above(a: Pair, b: Pair) -> Bool {
   claim result == belongs_before(a, b)
 
   if a.priority != b.priority { return a.priority > b.priority }
@@ -112,7 +112,7 @@ spec fn as_number(endpoint: Endpoint) -> Int {
 
 // The order that the claims ask for. It shares nothing with `ranks_above`, which it's here to
 // check.
-spec fn belongs_before(a: Pair, b: Pair) -> Bool {
+pub spec fn belongs_before(a: Pair, b: Pair) -> Bool {
   if a.priority != b.priority {
     a.priority > b.priority
   } else if a.local.component != b.local.component {
@@ -125,7 +125,7 @@ spec fn belongs_before(a: Pair, b: Pair) -> Bool {
 }
 
 // What a user would call the same pair.
-spec fn identity(pair: Pair) -> (Component, Endpoint, Endpoint) {
+pub spec fn identity(pair: Pair) -> (Component, Endpoint, Endpoint) {
   (pair.local.component, pair.local.address, pair.remote.address)
 }
 

@@ -189,7 +189,7 @@ pub fn run(session: Session, ranked: [Pair], plan: Plan) -> Checklist {
       }
   }
 
-  var checks = Checklist(ranked.map(pair => pair.component()), plan.attempts)
+  var checks = Checklist(ranked, plan.attempts, false)
   var pace = Pacer(plan.interval)
   var latest = Map<Check, Latest>()
   began = Clock.monotonic()
@@ -204,7 +204,7 @@ pub fn run(session: Session, ranked: [Pair], plan: Plan) -> Checklist {
       if checks.is_in_flight(check) or checks.has_succeeded(check) { was_sent(check, ranked) }
     }
 
-    invariant checks.components() == ranked.map(pair => pair.component())
+    invariant checks.pairs == ranked
     invariant every report.nomination(_, _, pair) returned _ {
       pair < ranked.size and checks.nominee(ranked[pair].component()) == pair
     }
