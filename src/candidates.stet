@@ -82,10 +82,18 @@ fn parse_component(word: Str) -> Component? { Component.of(try word.parse_digits
 fn parse_priority(word: Str) -> Priority? { Priority.of(try word.parse_digits(10)) }
 
 fn parse_address(word: Str) -> Endpoint {
-  written = addr.parse_endpoint(word) else fail Problem.bad_address
-  address = written.address.unmapped()
-  if written.port == 0 or is_unspecified_or_multicast(address) { fail Problem.vague_address }
-  Endpoint { address, port: written.port }
+  endpoint = read_address(word) else fail Problem.bad_address
+  if endpoint.port == 0 or is_unspecified_or_multicast(endpoint.address) {
+    fail Problem.vague_address
+  }
+
+  endpoint
+}
+
+// An IPv4-mapped IPv6 address counts as the IPv4 one.
+pub fn read_address(text: Str) -> Endpoint? {
+  written = try addr.parse_endpoint(text)
+  Endpoint { address: written.address.unmapped(), port: written.port }
 }
 
 // `Addr.scope` won't do here. It judges an address such as 2002::1 by the IPv4 one that 6to4 would

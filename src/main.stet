@@ -1,5 +1,5 @@
 // nominator check FILE --controlling SIDE [--interval TIME] [--timeout TIME] [--attempts N]
-//   [--helper ADDRESS] [--summary]
+//   [--helper ADDRESS] [--learn] [--summary]
 // nominator serve FILE --listen ADDRESS
 //
 // `check` ranks the pairs of the candidates in FILE, checks them, and nominates one for each
@@ -22,6 +22,8 @@ import ./timeline { Plan, ProberError }
 // No check or nomination gets round what's proved of one call of `timeline.run`.
 claim never uses Prober.send except [timeline.run]
 claim never uses report.nomination except [timeline.run]
+claim never uses report.learning except [timeline.run]
+claim never uses report.summary except [timeline.run]
 claim before timeline.run { not timeline.run called }
 
 // Finds out which pair of addresses connects two peers. Each line of FILE is one candidate:
@@ -31,12 +33,13 @@ type Command =
   | serve(file: cli.File, ServeOptions)  // be the helper on the remote side's machine
 
 data CheckOptions {
-  controlling: Side,  // the side that controls
+  controlling: Side,          // the side that controls
   interval: Interval = 50ms,  // the least time between the starts of two checks
   timeout: Interval = 500ms,  // how long a check waits for its answer
-  attempts: Attempts = 3,  // how many checks to try in each direction of a pair
-  helper: Endpoint?,  // where `serve` is listening, if the remote side is another machine
-  summary: Bool,  // print what became of each pair, in place of the ranking and timeline
+  attempts: Attempts = 3,     // how many checks to try in each direction of a pair
+  helper: Endpoint?,          // where `serve` is listening, if the remote side is another machine
+  learn: Bool,                // also try the addresses that checks turn out to arrive from
+  summary: Bool,              // print each pair's outcomes, and no ranking or timeline
 }
 
 data ServeOptions {
@@ -83,6 +86,8 @@ fn check_pairs(file: cli.File, options: CheckOptions) -> u8 {
     last pairs.rank returned ranking
       and checked == ranking
       and (options.summary or report.ranking(checked, options.controlling) called)
+      and plan.controlling == options.controlling
+      and plan.learns == options.learn
       and plan.interval == options.interval
       and plan.attempts == options.attempts
       and plan.summarizes == options.summary
@@ -90,9 +95,7 @@ fn check_pairs(file: cli.File, options: CheckOptions) -> u8 {
 
   // The result and the exit code follow the run's own nominations.
   claim before report.conclusion(shown, component, nominee) {
-    any timeline.run(_, checked, _) returned run {
-      shown == checked and nominee == run.nominee(component)
-    }
+    any timeline.run returned run { shown == run.pairs and nominee == run.nominee(component) }
   }
 
   claim if succeeds {
@@ -122,8 +125,10 @@ fn check_pairs(file: cli.File, options: CheckOptions) -> u8 {
 
   if not options.summary { Console.print("\nTimeline") }
   plan = Plan {
+    controlling: options.controlling,
     interval: options.interval,
     attempts: options.attempts,
+    learns: options.learn,
     summarizes: options.summary,
   }
 
@@ -132,7 +137,7 @@ fn check_pairs(file: cli.File, options: CheckOptions) -> u8 {
   Console.print("\nResult")
   components = Set.of(listed.map(candidate => candidate.component)).keys().sorted()
   for component in components {
-    Console.print(report.conclusion(ranked, component, checks.nominee(component)))
+    Console.print(report.conclusion(checks.pairs, component, checks.nominee(component)))
   }
 
   if components.all(component => checks.nominee(component) is not none) { 0 } else { 1 }

@@ -154,3 +154,59 @@ test "a run that stops with an error prints no summary" {
   expect run_command("check lab --controlling local --summary") == 3
   expect Prober.sent.size == 1 and Stdout.out.is_empty()
 }
+
+// The file doesn't have the address that the local side's NAT gives it.
+const symmetric =
+  "local 1 host 10.0.0.1:5000 2130706431\nremote 1 host 198.51.100.2:6000 2130706431"
+
+test "a learned pair is announced after the outcome that taught it, and can be nominated" {
+  sim.set_max_delay(0ms)
+  Prober.links[2].losses = 0
+  expected = """
+    Ranking, with the local side controlling
+    pair  component             priority  local               remote
+    #1            1  9151314442783293438  host 10.0.0.1:5000  host 198.51.100.2:6000
+
+    Timeline
+         0.000 ms  #1  10.0.0.1:5000 --> 198.51.100.2:6000  started, attempt 1
+        10.000 ms  #1  10.0.0.1:5000 --> 198.51.100.2:6000  failed: it arrived from 203.0.113.7:61000
+        10.000 ms  #2  component 1, priority 7998392938176446462, prflx 203.0.113.7:61000 <-> host 198.51.100.2:6000, learned from #1
+        50.000 ms  #1  10.0.0.1:5000 <-- 198.51.100.2:6000  started, attempt 1
+       100.000 ms  #2  203.0.113.7:61000 --> 198.51.100.2:6000  started, attempt 1
+       110.000 ms  #2  203.0.113.7:61000 --> 198.51.100.2:6000  succeeded
+       150.000 ms  #2  203.0.113.7:61000 <-- 198.51.100.2:6000  started, attempt 1
+       160.000 ms  #2  203.0.113.7:61000 <-- 198.51.100.2:6000  succeeded
+       550.000 ms  #1  10.0.0.1:5000 <-- 198.51.100.2:6000  failed: no answer
+       550.000 ms  #2  nominated for component 1
+
+    Result
+    component 1: nominated #2, prflx 203.0.113.7:61000 <-> host 198.51.100.2:6000
+
+    """
+  expect run_command("check lab --controlling local --attempts 1 --learn", symmetric) == 0
+  expect Stdout.out.utf8() == expected and Log.lines.is_empty()
+  expect Prober.send.calls[2].args.from.base == "10.0.0.1:5000"
+}
+
+test "nothing is learned without the option, or from any other failure" {
+  option = each("", "--learn")
+  if option == "--learn" {
+    Prober.links[0].verdict =
+      each(:no_answer, :answered_from("203.0.113.7:61000"), :not_sent("203.0.113.7:61000"))
+  }
+
+  expect run_command("check lab --controlling local {option}", symmetric) == 1
+  expect not Stdout.out.contains("#2")
+}
+
+test "an IPv4-mapped address is learned as the IPv4 one" {
+  Prober.links[0].verdict = :seen_as("[::ffff:203.0.113.7]:61000")
+  expect run_command("check lab --controlling local --learn", symmetric) == 0
+  expect Stdout.out.contains("nominated #2, prflx 203.0.113.7:61000 <->")
+}
+
+test "an address that can't be read is the prober's error" {
+  Prober.links[0].verdict = :seen_as("nowhere")
+  expect run_command("check lab --controlling local --learn", symmetric) == 3
+  expect Log.lines == ["nominator: the prober gave no usable reply"]
+}

@@ -75,14 +75,14 @@ pub fn ranks_above(a: Pair, b: Pair) -> Bool {
 }
 
 // The claims have their own wording of this, so that a slip in `is_compatible` can't pass.
-spec fn belong_together(local: Candidate, remote: Candidate) -> Bool {
+pub spec fn belong_together(local: Candidate, remote: Candidate) -> Bool {
   (local.side, remote.side) is (:local, :remote)
     and local.component == remote.component
     and (local.address.address, remote.address.address) is (:v4(_), :v4(_)) | (:v6(_, _), :v6(_, _))
 }
 
 // Whether the pair is a compatible one, with the priority that the spec gives.
-spec fn is_well_formed(pair: Pair, controlling: Side) -> Bool {
+pub spec fn is_well_formed(pair: Pair, controlling: Side) -> Bool {
   (local, remote) = (pair.local.priority, pair.remote.priority)
   belong_together(pair.local, pair.remote)
     and pair.priority

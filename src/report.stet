@@ -8,7 +8,7 @@ import ./prober { Outcome, Verdict }
 // How a check's latest attempt ended, and which attempt that was.
 pub data Latest { verdict: Verdict, attempt: Int }
 
-// People count ranks from 1.
+// People count pairs from 1.
 fn label(index: Size) -> Text { "#{index + 1}" }
 
 fn describe(candidate: Candidate) -> Text { "{candidate.kind} {candidate.address}" }
@@ -16,7 +16,8 @@ fn describe(candidate: Candidate) -> Text { "{candidate.kind} {candidate.address
 fn ends(pair: Pair) -> Text { "{describe(pair.local)} <-> {describe(pair.remote)}" }
 
 fn description(pair: Pair) -> Text {
-  "component {pair.component()}, priority {pair.priority}, {ends(pair)}"
+  origin = pair.learned_from.map(teacher => ", learned from {label(teacher)}") else ""
+  "component {pair.component()}, priority {pair.priority}, {ends(pair)}{origin}"
 }
 
 fn arrow(from: Side) -> Str {
@@ -56,29 +57,33 @@ fn event(elapsed: Duration, index: Size, text: Str) -> Text {
 }
 
 // The local address is always on the left, and the arrow shows the direction.
-fn route(ranked: [Pair], check: Check) -> Text {
-  pair = ranked[check.pair]
+fn route(known: [Pair], check: Check) -> Text {
+  pair = known[check.pair]
   "{pair.local.address} {arrow(check.from)} {pair.remote.address}"
 }
 
-pub fn start(elapsed: Duration, ranked: [Pair], check: Check, attempt: Int) -> Text {
-  event(elapsed, check.pair, "{route(ranked, check)}  started, attempt {attempt}")
+pub fn start(elapsed: Duration, known: [Pair], check: Check, attempt: Int) -> Text {
+  event(elapsed, check.pair, "{route(known, check)}  started, attempt {attempt}")
 }
 
-pub fn outcome(elapsed: Duration, ranked: [Pair], reported: Outcome) -> Text {
+pub fn outcome(elapsed: Duration, known: [Pair], reported: Outcome) -> Text {
   verdict = wording(reported.verdict)
-  event(elapsed, reported.check.pair, "{route(ranked, reported.check)}  {verdict}")
+  event(elapsed, reported.check.pair, "{route(known, reported.check)}  {verdict}")
 }
 
-pub fn nomination(elapsed: Duration, ranked: [Pair], index: Size) -> Text {
-  event(elapsed, index, "nominated for component {ranked[index].component()}")
+pub fn learning(elapsed: Duration, index: Size, pair: Pair) -> Text {
+  event(elapsed, index, description(pair))
 }
 
-// What became of each pair. `latest` has just the checks that were tried.
-pub fn summary(ranked: [Pair], latest: Map<Check, Latest>) -> Text {
+pub fn nomination(elapsed: Duration, known: [Pair], index: Size) -> Text {
+  event(elapsed, index, "nominated for component {known[index].component()}")
+}
+
+// What became of each pair, in the given order. `latest` has just the checks that were tried.
+pub fn summary(known: [Pair], order: [Size], latest: Map<Check, Latest>) -> Text {
   var text = "Pairs"
-  for index, pair in ranked {
-    text.add("\n{label(index)}  {description(pair)}")
+  for index in order {
+    text.add("\n{label(index)}  {description(known[index])}")
     for from in Side.all {
       fate = latest.get(Check { pair: index, from })
         .map(ended => "{wording(ended.verdict)} (attempt {ended.attempt})")
@@ -89,10 +94,10 @@ pub fn summary(ranked: [Pair], latest: Map<Check, Latest>) -> Text {
   text
 }
 
-pub fn conclusion(ranked: [Pair], component: Component, nominee: Size?) -> Text {
+pub fn conclusion(known: [Pair], component: Component, nominee: Size?) -> Text {
   if nominee is some(index) {
-    "component {component}: nominated {label(index)}, {ends(ranked[index])}"
-  } else if ranked.any(pair => pair.component() == component) {
+    "component {component}: nominated {label(index)}, {ends(known[index])}"
+  } else if known.any(pair => pair.component() == component) {
     "component {component}: no pair succeeded in both directions"
   } else {
     "component {component}: no compatible pair"

@@ -1,9 +1,10 @@
 // Runs the checks: paces them, feeds their outcomes back, and prints each event as it happens, or
 // else a summary at the end.
-import ./candidates { Candidate, Component }
-import ./checklist { Attempts, Check, Checklist }
+import addr { Endpoint }
+import ./candidates { Candidate, Component, Side }
+import ./checklist { Attempts, Check, Checklist, is_best_first }
 import ./pacer { Interval, Pacer }
-import ./pairs { Pair }
+import ./pairs { Pair, Sighting, belongs_before, identity, is_news, is_well_formed, joins }
 import ./prober { Outcome, Prober, Session, Socket }
 import ./report { Latest }
 
@@ -11,8 +12,10 @@ import ./report { Latest }
 pub data ProberError { message: Text }
 
 pub data Plan {
+  controlling: Side,
   interval: Interval,
   attempts: Attempts,
+  learns: Bool = false,
   summarizes: Bool = false,  // Whether a summary is printed in place of the timeline.
 }
 
@@ -38,17 +41,16 @@ spec fn stands_for(socket: Socket, candidate: Candidate) -> Bool {
     and socket.base == "{candidate.base}"
 }
 
-spec fn is_route_of(check: Check, ranked: [Pair], from: Socket, to: Socket) -> Bool {
-  pair = ranked.get(check.pair) else return false
+spec fn is_route_of(check: Check, pair: Pair, from: Socket, to: Socket) -> Bool {
   match check.from {
     :local => stands_for(from, pair.local) and stands_for(to, pair.remote)
     :remote => stands_for(from, pair.remote) and stands_for(to, pair.local)
   }
 }
 
-spec fn was_sent(check: Check, ranked: [Pair]) -> Bool {
+spec fn was_sent(check: Check, pair: Pair) -> Bool {
   any Prober.send(_, sent, from, to) returned reply {
-    reply is :ok and sent == check and is_route_of(check, ranked, from, to)
+    reply is :ok and sent == check and is_route_of(check, pair, from, to)
   }
 }
 
@@ -59,10 +61,36 @@ spec fn got_through(source: Candidate, target: Candidate) -> Bool {
   }
 }
 
-spec fn is_connected(ranked: [Pair], index: Size) -> Bool {
-  index < ranked.size
-    and got_through(ranked[index].local, ranked[index].remote)
-    and got_through(ranked[index].remote, ranked[index].local)
+spec fn is_connected(known: [Pair], index: Size) -> Bool {
+  index < known.size
+    and got_through(known[index].local, known[index].remote)
+    and got_through(known[index].remote, known[index].local)
+}
+
+// Whether these are the ranking's pairs, and then just those that the timeline has said were
+// learned.
+spec fn is_every_pair(known: [Pair], ranked: [Pair]) -> Bool {
+  ranked.is_prefix_of(known)
+    and (every report.learning(_, index, pair) returned _ { known.get(index) == pair })
+    and every index in ranked.size..known.size {
+      any report.learning(_, shown, pair) returned _ { shown == index and pair == known[index] }
+    }
+}
+
+// Where the prober said that a check arrived from, if that's how it failed.
+spec fn sighted(outcome: Outcome) -> Sighting? {
+  :seen_as(text) = outcome.verdict else return none
+  written = try addr.parse_endpoint(text)
+  source = Endpoint { address: written.address.unmapped(), port: written.port }
+  Sighting { pair: outcome.check.pair, from: outcome.check.from, source }
+}
+
+spec fn has_learned_all(known: [Pair]) -> Bool {
+  every Prober.next_outcome returned reply {
+    if reply is :ok(some(outcome)) and sighted(outcome) is some(seen) {
+      seen.pair < known.size and not is_news(seen, known)
+    }
+  }
 }
 
 // How many times the prober has said that this check failed.
@@ -122,24 +150,58 @@ spec fn agrees_with_prober(latest: Map<Check, Latest>) -> Bool {
 
 // Returns when no check is left to send or to wait for.
 pub fn run(session: Session, ranked: [Pair], plan: Plan) -> Checklist {
+  proved require ranked.strictly_sorted(belongs_before) and ranked.all_distinct(identity)
+  proved require every pair in ranked {
+    is_well_formed(pair, plan.controlling) and pair.learned_from is none
+  }
+
   // Every check goes between the two addresses of the pair that it names, in the direction it
   // names.
-  claim before Prober.send(_, check, from, to) { is_route_of(check, ranked, from, to) }
+  claim before Prober.send(_, check, from, to) {
+    (ranked.get(check.pair) is some(pair) and is_route_of(check, pair, from, to))
+      or any report.learning(_, index, pair) returned _ {
+        index == check.pair and is_route_of(check, pair, from, to)
+      }
+  }
+
+  // A pair is only learned from a check on one of the ranking's that has just been reported as
+  // arriving from its address, and no such check is ignored.
+  claim before report.learning(_, _, pair) {
+    plan.learns
+      and is_well_formed(pair, plan.controlling)
+      and last Prober.next_outcome returned :ok(some(outcome))
+      and sighted(outcome) is some(seen)
+      and ranked.get(seen.pair) is some(teacher)
+      and joins(pair, seen, teacher)
+  }
+
+  claim if succeeds and plan.learns { has_learned_all(result.pairs) }
+
+  // It takes the next unused number, and no pair is listed twice.
+  claim before report.learning(_, index, pair) {
+    index == ranked.size + report.learning.calls.size
+      and (every other in ranked { identity(other) != identity(pair) })
+      and every report.learning(_, _, other) returned _ { identity(other) != identity(pair) }
+  }
+
+  claim if succeeds { is_every_pair(result.pairs, ranked) }
 
   // The prober's outcomes are held to a list of checks that have all really been sent.
   claim before Prober.next_outcome(_, in_flight, _) {
-    every check in in_flight { was_sent(check, ranked) }
+    every check in in_flight {
+      any Prober.send(_, sent, _, _) returned :ok { sent == check }
+    }
   }
 
   // A pair is only nominated after the prober has reported success in both directions.
   claim before report.nomination(_, shown, pair) {
-    shown == ranked and was_reported_both_ways(pair) and is_connected(ranked, pair)
+    is_every_pair(shown, ranked) and was_reported_both_ways(pair) and is_connected(shown, pair)
   }
 
   claim if succeeds {
     every component: Component {
       if result.nominee(component) is some(pair) {
-        was_reported_both_ways(pair) and is_connected(ranked, pair)
+        was_reported_both_ways(pair) and is_connected(result.pairs, pair)
       }
     }
   }
@@ -147,15 +209,16 @@ pub fn run(session: Session, ranked: [Pair], plan: Plan) -> Checklist {
   // A pair is only passed over, for a lower one or for none, if every attempt in one direction
   // failed.
   claim if succeeds {
-    every index, pair in ranked {
-      (result.nominee(pair.local.component) is some(nominee) and nominee <= index)
+    every index, pair in result.pairs {
+      (result.nominee(pair.local.component) is some(nominee)
+          and (nominee == index or belongs_before(result.pairs[nominee], pair)))
         or is_blocked(index, plan.attempts)
     }
   }
 
   // The timeline announces just the nominations that are returned.
   claim if succeeds {
-    every index, pair in ranked {
+    every index, pair in result.pairs {
       (result.nominee(pair.local.component) == index) == was_announced(index)
     }
   }
@@ -164,20 +227,23 @@ pub fn run(session: Session, ranked: [Pair], plan: Plan) -> Checklist {
   claim before Prober.send { has_shown_each_start() }
   claim if succeeds { has_shown_each_start() and has_shown_each_outcome() }
   claim before report.start(_, shown, check, _) {
-    shown == ranked and last Prober.send(_, sent, _, _) returned :ok and sent == check
+    is_every_pair(shown, ranked) and last Prober.send(_, sent, _, _) returned :ok and sent == check
   }
 
-  // The summary has each check's last outcome, and that attempt's number in the timeline. It comes
-  // last, so a run that stops with an error has none.
-  claim before report.summary(shown, latest) { shown == ranked and agrees_with_prober(latest) }
+  // The summary has every pair, best first, with each check's last outcome, and that attempt's
+  // number in the timeline. It comes last, so a run that stops with an error has none.
+  claim before report.summary(shown, order, latest) {
+    is_every_pair(shown, ranked) and is_best_first(order, shown) and agrees_with_prober(latest)
+  }
+
   claim before report.start(_, _, check, attempt) { attempt == reports_of(check).size + 1 }
   claim before report.outcome { not report.summary called }
   claim report.summary.calls.size == if succeeds and plan.summarizes { 1 } else { 0 }
 
   // No component has a second nomination.
-  claim before report.nomination(_, _, pair) {
+  claim before report.nomination(_, shown, pair) {
     every report.nomination(_, _, earlier) returned _ {
-      ranked[earlier].local.component != ranked[pair].local.component
+      shown[earlier].local.component != shown[pair].local.component
     }
   }
 
@@ -189,7 +255,7 @@ pub fn run(session: Session, ranked: [Pair], plan: Plan) -> Checklist {
       }
   }
 
-  var checks = Checklist(ranked, plan.attempts, false)
+  var checks = Checklist(ranked, plan.attempts, plan.learns)
   var pace = Pacer(plan.interval)
   var latest = Map<Check, Latest>()
   began = Clock.monotonic()
@@ -197,16 +263,25 @@ pub fn run(session: Session, ranked: [Pair], plan: Plan) -> Checklist {
   loop {
     invariant every check: Check { checks.has_succeeded(check) == was_reported(check) }
 
-    invariant checks.max_attempts == plan.attempts
+    invariant checks.max_attempts == plan.attempts and checks.is_learning == plan.learns
     invariant every check: Check { checks.failures(check) == reported_failures(check) }
 
     invariant every check: Check {
-      if checks.is_in_flight(check) or checks.has_succeeded(check) { was_sent(check, ranked) }
+      if checks.is_in_flight(check) or checks.has_succeeded(check) {
+        was_sent(check, checks.pairs[check.pair])
+      }
     }
 
-    invariant checks.pairs == ranked
+    invariant is_every_pair(checks.pairs, ranked)
+    invariant checks.pairs.size == ranked.size + report.learning.calls.size
+    invariant every index, pair in checks.pairs {
+      is_well_formed(pair, plan.controlling)
+        and (pair.learned_from is none) == (index < ranked.size)
+    }
+
+    invariant if plan.learns { has_learned_all(checks.pairs) }
     invariant every report.nomination(_, _, pair) returned _ {
-      pair < ranked.size and checks.nominee(ranked[pair].component()) == pair
+      pair < checks.pairs.size and checks.nominee(checks.pairs[pair].component()) == pair
     }
 
     invariant every component: Component {
@@ -225,7 +300,10 @@ pub fn run(session: Session, ranked: [Pair], plan: Plan) -> Checklist {
     in_flight = checks.in_flight()
     if next is none and in_flight.is_empty() {
       proof checklist.ends_with_the_best(checks)
-      if plan.summarizes { Console.print(report.summary(ranked, latest)) }
+      if plan.summarizes {
+        Console.print(report.summary(checks.pairs, checks.order, latest))
+      }
+
       return checks
     }
 
@@ -233,20 +311,35 @@ pub fn run(session: Session, ranked: [Pair], plan: Plan) -> Checklist {
     wait = if next is none { idle_wait } else { pace.delay(Clock.monotonic()) }
     if receive(session, in_flight, wait) is some(outcome) {
       elapsed = Clock.monotonic() - began
-      show(plan, report.outcome(elapsed, ranked, outcome))
+      show(plan, report.outcome(elapsed, checks.pairs, outcome))
       attempt = checks.attempts(outcome.check)
       latest[outcome.check] = Latest { verdict: outcome.verdict, attempt }
+      if plan.learns
+          and sighting(outcome) is some(seen)
+          and pairs.learn(checks.pairs, seen, plan.controlling) is some(pair) {
+        index = checks.add(pair)
+        show(plan, report.learning(elapsed, index, pair))
+      }
+
       if checks.record(outcome.check, outcome.verdict is :succeeded) is some(index) {
-        show(plan, report.nomination(elapsed, ranked, index))
+        show(plan, report.nomination(elapsed, checks.pairs, index))
       }
     } else if next is some(check) and pace.is_ready(Clock.monotonic()) {
-      send(session, check, ranked[check.pair])
+      send(session, check, checks.pairs[check.pair])
       sent = Clock.monotonic()
       pace.count_start(sent)
       attempt = checks.start(check)
-      show(plan, report.start(sent - began, ranked, check, attempt))
+      show(plan, report.start(sent - began, checks.pairs, check, attempt))
     }
   }
+}
+
+fn sighting(outcome: Outcome) -> Sighting? {
+  claim if succeeds { result == sighted(outcome) }
+
+  :seen_as(text) = outcome.verdict else return none
+  source = candidates.read_address(text) else fail no_reply()
+  Sighting { pair: outcome.check.pair, from: outcome.check.from, source }
 }
 
 fn show(plan: Plan, line: Str) {

@@ -11,7 +11,7 @@ with Prober = FakeProber {}, Stdout, Console = FakeStdout.new()
 
 fn run_on(ranked: [Pair], interval: Interval, attempts: Attempts) -> Checklist {
   session = Session.open(grants.any_host(), [], 1s, none)
-  run(session, ranked, Plan { interval, attempts })
+  run(session, ranked, Plan { controlling: :local, interval, attempts })
 }
 
 // Two components, with four pairs in the first and two in the second.
