@@ -210,3 +210,244 @@ test "an address that can't be read is the prober's error" {
   expect run_command("check lab --controlling local --learn", symmetric) == 3
   expect Log.lines == ["nominator: the prober gave no usable reply"]
 }
+
+// A network like loopback, where only bases can be reached, and every check arrives from its own.
+fn loopback(text: Str) -> List<Link> {
+  listed = candidates.parse(text)
+  var links = List<Link>()
+  for sender in listed {
+    for receiver in listed.filter(other => other.side != sender.side) {
+      (base, to) = ("{sender.base}", "{receiver.base}")
+      links.push(Link { from: base, to })
+      if sender.address != sender.base {
+        links.push(Link { from: "{sender.address}", to, verdict: :seen_as(base) })
+      }
+    }
+  }
+
+  links
+}
+
+test "a summary gives the last attempt of a pair that never works" {
+  text = """
+    local 1 host 127.0.0.1:21000 2130706431
+    remote 1 srflx 127.0.0.1:21002 1694498815 127.0.0.1:21001
+    """
+  expected = """
+    Pairs
+    #1  component 1, priority 7277816997797167103, host 127.0.0.1:21000 <-> srflx 127.0.0.1:21002
+      --> failed: no answer (attempt 2)
+      <-- failed: it arrived from 127.0.0.1:21001 (attempt 2)
+
+    Result
+    component 1: no pair succeeded in both directions
+
+    """
+  Prober.links = loopback(text)
+  options = "--controlling local --attempts 2 --summary"
+  expect run_command("check lab --interval 100ms {options}", text) == 1
+  expect Stdout.out.utf8() == expected
+}
+
+test "a learned pair that ranks first ends the retries of the pair that taught it" {
+  text = """
+    local 1 host 127.0.0.1:21010 2130706431
+    remote 1 srflx 127.0.0.1:21012 1694498815 127.0.0.1:21011
+    """
+  expected = """
+    Pairs
+    #2  component 1, priority 7998392938176446463, host 127.0.0.1:21010 <-> prflx 127.0.0.1:21011, learned from #1
+      --> succeeded (attempt 1)
+      <-- succeeded (attempt 1)
+    #1  component 1, priority 7277816997797167103, host 127.0.0.1:21010 <-> srflx 127.0.0.1:21012
+      --> failed: no answer (attempt 1)
+      <-- failed: it arrived from 127.0.0.1:21011 (attempt 1)
+
+    Result
+    component 1: nominated #2, host 127.0.0.1:21010 <-> prflx 127.0.0.1:21011
+
+    """
+  Prober.links = loopback(text)
+  options = "--controlling local --attempts 3 --learn --summary"
+  expect run_command("check lab --interval 100ms {options}", text) == 0
+  expect Stdout.out.utf8() == expected
+}
+
+test "a learned pair is nominated in place of the relay" {
+  text = """
+    local 1 host 127.0.0.1:21020 2130706431
+    remote 1 srflx 127.0.0.1:21022 1694498815 127.0.0.1:21021
+    remote 1 relay 127.0.0.1:21023 16777215
+    """
+  expected = """
+    Pairs
+    #3  component 1, priority 7998392938176446462, host 127.0.0.1:21020 <-> prflx 127.0.0.1:21021, learned from #1
+      --> succeeded (attempt 1)
+      <-- succeeded (attempt 1)
+    #1  component 1, priority 7277816997797167102, host 127.0.0.1:21020 <-> srflx 127.0.0.1:21022
+      --> failed: no answer (attempt 1)
+      <-- failed: it arrived from 127.0.0.1:21021 (attempt 1)
+    #2  component 1, priority 72057594004373502, host 127.0.0.1:21020 <-> relay 127.0.0.1:21023
+      --> not tried
+      <-- not tried
+
+    Result
+    component 1: nominated #3, host 127.0.0.1:21020 <-> prflx 127.0.0.1:21021
+
+    """
+  Prober.links = loopback(text)
+  options = "--controlling remote --attempts 1 --learn --summary"
+  expect run_command("check lab --interval 100ms {options}", text) == 0
+  expect Stdout.out.utf8() == expected
+}
+
+test "an address that the file lists isn't learned" {
+  text = """
+    local 1 host 127.0.0.1:21030 2130706431
+    remote 1 srflx 127.0.0.1:21032 2130706431 127.0.0.1:21031
+    remote 1 host 127.0.0.1:21031 1694498815
+    """
+  expected = """
+    Pairs
+    #1  component 1, priority 9151314442783293438, host 127.0.0.1:21030 <-> srflx 127.0.0.1:21032
+      --> failed: no answer (attempt 1)
+      <-- failed: it arrived from 127.0.0.1:21031 (attempt 1)
+    #2  component 1, priority 7277816997797167103, host 127.0.0.1:21030 <-> host 127.0.0.1:21031
+      --> succeeded (attempt 1)
+      <-- succeeded (attempt 1)
+
+    Result
+    component 1: nominated #2, host 127.0.0.1:21030 <-> host 127.0.0.1:21031
+
+    """
+  Prober.links = loopback(text)
+  options = "--controlling local --attempts 1 --learn --summary"
+  expect run_command("check lab --interval 100ms {options}", text) == 0
+  expect Stdout.out.utf8() == expected
+}
+
+test "a learned pair below one that works isn't tried" {
+  text = """
+    local 1 host 127.0.0.1:21040 2130706431
+    remote 1 srflx 127.0.0.1:21042 2130706431 127.0.0.1:21041
+    remote 1 host 127.0.0.1:21043 2000000000
+    """
+  expected = """
+    Pairs
+    #1  component 1, priority 9151314442783293438, host 127.0.0.1:21040 <-> srflx 127.0.0.1:21042
+      --> failed: no answer (attempt 1)
+      <-- failed: it arrived from 127.0.0.1:21041 (attempt 1)
+    #2  component 1, priority 8589934596261412863, host 127.0.0.1:21040 <-> host 127.0.0.1:21043
+      --> succeeded (attempt 1)
+      <-- succeeded (attempt 1)
+    #3  component 1, priority 7998392938176446463, host 127.0.0.1:21040 <-> prflx 127.0.0.1:21041, learned from #1
+      --> not tried
+      <-- not tried
+
+    Result
+    component 1: nominated #2, host 127.0.0.1:21040 <-> host 127.0.0.1:21043
+
+    """
+  Prober.links = loopback(text)
+  options = "--controlling local --attempts 1 --learn --summary"
+  expect run_command("check lab --interval 100ms {options}", text) == 0
+  expect Stdout.out.utf8() == expected
+}
+
+test "an address that's seen again keeps its priority, and is paired with each receiver once" {
+  text = """
+    local 1 host 127.0.0.1:21051 2130706431 127.0.0.1:21050
+    local 1 host 127.0.0.1:21052 2130706175 127.0.0.1:21050
+    remote 1 host 127.0.0.1:21053 2130706431
+    remote 1 host 127.0.0.1:21054 2130705919
+    """
+  expected = """
+    Pairs
+    #1  component 1, priority 9151314442783293438, host 127.0.0.1:21051 <-> host 127.0.0.1:21053
+      --> failed: it arrived from 127.0.0.1:21050 (attempt 1)
+      <-- failed: no answer (attempt 1)
+    #2  component 1, priority 9151313343271665663, host 127.0.0.1:21052 <-> host 127.0.0.1:21053
+      --> failed: it arrived from 127.0.0.1:21050 (attempt 1)
+      <-- failed: no answer (attempt 1)
+    #3  component 1, priority 9151312243760037886, host 127.0.0.1:21051 <-> host 127.0.0.1:21054
+      --> failed: it arrived from 127.0.0.1:21050 (attempt 1)
+      <-- failed: no answer (attempt 1)
+    #4  component 1, priority 9151312243760037374, host 127.0.0.1:21052 <-> host 127.0.0.1:21054
+      --> failed: it arrived from 127.0.0.1:21050 (attempt 1)
+      <-- failed: no answer (attempt 1)
+    #5  component 1, priority 7998392938176446463, prflx 127.0.0.1:21050 <-> host 127.0.0.1:21053, learned from #1
+      --> succeeded (attempt 1)
+      <-- succeeded (attempt 1)
+    #6  component 1, priority 7998392938176445439, prflx 127.0.0.1:21050 <-> host 127.0.0.1:21054, learned from #3
+      --> not tried
+      <-- not tried
+
+    Result
+    component 1: nominated #5, prflx 127.0.0.1:21050 <-> host 127.0.0.1:21053
+
+    """
+  Prober.links = loopback(text)
+  options = "--controlling remote --attempts 1 --learn --summary"
+  expect run_command("check lab --interval 100ms {options}", text) == 0
+  expect Stdout.out.utf8() == expected
+}
+
+test "a learned pair that ties goes by the usual tiebreak" {
+  text = """
+    local 1 host 127.0.0.1:21060 2130706431
+    remote 1 srflx 127.0.0.1:21063 2130706431 127.0.0.1:21061
+    remote 1 prflx 127.0.0.1:21062 1862270975
+    """
+  expected = """
+    Pairs
+    #1  component 1, priority 9151314442783293438, host 127.0.0.1:21060 <-> srflx 127.0.0.1:21063
+      --> failed: no answer (attempt 1)
+      <-- failed: it arrived from 127.0.0.1:21061 (attempt 1)
+    #3  component 1, priority 7998392938176446463, host 127.0.0.1:21060 <-> prflx 127.0.0.1:21061, learned from #1
+      --> succeeded (attempt 1)
+      <-- succeeded (attempt 1)
+    #2  component 1, priority 7998392938176446463, host 127.0.0.1:21060 <-> prflx 127.0.0.1:21062
+      --> not tried
+      <-- not tried
+
+    Result
+    component 1: nominated #3, host 127.0.0.1:21060 <-> prflx 127.0.0.1:21061
+
+    """
+  Prober.links = loopback(text)
+  options = "--controlling local --attempts 1 --learn --summary"
+  expect run_command("check lab --interval 100ms {options}", text) == 0
+  expect Stdout.out.utf8() == expected
+}
+
+test "each component learns for itself, and the summary ranks them together" {
+  text = """
+    local 1 srflx 127.0.0.1:21071 1694498815 127.0.0.1:21070
+    remote 1 srflx 127.0.0.1:21073 1694498815 127.0.0.1:21072
+    local 2 srflx 127.0.0.1:21075 1694498814 127.0.0.1:21074
+    remote 2 host 127.0.0.1:21076 2130706430
+    local 3 host 127.0.0.1:21077 2130706429
+    """
+  expected = """
+    Pairs
+    #3  component 2, priority 7998392933881479164, prflx 127.0.0.1:21074 <-> host 127.0.0.1:21076, learned from #2
+      --> succeeded (attempt 1)
+      <-- succeeded (attempt 1)
+    #1  component 1, priority 7277816996924751870, srflx 127.0.0.1:21071 <-> srflx 127.0.0.1:21073
+      --> failed: no answer (attempt 1)
+      <-- failed: no answer (attempt 1)
+    #2  component 2, priority 7277816993502199804, srflx 127.0.0.1:21075 <-> host 127.0.0.1:21076
+      --> failed: it arrived from 127.0.0.1:21074 (attempt 1)
+      <-- not tried
+
+    Result
+    component 1: no pair succeeded in both directions
+    component 2: nominated #3, prflx 127.0.0.1:21074 <-> host 127.0.0.1:21076
+    component 3: no compatible pair
+
+    """
+  Prober.links = loopback(text)
+  options = "--controlling local --attempts 1 --learn --summary"
+  expect run_command("check lab --interval 100ms {options}", text) == 1
+  expect Stdout.out.utf8() == expected
+}
