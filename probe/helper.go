@@ -4,6 +4,7 @@ import (
 	"errors"
 	"fmt"
 	"net"
+	"net/netip"
 	"net/rpc"
 	"net/rpc/jsonrpc"
 	"slices"
@@ -23,7 +24,8 @@ type Sender interface {
 // A Helper lends a Peer to a command on another machine, over TCP. That connection is apart from
 // the path under test, so a check can be sent in one direction while the other is blocked.
 //
-// It doesn't know who is calling, so it only sends from its own candidates to the other side's.
+// It doesn't know who is calling, so it only sends from its own candidates to the other side's. It
+// takes no caller's word for a learned one, and has to have seen that address for itself.
 type Helper struct {
 	Peer       *Peer
 	Own, Other []Candidate
@@ -43,8 +45,9 @@ func (h Helper) Serve(connection net.Conn) {
 
 // A service answers the calls on one connection.
 type service struct {
-	helper Helper
-	awaits sync.Map // From a request's number to its Await.
+	helper  Helper
+	awaits  sync.Map // From a request's number to its Await.
+	learned sync.Map // Its keys are the Candidates that this run's own checks have arrived from.
 }
 
 type Request struct {
@@ -55,15 +58,36 @@ type Request struct {
 
 func (s *service) Send(request Request, _ *struct{}) error {
 	route := request.Route
-	isTarget := func(candidate Candidate) bool { return candidate.Address == route.To }
-	if !slices.Contains(s.helper.Own, route.From) || !slices.ContainsFunc(s.helper.Other, isTarget) {
+	if !s.maySendFrom(route.From) || !s.maySendTo(route.To) {
 		return fmt.Errorf("its file doesn't have the pair of %v and %v", route.To, route.From.Address)
 	}
 	await, err := s.helper.Peer.Send(route, request.Timeout)
 	if err == nil {
-		s.awaits.Store(request.Number, await)
+		s.awaits.Store(request.Number, s.learning(route.From.Base, await))
 	}
 	return err
+}
+
+func (s *service) maySendFrom(from Candidate) bool {
+	_, isLearned := s.learned.Load(from)
+	return isLearned || slices.Contains(s.helper.Own, from)
+}
+
+func (s *service) maySendTo(to netip.AddrPort) bool {
+	isTarget := func(candidate Candidate) bool { return candidate.Address == to }
+	return slices.ContainsFunc(s.helper.Other, isTarget) || s.helper.Peer.hasHeardFrom(to)
+}
+
+// learning returns an Await that also notes where the check from this base arrived from.
+func (s *service) learning(base netip.AddrPort, await Await) Await {
+	return func() (Result, error) {
+		result, err := await()
+		if result.Verdict == SeenAs {
+			// The Peer printed this address, so it's well formed.
+			s.learned.Store(Candidate{plain(netip.MustParseAddrPort(result.Detail)), base}, true)
+		}
+		return result, err
+	}
 }
 
 func (s *service) Await(number int, result *Result) (err error) {

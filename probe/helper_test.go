@@ -2,6 +2,7 @@ package probe
 
 import (
 	"net"
+	"net/netip"
 	"strings"
 	"sync"
 	"testing"
@@ -77,6 +78,74 @@ func TestAHelperOnlySendsOnItsOwnPairs(t *testing.T) {
 		_, err := client.Send(route, brief)
 		expectError(t, err, "doesn't have the pair")
 	}
+}
+
+func TestAHelperSendsToAnAddressOnlyOnceACheckHasComeFromIt(t *testing.T) {
+	remote, there := listen(t, "remote", "local")
+	nat, natAddress := openSocket(t)
+	other, _ := openSocket(t)
+	listener := listenTCP(t)
+	go serve(Helper{remote, []Candidate{there}, nil}, listener)
+	client := dial(t, listener, patient)
+
+	// None of these is a check for the helper's side. The other socket's answer shows they were read.
+	for _, packet := range [][]byte{[]byte("noise"), encodeRequest(sampleID, "local"), encodeAnswer(sampleID, natAddress)} {
+		nat.WriteToUDPAddrPort(packet, there.Address)
+	}
+	other.WriteToUDPAddrPort(encodeRequest(sampleID, "remote"), there.Address)
+	nextMessage(t, other)
+	_, err := client.Send(Route{there, natAddress}, brief)
+	expectError(t, err, "doesn't have the pair")
+
+	nat.WriteToUDPAddrPort(encodeRequest(sampleID, "remote"), there.Address)
+	nextMessage(t, nat)
+	await := send(t, client, Route{there, natAddress}, patient)
+	nat.WriteToUDPAddrPort(encodeAnswer(nextMessage(t, nat).id, there.Address), there.Address)
+	expectResult(t, await, Result{Verdict: Succeeded})
+}
+
+func TestAHelperSendsAsAnAddressOnlyOnceItsCheckHasArrivedFromIt(t *testing.T) {
+	remote, there := listen(t, "remote", "local")
+	target, targetAddress := openSocket(t)
+	listener := listenTCP(t)
+	go serve(Helper{remote, []Candidate{there}, []Candidate{{targetAddress, targetAddress}}}, listener)
+	learned := Candidate{netip.MustParseAddrPort("203.0.113.7:61000"), there.Base}
+
+	// Each run learns for itself, in whichever way the address is written.
+	for _, written := range []string{"203.0.113.7:61000", "[::ffff:203.0.113.7]:61000"} {
+		client := dial(t, listener, patient)
+		_, err := client.Send(Route{learned, targetAddress}, brief)
+		expectError(t, err, "doesn't have the pair")
+
+		await := send(t, client, Route{there, targetAddress}, patient)
+		target.WriteToUDPAddrPort(encodeAnswer(nextMessage(t, target).id, netip.MustParseAddrPort(written)), there.Address)
+		expectResult(t, await, Result{SeenAs, written})
+
+		await = send(t, client, Route{learned, targetAddress}, patient)
+		target.WriteToUDPAddrPort(encodeAnswer(nextMessage(t, target).id, learned.Address), there.Address)
+		expectResult(t, await, Result{Verdict: Succeeded})
+	}
+}
+
+func TestRunsLearnThroughOneHelperAtTheSameTime(t *testing.T) {
+	remote, there := listen(t, "remote", "local")
+	listed := Candidate{netip.MustParseAddrPort("203.0.113.7:61000"), there.Base}
+	listener := listenTCP(t)
+	go serve(Helper{remote, []Candidate{listed}, nil}, listener)
+
+	var runs sync.WaitGroup
+	for range 8 {
+		local, here := listen(t, "local", "remote")
+		client := dial(t, listener, patient)
+		runs.Add(1)
+		go func() {
+			defer runs.Done()
+			expectResult(t, send(t, local, Route{here, there.Address}, patient), Result{Verdict: Succeeded})
+			expectResult(t, send(t, client, Route{listed, here.Address}, patient), Result{SeenAs, there.Base.String()})
+			expectResult(t, send(t, client, Route{there, here.Address}, patient), Result{Verdict: Succeeded})
+		}()
+	}
+	runs.Wait()
 }
 
 func TestALostHelperIsAnErrorAndNotAResult(t *testing.T) {

@@ -49,6 +49,7 @@ type Peer struct {
 	sockets    map[netip.AddrPort]*net.UDPConn
 	bindErrors map[netip.AddrPort]error // Has each base that has no socket.
 	pending    map[transactionID]pendingCheck
+	heardFrom  map[netip.AddrPort]bool // Has each address from which a check has arrived.
 }
 
 type pendingCheck struct {
@@ -68,6 +69,7 @@ func Listen(name, otherName string, candidates []Candidate) *Peer {
 		sockets:    map[netip.AddrPort]*net.UDPConn{},
 		bindErrors: map[netip.AddrPort]error{},
 		pending:    map[transactionID]pendingCheck{},
+		heardFrom:  map[netip.AddrPort]bool{},
 	}
 	for _, candidate := range candidates {
 		peer.bindErrors[candidate.Base] = net.ErrClosed
@@ -137,6 +139,17 @@ func (p *Peer) Close() error {
 	return errors.Join(errs...)
 }
 
+func (p *Peer) hasHeardFrom(address netip.AddrPort) bool {
+	p.mutex.Lock()
+	defer p.mutex.Unlock()
+	return p.heardFrom[address]
+}
+
+// plain returns an address as a learned candidate has it, with no zone and no IPv4 mapping.
+func plain(address netip.AddrPort) netip.AddrPort {
+	return netip.AddrPortFrom(address.Addr().Unmap().WithZone(""), address.Port())
+}
+
 // finish gives a check its result, unless it already has one.
 func (p *Peer) finish(id transactionID, result Result) {
 	p.mutex.Lock()
@@ -162,6 +175,11 @@ func (p *Peer) receive(base netip.AddrPort, socket *net.UDPConn) {
 		switch {
 		case !isSTUN:
 		case received.kind == bindingRequest && received.username == p.name:
+			// This comes first, since the answer may lead straight to a check to that address.
+			p.mutex.Lock()
+			p.heardFrom[plain(sender)] = true
+			p.mutex.Unlock()
+
 			// If the answer can't be sent, the check rightly gets none.
 			_, _ = socket.WriteToUDPAddrPort(encodeAnswer(received.id, sender), sender)
 		case received.kind == bindingSuccess && received.mapped.IsValid():

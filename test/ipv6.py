@@ -4,6 +4,7 @@ import os
 import re
 import sys
 
+from symmetric import test_either_side_is_learned
 from verdicts import PORT, check, open_socket, test_only_the_sound_path_is_nominated
 
 
@@ -33,3 +34,4 @@ except OSError as error:
 for has_helper in [False, True]:
     test_the_better_ip_version_wins(has_helper)
     test_only_the_sound_path_is_nominated("::1", has_helper)
+    test_either_side_is_learned("::1", has_helper)

@@ -1,0 +1,63 @@
+#!/usr/bin/env python3
+"""Puts one side behind a make-believe symmetric NAT, where only a learned pair connects directly."""
+import select
+import subprocess
+import threading
+
+from verdicts import ARROW, OTHER, PORT, PROGRAM, helper_options, open_socket, take_over, written
+
+
+class Nat:
+    """Sends the hidden side's datagrams from `mapped`, and drops whatever comes to `listed`."""
+
+    def __init__(self, host, bases, hidden):
+        self.listed, self.mapped, self.public = (open_socket(host) for _ in range(3))
+        self.routes = {self.public: (self.mapped, bases[OTHER[hidden]]), self.mapped: (self.public, bases[hidden])}
+        threading.Thread(target=self.forward, daemon=True).start()
+
+    def forward(self):
+        while True:
+            for ready in select.select(self.routes, [], [])[0]:
+                sender, target = self.routes[ready]
+                sender.sendto(ready.recv(1500), target)
+
+
+def test_the_learned_pair_is_nominated(host, hidden, has_helper):
+    bases = {"local": (host, PORT + 1), "remote": (host, PORT + 2)}
+    for base in bases.values():
+        take_over(*base).close()
+    nat = Nat(host, bases, hidden)
+    listed, mapped, public = (written(udp.getsockname()) for udp in [nat.listed, nat.mapped, nat.public])
+    with open("lab", "w") as file:
+        file.write(f"{hidden} 1 srflx {listed} 1694498815 {written(bases[hidden])}\n")
+        file.write(f"{OTHER[hidden]} 1 host {public} 2130706431 {written(bases[OTHER[hidden]])}\n")
+
+    with helper_options("lab", host, has_helper) as options:
+        options += ["--controlling", hidden, "--attempts", "1", "--timeout", "2s", "--learn", "--summary"]
+        done = subprocess.run([PROGRAM, "check", "lab", *options], capture_output=True, text=True, timeout=60)
+
+    def ends(candidate):
+        return f"{candidate} <-> host {public}" if hidden == "local" else f"host {public} <-> {candidate}"
+
+    # The learned pair ranks first, so it may work before the other's second direction has its turn.
+    lines = done.stdout.splitlines()
+    assert done.returncode == 0 and len(lines) == 10, done
+    assert lines[:5] == [
+        "Pairs",
+        f"#2  component 1, priority 7998392938176446462, {ends(f'prflx {mapped}')}, learned from #1",
+        "  --> succeeded (attempt 1)",
+        "  <-- succeeded (attempt 1)",
+        f"#1  component 1, priority 7277816997797167102, {ends(f'srflx {listed}')}",
+    ], done.stdout
+    assert f"  {ARROW[hidden]} failed: it arrived from {mapped} (attempt 1)" in lines[5:7], done.stdout
+    assert lines[7:] == ["", "Result", f"component 1: nominated #2, {ends(f'prflx {mapped}')}"], done.stdout
+
+
+def test_either_side_is_learned(host, has_helper):
+    for hidden in OTHER:
+        test_the_learned_pair_is_nominated(host, hidden, has_helper)
+
+
+if __name__ == "__main__":
+    test_either_side_is_learned("127.0.0.1", has_helper=False)
+    test_either_side_is_learned("127.0.0.1", has_helper=True)
