@@ -100,3 +100,130 @@ test "a prober that breaks ends the run, and isn't taken for a failed check" {
   expect run_on(lab(), 20ms, 1) fails ProberError { .. }
   expect Stdout.out.is_empty()
 }
+
+// A check may arrive from the address 10.0.0.1:N or 10.0.0.2:N of its own side. The lab lists some.
+type Port = Int where 1 <= it <= 5
+data Fate { losses: Losses, latency_ms: u8, seen_at: Port? }
+
+// Gives every route between those addresses a fate. With so few, the same one is often learned
+// twice.
+fn network(fates: [Fate]) -> List<Link> {
+  var links = List<Link>()
+  for (near, far) in [("10.0.0.1", "10.0.0.2"), ("10.0.0.2", "10.0.0.1")] {
+    for route in 0..25 {
+      fate = fates[links.size]
+      links.push(Link {
+        from: "{near}:{route / 5 + 1}",
+        to: "{far}:{route % 5 + 1}",
+        losses: fate.losses,
+        latency: Int(fate.latency_ms) * 1ms,
+        verdict: fate.seen_at.map(port => Verdict.seen_as("{near}:{port}")) else :succeeded,
+      })
+    }
+  }
+
+  links
+}
+
+// Six pairs, with priorities among which learned ones can fall anywhere, or tie.
+fn learning_lab() -> List<Pair> {
+  text = """
+    local 1 host 10.0.0.1:1 2130706431
+    local 1 srflx 10.0.0.1:2 1694498815
+    remote 1 host 10.0.0.2:1 2130706175
+    remote 1 prflx 10.0.0.2:2 1862270975
+    remote 1 relay 10.0.0.2:3 16777215
+    """
+  pairs.rank(candidates.parse(text), :local)
+}
+
+test "what's learned and nominated follows from the outcomes, on any network" (
+  fates: [Fate; 50],
+  interval_ms: u8,
+) {
+  Prober.links = network(fates)
+  ranked = learning_lab()
+  interval = Int(interval_ms) * 1ms + 500us
+  session = Session.open(grants.any_host(), [], 1s, none)
+  checks = run(session, ranked, Plan { controlling: :local, interval, attempts: 2, learns: true })
+
+  sent = Prober.sent
+  for i in 1..sent.size { expect sent[i].time - sent[i - 1].time >= interval }
+  expect Prober.coming.is_empty()
+
+  // This is the ticket's rule, on the addresses as text.
+  var routes = ranked.map(pair => ("{pair.local.address}", "{pair.remote.address}"))
+  listed = routes.flat_map(route => [route.0, route.1])
+  var priorities = Map<Text, Int>()
+  for call in Prober.next_outcome.calls {
+    some(:ok(some(outcome))) = call.result else continue
+    :seen_as(source) = outcome.verdict else continue
+    if outcome.check.pair >= ranked.size or listed.has(source) { continue }
+    sender = ranked[outcome.check.pair].candidate(outcome.check.from)
+    _ = priorities.get_or_insert(source, 110 * 16_777_216 + sender.priority % 16_777_216)
+    (here, there) = routes[outcome.check.pair]
+    route = if outcome.check.from is :local { (source, there) } else { (here, source) }
+    routes.push_unique(route)
+  }
+
+  expect checks.pairs.map(pair => ("{pair.local.address}", "{pair.remote.address}")) == routes
+  for candidate in checks.pairs.flat_map(pair => [pair.local, pair.remote]) {
+    if priorities.get("{candidate.address}") is some(priority) {
+      expect candidate.priority == priority
+    }
+  }
+
+  working = List.filled_by(routes.size, index => index).filter(index => {
+    (here, there) = routes[index]
+    Prober.links.count(link => {
+      ((link.from, link.to) == (here, there) or (link.from, link.to) == (there, here))
+        and link.losses < 2
+        and link.verdict is :succeeded
+    }) == 2
+  })
+
+  // These addresses differ only in a digit, so as text they're in the tiebreak's order.
+  best = working.min_by(index => (-i128(checks.pairs[index].priority), routes[index]))
+  expect checks.nominee(1) == best
+  expect Stdout.out.utf8_lossy().count("nominated") == min(working.size, 1)
+}
+
+test "the summary says what the timeline does, of the same checks" (
+  fates: [Fate; 50],
+  learns: Bool,
+) {
+  sim.set_max_delay(0ms)  // Both runs have to see the same times.
+  var outputs = List<Text>(), sends = List<List<Check>>(), nominees = List<Size?>()
+  for summarizes in [false, true] {
+    Prober.links = network(fates)
+    Prober.sent = []
+    Stdout.out = []
+    session = Session.open(grants.any_host(), [], 1s, none)
+    plan = Plan { controlling: :local, interval: 50ms, attempts: 2, learns, summarizes }
+    nominees.push(run(session, learning_lab(), plan).nominee(1))
+    outputs.push(Stdout.out.utf8_lossy())
+    sends.push(Prober.sent.map(sent => sent.check))
+  }
+
+  expect sends[0] == sends[1] and nominees[0] == nominees[1]
+  events = outputs[0].lines().map(line => line.cut_text(" ms  ").1 else panic("expected a time"))
+  lines = outputs[1].lines()
+  expect lines[0] == "Pairs"
+  expect lines.size == 1 + 3 * (6 + events.count(event => event.contains("learned from")))
+
+  for pair in lines[1..].chunks(3) {
+    if pair[0].contains("learned from") { expect events.has(pair[0]) }
+    number = pair[0].cut(' ').0
+    for at, arrow in ["-->", "<--"] {
+      ours = events.filter(event => event.starts_with("{number} ") and event.contains(arrow))
+      fate: Text = if ours.last() is some(last) {
+        attempt = ours[ours.size - 2].cut_last(' ').1 else panic("expected a start")
+        "{last.split_text("  ").last() else panic("expected an outcome")} (attempt {attempt})"
+      } else {
+        "not tried"
+      }
+
+      expect pair[1 + at] == "  {arrow} {fate}"
+    }
+  }
+}
