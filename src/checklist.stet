@@ -168,6 +168,15 @@ pub fn Checklist.next_check(self) -> Check? {
       }
     }
 
+    invariant every other: Check {
+      if @order[..place].has(other.pair) { not @is_due(other) }
+    }
+
+    prove every better in @order[..place] { @is_above(better, pair) }
+    prove every other in 0..@pairs.size {
+      @order[..place].has(other) or other == pair or @is_above(pair, other)
+    }
+
     entry = @entries[pair]
     if entry.works() {
       settled.add(entry.component)
@@ -319,6 +328,12 @@ pub fn Checklist.nominee(self, component: Component) -> Size? {
 }
 
 fn Checklist.best_left(self, component: Component) -> Size? {
+  claim every pair, entry in @entries {
+    if entry.component == component and not entry.is_ruled_out() {
+      result is some(best) and (best == pair or @is_above(best, pair))
+    }
+  }
+
   @order.first_where(
     pair => @entries[pair].component == component and not @entries[pair].is_ruled_out()
   )
@@ -339,7 +354,17 @@ pub proof fn ends_with_the_best(checks: Checklist) {
         and not checks.is_due(Check { pair: best, from: :remote })
       prove not checks.is_in_flight(Check { pair: best, from: :local })
         and not checks.is_in_flight(Check { pair: best, from: :remote })
+      prove not any better, entry in checks.entries {
+        entry.component == known.local.component and entry.works() and checks.is_above(better, best)
+      }
+
       prove checks.entries[best].works()
+      prove every other, entry in checks.entries {
+        not checks.is_in_flight(Check { pair: other, from: :local })
+          and not checks.is_in_flight(Check { pair: other, from: :remote })
+          and not entry.has_check_in_flight()
+      }
+
       prove checks.nominee(known.local.component) == best
     }
   }

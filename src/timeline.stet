@@ -165,7 +165,7 @@ pub fn run(session: Session, ranked: [Pair], plan: Plan) -> Checklist {
   }
 
   // A pair is only learned from a check on one of the ranking's that has just been reported as
-  // arriving from its address, and no such check is ignored.
+  // arriving from its address.
   claim before report.learning(_, _, pair) {
     plan.learns
       and is_well_formed(pair, plan.controlling)
@@ -175,6 +175,16 @@ pub fn run(session: Session, ranked: [Pair], plan: Plan) -> Checklist {
       and joins(pair, seen, teacher)
   }
 
+  // Its candidate is the one that `pairs.learn` promises, given all the pairs so far.
+  claim before pairs.learn(known, seen, _) {
+    is_every_pair(known, ranked)
+      and last Prober.next_outcome returned :ok(some(outcome))
+      and sighted(outcome) == seen
+  }
+
+  claim before report.learning(_, _, pair) { last pairs.learn returned taught and taught == pair }
+
+  // No check that has something to teach is ignored.
   claim if succeeds and plan.learns { has_learned_all(result.pairs) }
 
   // It takes the next unused number, and no pair is listed twice.
@@ -289,6 +299,11 @@ pub fn run(session: Session, ranked: [Pair], plan: Plan) -> Checklist {
     }
 
     invariant has_shown_each_start() and has_shown_each_outcome()
+    invariant every check: Check {
+      reports_of(check).size
+        == checks.failures(check) + if checks.has_succeeded(check) { 1 } else { 0 }
+    }
+
     invariant agrees_with_prober(latest)
 
     invariant pace.interval() == plan.interval
