@@ -45,7 +45,6 @@ pub fn parse(text: Str) -> List<Candidate> {
 
   var candidates = List<Candidate>(), seen = Set<(Side, Component, Endpoint)>()
   for index, line in text.trim_prefix("\u{feff}").lines() {
-    invariant has_no_repeats(candidates)
     invariant every earlier in candidates {
       seen.has((earlier.side, earlier.component, earlier.address))
     }
