@@ -135,6 +135,10 @@ spec fn reports_of(check: Check) -> [CallOf<Prober.next_outcome>] {
   )
 }
 
+spec fn times_sent(check: Check) -> Int {
+  Prober.send.calls.count(call => call.args.check == check)
+}
+
 spec fn agrees_with_prober(latest: Map<Check, Latest>) -> Bool {
   every check: Check {
     reports = reports_of(check)
@@ -250,6 +254,16 @@ pub fn run(session: Session, ranked: [Pair], plan: Plan) -> Checklist {
   claim before report.outcome { not report.summary called }
   claim report.summary.calls.size == if succeeds and plan.summarizes { 1 } else { 0 }
 
+  // When pairs are being learned, a nomination waits for the outcome of every check in its
+  // component.
+  claim before report.nomination(_, shown, pair) {
+    every check: Check {
+      if plan.learns and shown.get(check.pair)?.local.component == shown[pair].local.component {
+        times_sent(check) == reports_of(check).size
+      }
+    }
+  }
+
   // No component has a second nomination.
   claim before report.nomination(_, shown, pair) {
     every report.nomination(_, _, earlier) returned _ {
@@ -302,6 +316,10 @@ pub fn run(session: Session, ranked: [Pair], plan: Plan) -> Checklist {
     invariant every check: Check {
       reports_of(check).size
         == checks.failures(check) + if checks.has_succeeded(check) { 1 } else { 0 }
+    }
+
+    invariant every check: Check {
+      times_sent(check) == reports_of(check).size + if checks.is_in_flight(check) { 1 } else { 0 }
     }
 
     invariant agrees_with_prober(latest)
