@@ -49,6 +49,8 @@ component 1: nominated #2, host 127.0.0.1:5000 <-> host 127.0.0.1:6000
 | `--timeout TIME` | 500ms | How long a check waits for its answer |
 | `--attempts N` | 3 | How many checks to try in each direction of a pair |
 | `--helper ADDRESS` | none | The IP address and port of a helper, as below |
+| `--learn` | off | Also try the addresses that checks turn out to arrive from |
+| `--summary` | off | Print what became of each pair, in place of the Ranking and the Timeline |
 
 It exits with 0 if every component has a nominated pair, 1 if not, 2 for a bad file or option, and 3
 if the prober reports an error or the helper is lost. It exits with 101 if it crashes, as when the
@@ -56,12 +58,44 @@ prober's process is killed, or if it can't write its output.
 
 Link-local IPv6 pairs always fail, and so do pairs that need TURN, even if the peers could use them.
 
+### Learning addresses, and summing up
+
+Behind a symmetric NAT, a check arrives from an address that the file doesn't have. With `--learn`,
+that address becomes a `prflx` candidate, and forms one new pair with the candidate that the check
+was sent to. The timeline announces the pair under the next unused number, and it's then checked and
+nominated in its place by priority. NOTES.md has the exact rules.
+
+`--summary` lists every pair, best first, with the last outcome in each direction. Each option also
+works without the other.
+
+```sh
+cat > nat.txt <<'END'
+local   1  host   127.0.0.1:5000  2130706431
+remote  1  srflx  127.0.0.1:6001  1694498815  127.0.0.1:6000
+END
+out/nominator check nat.txt --controlling local --learn --summary
+```
+```text
+Pairs
+#2  component 1, priority 7998392938176446463, host 127.0.0.1:5000 <-> prflx 127.0.0.1:6000, learned from #1
+  --> succeeded (attempt 1)
+  <-- succeeded (attempt 1)
+#1  component 1, priority 7277816997797167103, host 127.0.0.1:5000 <-> srflx 127.0.0.1:6001
+  --> failed: no answer (attempt 1)
+  <-- failed: it arrived from 127.0.0.1:6000 (attempt 1)
+
+Result
+component 1: nominated #2, host 127.0.0.1:5000 <-> prflx 127.0.0.1:6000
+```
+
 ### On two machines
 
 Run `check` on the local side's machine, and a helper with the same file on the remote side's. The
 helper sends that side's checks when it's told to, over TCP, so give it an address that works, such
 as one on a management network. Use the same build on both machines. The helper only sends checks to
-the file's candidates, but it has no sign-in, so anyone who can reach it can flood those or tie it up.
+the file's candidates, or to an address from which a check has reached it. It has no sign-in, so
+anyone who can reach it can flood those or tie it up. Someone who can forge a datagram's source can
+add any address to them.
 
 ```sh
 out/nominator serve lab.txt --listen 127.0.0.1:7000                        # until Ctrl-C
@@ -80,16 +114,28 @@ out/nominator check lab.txt --controlling local --helper 127.0.0.1:7000
   that it names.
 - If a run finishes, its timeline has every check that the prober sent, in that order, and no other.
   It also has every outcome that the prober reported.
-- A pair is nominated only after the prober has sent a check from each of its addresses to the
-  other, and has reported success for both.
-- If a run finishes, a pair was only passed over, for a lower one or for none, if the prober reported
-  that all of its `--attempts` in one direction failed.
+- A pair is learned only with `--learn`, and only from a check on one of the file's pairs that the
+  prober has just reported as arriving from its address. It joins that address to the candidate that
+  the check was sent to, takes the next unused number, and is never one that's listed already.
+- A learned candidate has its sender's base and the priority that NOTES.md gives, or keeps those that
+  it first had. Its pair's priority is the formula's. An address that the file lists for that side
+  and component, or that has the wrong IP version, isn't learned. If a run with `--learn` finishes,
+  every other address that such a check arrived from has its pair.
+- Learned or not, a pair is nominated only after the prober has sent a check from each of its
+  addresses to the other, and has reported success for both.
+- If a run finishes, a pair, learned or not, was only passed over, for a lower one or for none, if
+  the prober reported that all of its `--attempts` in one direction failed.
+- With `--learn`, no pair is nominated while a check of its component has no outcome yet.
+- The summary is made from every pair, once and best first, and from the last outcome that the prober
+  reported in each direction, with the attempt's number that the timeline gives it. A run that the
+  prober or the helper stops with an error has none.
 - A run nominates at most one pair for each component, and never changes a nomination. If it
   finishes, each line of the result agrees with the timeline's nominations, and the exit code is 0
   exactly when every component has one.
 
 The proofs begin with the candidates and the options once they've been read. They stop at the calls
-to the Go prober, which they take at its word, and at the functions that word the output.
+to the Go prober, which they take at its word, and at the functions that word the output. With
+`--summary`, what they say of the timeline holds of the one that would have been printed.
 
 ## What's checked as it runs
 
@@ -105,7 +151,10 @@ It's proved that every check that counts as in flight was handed to the prober f
   real machines.
 - That losing the helper never changes a run's answer, and that a helper uses a port that has been
   freed since it started.
-- That an address's text, which is what the prober gets, means the same address to Go.
+- That a helper sends only to the file's candidates, and to addresses from which a check has reached it.
+- That an address's text means the same address to Go as to Stet.
+- That `--summary` changes no check, nomination or exit code, and that a learned pair's line comes
+  right after the outcome that taught it.
 - That a run sends its checks best first, with the sides taking turns, and that it ends.
 - Reading the file and the options, the exit codes for errors, wording and printing the output, and
   that the result has a line for every component.
