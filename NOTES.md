@@ -1,9 +1,7 @@
 # Notes
 
 ## Open questions
-- **Should a run go on if its helper refuses a learned address?** That happens when something other
-  than the helper, such as a STUN server at a candidate's address, answers a check and says where it
-  came from. The run stops with exit code 3, as for any refusal. It could fail just that check.
+None.
 
 ## Rules that must always hold
 1. Every compatible pair of the file's candidates is in the Ranking, once, and no other pair is.
@@ -12,7 +10,8 @@
 3. No two checks start closer together than the pacing interval.
 4. Learned or not, a pair is nominated only after its own checks have succeeded in both directions.
 5. At most one pair is nominated for each component.
-6. Learned or not, a pair that works is never passed over for one that ranks lower.
+6. Learned or not, a pair that works is never passed over for one that ranks lower. In a run that
+   the deadline cuts short, a pair only counts as working if its checks have succeeded both ways.
 7. An outcome counts only for a check that was asked for.
 8. Losing the helper never changes a run's answer. It gives the same one, or stops with an error.
 9. A pair is learned only from a check that the prober reported as arriving from that address, and
@@ -20,6 +19,10 @@
 10. The summary agrees with what the timeline would have shown.
 11. A helper only sends checks to the file's candidates, or to an address from which a check has
     reached it.
+12. No check is begun once the deadline has been reached, and every check that did start has its
+    outcome shown.
+13. A deadline that's never reached changes nothing, and a component is only called out of time if
+    the deadline kept one of its checks from starting.
 
 ## Other rules
 - A candidate's priority is from 1 to 2,147,483,647, which is ICE's range (RFC 8445).
@@ -41,12 +44,22 @@
   starts with no attempts used, and is checked, paced and nominated like any pair in that place.
 - With `--learn`, a component's nomination waits until none of its checks is in flight.
 - `--summary` changes no check, nomination or exit code. A run that stops with an error prints none.
+- A check is begun when it's handed to the prober, and its line has the time at which it had left.
+  So one that's begun just before the deadline may be shown as starting just after it.
+- The timeline's clock starts once the sockets are bound and any helper has replied.
+- The nominations that the deadline brings about come last in the timeline, in the order of their
+  components, even for a component whose own checks had ended sooner.
+- Any check that's still to send makes a component with no nomination "out of time". That includes a
+  retry, a check on a pair that was learned after the deadline, and the other direction of a pair
+  that has already failed one way.
 - A candidate's kind is only shown, and doesn't affect its rank. The prober doesn't speak TURN, so a
   relay's pairs succeed only if the relay forwards plain UDP both ways.
 - A base that can't be bound fails its own checks, with the reason, and the run goes on. That
   includes a link-local IPv6 address, since the file has no way to name an interface.
 - A helper tries its unbound bases again as each run begins, and the run sends nothing until it has.
 - A helper remembers the addresses that checks have reached it from until it's stopped.
+- If a helper refuses a learned address, the run stops with exit code 3. That happens when something
+  else, such as a STUN server at a candidate's address, answers a check and says where it came from.
 - The next check is for the best pair that has one waiting, in the direction with fewer attempts,
   or else from the local side. Each direction is tried to the end even if the other has failed.
 - Once a pair works, no more checks start on the lower pairs of its component. Those in flight are
@@ -57,7 +70,7 @@
 - A file is refused if a side has no candidates, or lists an address twice for one component, or if
   an address is unspecified or multicast, or has port 0. 255.255.255.255 is accepted, though its
   pairs never succeed.
-- The interval and the timeout have to be above zero, and at most 366 days.
+- The interval, the timeout and the deadline have to be above zero, and at most 366 days.
 - The interval is counted from when a check has left, so gaps run a little long, and never short.
 - A check from the local side only fails with "no answer" once the helper has said that it's still
   there. The timeline has the times at which the command heard of things, so a distant helper makes
