@@ -39,6 +39,11 @@ fn Entry.is_ruled_out(self) -> Bool {
     and not @works()
 }
 
+// Whether the pair may yet be nominated. Once the checks are cut short, it has to work already.
+fn Entry.is_left(self, is_cut_short: Bool) -> Bool {
+  if is_cut_short { @works() } else { not @is_ruled_out() }
+}
+
 // The sides take turns. A NAT may let a check in only after one has gone out through it, so one
 // side mustn't use up its attempts before the other has begun.
 fn Entry.next_sender(self) -> Side? {
@@ -74,6 +79,7 @@ pub type Checklist {
   entries: List<Entry>,  // These are apart from the pairs, since every step goes through them all.
   pub readonly max_attempts: Attempts,
   pub readonly is_learning: Bool,
+  pub readonly is_cut_short: Bool = false,  // Whether the waiting checks have been given up.
 }
   claim @entries.size == @pairs.size
     and every pair, entry in @entries { entry.component == @pairs[pair].local.component }
@@ -295,7 +301,23 @@ pub fn Checklist.record(edit self, check: Check, is_success: Bool) -> Size? {
   if was_nominated { none } else { @nominee(component) }
 }
 
-// A component's nominee is its best pair that hasn't been ruled out, once that works both ways.
+// Gives up on the checks that are waiting, and returns the pairs that are nominated because of
+// that, in the order of their components.
+pub fn Checklist.cut_short(edit self) -> List<Size> {
+  components = Set.of(@entries.map(entry => entry.component)).keys().sorted()
+  undecided = components.filter(component => @nominee(component) is none)
+  @is_cut_short = true
+  undecided.filter_map(component => @nominee(component))
+}
+
+// Whether the component was left with no nominee, and with a check that was never sent.
+pub fn Checklist.is_out_of_time(self, component: Component) -> Bool {
+  @is_cut_short
+    and @nominee(component) is none
+    and @entries.any(entry => entry.component == component and entry.next_sender() is not none)
+}
+
+// A component's nominee is its best pair that's left, once that works both ways.
 // When pairs are being learned, it also waits for the checks in flight, which may teach a better
 // one.
 pub fn Checklist.nominee(self, component: Component) -> Size? {
@@ -329,13 +351,13 @@ pub fn Checklist.nominee(self, component: Component) -> Size? {
 
 fn Checklist.best_left(self, component: Component) -> Size? {
   claim every pair, entry in @entries {
-    if entry.component == component and not entry.is_ruled_out() {
+    if entry.component == component and entry.is_left(@is_cut_short) {
       result is some(best) and (best == pair or @is_above(best, pair))
     }
   }
 
   @order.first_where(
-    pair => @entries[pair].component == component and not @entries[pair].is_ruled_out()
+    pair => @entries[pair].component == component and @entries[pair].is_left(@is_cut_short)
   )
 }
 

@@ -123,6 +123,41 @@ test "a pair that works waits for a better one that a lower pair's last check te
   expect checklist.record(remote(2), learned_works) == if learned_works { 2 } else { 0 }
 }
 
+test "cutting short nominates the best pair that works, in each component that's undecided" {
+  var checklist = checklist_of([2, 2, 2, 1, 1, 3], 2)
+  for check in checklist.start_all() {
+    _ = checklist.record(check, check != remote(0) and check != local(3))
+  }
+
+  expect [1, 2, 3].map(component => checklist.nominee(component)) == [none, none, some(5)]
+  expect checklist.cut_short() == [4, 1]
+  expect [1, 2, 3].map(component => checklist.nominee(component)) == [some(4), some(1), some(5)]
+  expect not [1, 2, 3].any(component => checklist.is_out_of_time(component))
+}
+
+test "a component is out of time if it has no nominee, and any check left to send" {
+  (attempts, outcomes, is_out_of_time): (Attempts, List<Bool>, Bool) = each(
+    (1, [], true),
+    (1, [true], true),
+    (1, [false], true),
+    (1, [true, false], false),
+    (1, [true, true], false),
+    (2, [true, false], true),
+    (2, [true, false, false], false),
+  )
+  var checklist = checklist_of([1, 2], attempts)
+  for is_success in outcomes {
+    check = checklist.next_check() else panic("expected a check")
+    _ = checklist.start(check)
+    _ = checklist.record(check, is_success)
+  }
+
+  expect not checklist.is_out_of_time(1)
+  expect checklist.cut_short().is_empty()
+  expect checklist.is_out_of_time(1) == is_out_of_time
+  expect checklist.is_out_of_time(2) and not checklist.is_out_of_time(3)
+}
+
 // A link loses this many checks in each direction before it lets one through.
 type Losses = Int where 0 <= it <= 3
 type OneOrTwo = Int where 1 <= it <= 2
