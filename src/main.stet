@@ -1,5 +1,5 @@
 // nominator check FILE --controlling SIDE [--interval TIME] [--timeout TIME] [--attempts N]
-//   [--helper ADDRESS] [--learn] [--summary]
+//   [--helper ADDRESS] [--learn] [--summary] [--deadline TIME]
 // nominator serve FILE --listen ADDRESS
 //
 // `check` ranks the pairs of the candidates in FILE, checks them, and nominates one for each
@@ -40,6 +40,7 @@ data CheckOptions {
   helper: Endpoint?,          // where `serve` is listening, if the remote side is another machine
   learn: Bool,                // also try the addresses that checks turn out to arrive from
   summary: Bool,              // print each pair's outcomes, and no ranking or timeline
+  deadline: Interval?,        // start no more checks once the timeline reaches this time
 }
 
 data ServeOptions {
@@ -94,7 +95,7 @@ fn check_pairs(file: cli.File, options: CheckOptions) -> u8 {
   }
 
   // The result and the exit code follow the run's own nominations.
-  claim before report.conclusion(shown, component, nominee) {
+  claim before report.conclusion(shown, component, nominee, _) {
     any timeline.run returned run { shown == run.pairs and nominee == run.nominee(component) }
   }
 
@@ -130,6 +131,7 @@ fn check_pairs(file: cli.File, options: CheckOptions) -> u8 {
     attempts: options.attempts,
     learns: options.learn,
     summarizes: options.summary,
+    deadline: options.deadline,
   }
 
   checks = timeline.run(session, ranked, plan)
@@ -137,7 +139,8 @@ fn check_pairs(file: cli.File, options: CheckOptions) -> u8 {
   Console.print("\nResult")
   components = Set.of(listed.map(candidate => candidate.component)).keys().sorted()
   for component in components {
-    Console.print(report.conclusion(checks.pairs, component, checks.nominee(component)))
+    (nominee, is_out_of_time) = (checks.nominee(component), checks.is_out_of_time(component))
+    Console.print(report.conclusion(checks.pairs, component, nominee, is_out_of_time))
   }
 
   if components.all(component => checks.nominee(component) is not none) { 0 } else { 1 }

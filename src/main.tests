@@ -93,6 +93,16 @@ test "an option that's out of range is refused" {
   expect Log.lines[0].contains(name)
 }
 
+test "a deadline takes the same times as a timeout, and refuses a bad one in the same words" {
+  (time, exit_code) =
+    each(("8784h", 0), ("90.5s", 0), ("8785h", 2), ("0s", 2), ("-1s", 2), ("5", 2), ("soon", 2))
+  expect run_command("check lab --controlling local --timeout {time}") == exit_code
+  expected = Log.lines.map(line => line.replace("--timeout", "--deadline"))
+  Log.lines = []
+  expect run_command("check lab --controlling local --deadline {time}") == exit_code
+  expect Log.lines == expected
+}
+
 test "a file that's missing or has a bad line is refused" {
   expect run_command("check x --controlling local") == 2
   expect run_command("check lab --controlling local", "{lab}\nremote 1 host 10.0.0.2:1 4294967295")
@@ -450,4 +460,69 @@ test "each component learns for itself, and the summary ranks them together" {
   options = "--controlling local --attempts 1 --learn --summary"
   expect run_command("check lab --interval 100ms {options}", text) == 1
   expect Stdout.out.utf8() == expected
+}
+
+test "after the deadline, outcomes are still shown, and then the best pair so far is nominated" {
+  sim.set_max_delay(0ms)
+  Prober.links[2].losses = 0
+  expected = """
+    Timeline
+         0.000 ms  #1  10.0.0.1:5000 --> 198.51.100.2:6000  started, attempt 1
+        10.000 ms  #1  10.0.0.1:5000 --> 198.51.100.2:6000  failed: it arrived from 203.0.113.7:61000
+        50.000 ms  #1  10.0.0.1:5000 <-- 198.51.100.2:6000  started, attempt 1
+       100.000 ms  #1  10.0.0.1:5000 --> 198.51.100.2:6000  started, attempt 2
+       110.000 ms  #1  10.0.0.1:5000 --> 198.51.100.2:6000  failed: it arrived from 203.0.113.7:61000
+       150.000 ms  #2  203.0.113.7:61000 --> 198.51.100.2:6000  started, attempt 1
+       160.000 ms  #2  203.0.113.7:61000 --> 198.51.100.2:6000  succeeded
+       200.000 ms  #2  203.0.113.7:61000 <-- 198.51.100.2:6000  started, attempt 1
+       210.000 ms  #2  203.0.113.7:61000 <-- 198.51.100.2:6000  succeeded
+       550.000 ms  #1  10.0.0.1:5000 <-- 198.51.100.2:6000  failed: no answer
+       550.000 ms  #2  nominated for component 1
+
+    Result
+    component 1: nominated #2, srflx 203.0.113.7:61000 <-> host 198.51.100.2:6000
+
+    """
+  expect run_command("check lab --controlling local --attempts 2 --deadline 205ms") == 0
+  expect Stdout.out.ends_with(expected) and Log.lines.is_empty()
+}
+
+test "a check whose turn comes exactly at the deadline doesn't start" {
+  sim.set_max_delay(0ms)
+  (deadline, sends) = each(("100ms", 2), ("100001us", 3))
+  expect run_command("check lab --controlling local --deadline {deadline}") == 1
+  expect Prober.sent.size == sends and Stdout.out.ends_with("component 1: out of time\n")
+}
+
+test "with nothing in flight, a run ends at the deadline, however long the interval is" {
+  sim.set_max_delay(0ms)
+  began = Clock.monotonic()
+  expect run_command("check lab --controlling local --interval 8784h --deadline 2500ms") == 1
+  expect Clock.monotonic() - began == 2500ms
+}
+
+test "a check that's in flight at the deadline is waited for without spinning, and may teach a pair" {
+  sim.set_max_delay(0ms)
+  Prober.links[0].latency = 300ms
+  expected = """
+    Timeline
+         0.000 ms  #1  10.0.0.1:5000 --> 198.51.100.2:6000  started, attempt 1
+       300.000 ms  #1  10.0.0.1:5000 --> 198.51.100.2:6000  failed: it arrived from 203.0.113.7:61000
+       300.000 ms  #2  component 1, priority 7998392938176446462, prflx 203.0.113.7:61000 <-> host 198.51.100.2:6000, learned from #1
+
+    Result
+    component 1: out of time
+
+    """
+  expect run_command("check lab --controlling local --learn --deadline 20ms", symmetric) == 1
+  expect Stdout.out.ends_with(expected)
+  expect Prober.next_outcome.calls.map(call => call.args.wait) == [0s, 20ms, 1s]
+}
+
+test "a prober that breaks after the deadline is still an error" {
+  Prober.send_delays = [1s]
+  Prober.next_outcome.answer_next(:ok(none))
+  Prober.next_outcome.answer_next(:malformed)
+  expect run_command("check lab --controlling local --summary --deadline 500ms") == 3
+  expect Prober.sent.size == 1 and Stdout.out.is_empty()
 }

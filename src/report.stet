@@ -94,9 +94,16 @@ pub fn summary(known: [Pair], order: [Size], latest: Map<Check, Latest>) -> Text
   text
 }
 
-pub fn conclusion(known: [Pair], component: Component, nominee: Size?) -> Text {
+pub fn conclusion(
+  known: [Pair],
+  component: Component,
+  nominee: Size?,
+  is_out_of_time: Bool,
+) -> Text {
   if nominee is some(index) {
     "component {component}: nominated {label(index)}, {ends(known[index])}"
+  } else if is_out_of_time {
+    "component {component}: out of time"
   } else if known.any(pair => pair.component() == component) {
     "component {component}: no pair succeeded in both directions"
   } else {

@@ -17,6 +17,16 @@ pub data Plan {
   attempts: Attempts,
   learns: Bool = false,
   summarizes: Bool = false,  // Whether a summary is printed in place of the timeline.
+  deadline: Interval? = none,
+}
+
+fn Plan.is_late(self, elapsed: Duration) -> Bool {
+  @deadline is some(deadline) and elapsed >= deadline
+}
+
+// Shortens a wait so that it ends by the deadline.
+fn Plan.limit_wait(self, wait: Duration, elapsed: Duration) -> Duration {
+  if @deadline is some(deadline) { min(wait, deadline - elapsed) } else { wait }
 }
 
 // With nothing to send, only an outcome matters, so this is just how often to ask again.
@@ -152,7 +162,7 @@ spec fn agrees_with_prober(latest: Map<Check, Latest>) -> Bool {
   }
 }
 
-// Returns when no check is left to send or to wait for.
+// Returns when no check is in flight, and either none is left to send or the deadline has come.
 pub fn run(session: Session, ranked: [Pair], plan: Plan) -> Checklist {
   proved require ranked.strictly_sorted(belongs_before) and ranked.all_distinct(identity)
   proved require every pair in ranked {
@@ -331,8 +341,17 @@ pub fn run(session: Session, ranked: [Pair], plan: Plan) -> Checklist {
 
     next = checks.next_check()
     in_flight = checks.in_flight()
-    if next is none and in_flight.is_empty() {
-      proof checklist.ends_with_the_best(checks)
+    now = Clock.monotonic()
+    is_sending = next is not none and not plan.is_late(now - began)
+    if not is_sending and in_flight.is_empty() {
+      if next is none {
+        proof checklist.ends_with_the_best(checks)
+      } else {
+        for index in checks.cut_short() {
+          show(plan, report.nomination(now - began, checks.pairs, index))
+        }
+      }
+
       if plan.summarizes {
         Console.print(report.summary(checks.pairs, checks.order, latest))
       }
@@ -341,7 +360,7 @@ pub fn run(session: Session, ranked: [Pair], plan: Plan) -> Checklist {
     }
 
     // Outcomes come first, since one may make the next check needless.
-    wait = if next is none { idle_wait } else { pace.delay(Clock.monotonic()) }
+    wait = if is_sending { plan.limit_wait(pace.delay(now), now - began) } else { idle_wait }
     if receive(session, in_flight, wait) is some(outcome) {
       elapsed = Clock.monotonic() - began
       show(plan, report.outcome(elapsed, checks.pairs, outcome))
@@ -357,7 +376,7 @@ pub fn run(session: Session, ranked: [Pair], plan: Plan) -> Checklist {
       if checks.record(outcome.check, outcome.verdict is :succeeded) is some(index) {
         show(plan, report.nomination(elapsed, checks.pairs, index))
       }
-    } else if next is some(check) and pace.is_ready(Clock.monotonic()) {
+    } else if next is some(check) and may_start(plan, pace, began) {
       send(session, check, checks.pairs[check.pair])
       sent = Clock.monotonic()
       pace.count_start(sent)
@@ -365,6 +384,12 @@ pub fn run(session: Session, ranked: [Pair], plan: Plan) -> Checklist {
       show(plan, report.start(sent - began, checks.pairs, check, attempt))
     }
   }
+}
+
+// This reads the clock afresh, since the wait for an outcome may have run past the deadline.
+fn may_start(plan: Plan, pace: Pacer, began: MonotonicTime) -> Bool {
+  now = Clock.monotonic()
+  pace.is_ready(now) and not plan.is_late(now - began)
 }
 
 fn sighting(outcome: Outcome) -> Sighting? {
