@@ -526,3 +526,183 @@ test "a prober that breaks after the deadline is still an error" {
   expect run_command("check lab --controlling local --summary --deadline 500ms") == 3
   expect Prober.sent.size == 1 and Stdout.out.is_empty()
 }
+
+test "a run that finishes before its deadline doesn't wait for it" {
+  text = """
+    local 1 host 127.0.0.1:21100 2130706431
+    remote 1 host 127.0.0.1:21101 2130706431
+    remote 1 relay 127.0.0.1:21102 16777215
+    """
+  expected = """
+    Pairs
+    #1  component 1, priority 9151314442783293438, host 127.0.0.1:21100 <-> host 127.0.0.1:21101
+      --> succeeded (attempt 1)
+      <-- succeeded (attempt 1)
+    #2  component 1, priority 72057594004373503, host 127.0.0.1:21100 <-> relay 127.0.0.1:21102
+      --> not tried
+      <-- not tried
+
+    Result
+    component 1: nominated #1, host 127.0.0.1:21100 <-> host 127.0.0.1:21101
+
+    """
+  Prober.links = loopback(text)
+  began = Clock.monotonic()
+  options = "--controlling local --interval 100ms --timeout 500ms --attempts 3"
+  expect run_command("check lab {options} --deadline 60s --summary", text) == 0
+  expect Stdout.out.utf8() == expected and Clock.monotonic() - began < 1s
+}
+
+test "a pair that has only been tried one way is out of time" {
+  text = """
+    local 1 host 127.0.0.1:21110 2130706431
+    remote 1 host 127.0.0.1:21111 2130706431
+    """
+  expected = """
+    Pairs
+    #1  component 1, priority 9151314442783293438, host 127.0.0.1:21110 <-> host 127.0.0.1:21111
+      --> succeeded (attempt 1)
+      <-- not tried
+
+    Result
+    component 1: out of time
+
+    """
+  Prober.links = loopback(text)
+  options = "--controlling local --interval 60s --timeout 500ms --attempts 3"
+  expect run_command("check lab {options} --deadline 500ms --summary", text) == 1
+  expect Stdout.out.utf8() == expected
+}
+
+test "a check that fails after the deadline isn't retried" {
+  text = """
+    local 1 host 127.0.0.1:21120 2130706431
+    remote 1 srflx 127.0.0.1:21122 1694498815 127.0.0.1:21121
+    remote 1 relay 127.0.0.1:21123 16777215
+    """
+  expected = """
+    Pairs
+    #1  component 1, priority 7277816997797167102, host 127.0.0.1:21120 <-> srflx 127.0.0.1:21122
+      --> failed: no answer (attempt 1)
+      <-- failed: it arrived from 127.0.0.1:21121 (attempt 2)
+    #2  component 1, priority 72057594004373502, host 127.0.0.1:21120 <-> relay 127.0.0.1:21123
+      --> not tried
+      <-- not tried
+
+    Result
+    component 1: out of time
+
+    """
+  Prober.links = loopback(text)
+  Prober.timeout = 2500ms
+  options = "--controlling remote --interval 500ms --timeout 2500ms --attempts 3"
+  expect run_command("check lab {options} --deadline 1250ms --summary", text) == 1
+  expect Stdout.out.utf8() == expected
+}
+
+test "a component whose last check ends after the deadline isn't out of time" {
+  text = """
+    local 1 host 127.0.0.1:21130 2130706431
+    remote 1 srflx 127.0.0.1:21132 1694498815 127.0.0.1:21131
+    """
+  expected = """
+    Pairs
+    #1  component 1, priority 7277816997797167103, host 127.0.0.1:21130 <-> srflx 127.0.0.1:21132
+      --> failed: no answer (attempt 1)
+      <-- failed: it arrived from 127.0.0.1:21131 (attempt 1)
+
+    Result
+    component 1: no pair succeeded in both directions
+
+    """
+  Prober.links = loopback(text)
+  Prober.timeout = 1500ms
+  options = "--controlling local --interval 100ms --timeout 1500ms --attempts 1"
+  expect run_command("check lab {options} --deadline 800ms --summary", text) == 1
+  expect Stdout.out.utf8() == expected
+}
+
+test "a pair that waits for a better one's check past the deadline is nominated" {
+  text = """
+    local 1 host 127.0.0.1:21140 2130706431
+    remote 1 srflx 127.0.0.1:21142 1694498815 127.0.0.1:21141
+    remote 1 relay 127.0.0.1:21143 16777215
+    """
+  expected = """
+    Pairs
+    #1  component 1, priority 7277816997797167103, host 127.0.0.1:21140 <-> srflx 127.0.0.1:21142
+      --> failed: no answer (attempt 1)
+      <-- failed: it arrived from 127.0.0.1:21141 (attempt 1)
+    #2  component 1, priority 72057594004373503, host 127.0.0.1:21140 <-> relay 127.0.0.1:21143
+      --> succeeded (attempt 1)
+      <-- succeeded (attempt 1)
+
+    Result
+    component 1: nominated #2, host 127.0.0.1:21140 <-> relay 127.0.0.1:21143
+
+    """
+  Prober.links = loopback(text)
+  Prober.timeout = 2s
+  options = "--controlling local --interval 100ms --timeout 2s --attempts 1"
+  expect run_command("check lab {options} --deadline 1s --summary", text) == 0
+  expect Stdout.out.utf8() == expected
+}
+
+test "only a component with a check still to send is out of time" {
+  text = """
+    local 1 host 127.0.0.1:21150 2130706431
+    remote 1 host 127.0.0.1:21151 2130706431
+    local 2 host 127.0.0.1:21152 2130706430
+    remote 2 host 127.0.0.1:21153 2130706430
+    local 3 host 127.0.0.1:21154 2130706429
+    """
+  expected = """
+    Pairs
+    #1  component 1, priority 9151314442783293438, host 127.0.0.1:21150 <-> host 127.0.0.1:21151
+      --> succeeded (attempt 1)
+      <-- succeeded (attempt 1)
+    #2  component 2, priority 9151314438488326140, host 127.0.0.1:21152 <-> host 127.0.0.1:21153
+      --> not tried
+      <-- not tried
+
+    Result
+    component 1: nominated #1, host 127.0.0.1:21150 <-> host 127.0.0.1:21151
+    component 2: out of time
+    component 3: no compatible pair
+
+    """
+  Prober.links = loopback(text)
+  options = "--controlling remote --interval 600ms --timeout 500ms --attempts 3"
+  expect run_command("check lab {options} --deadline 900ms --summary", text) == 1
+  expect Stdout.out.utf8() == expected
+}
+
+test "a learned pair that's never tried is out of time" {
+  text = """
+    local 1 srflx 127.0.0.1:21161 1694498815 127.0.0.1:21160
+    remote 1 host 127.0.0.1:21162 2130706431
+    """
+  expected = """
+    Pairs
+    #2  component 1, priority 7998392938176446462, prflx 127.0.0.1:21160 <-> host 127.0.0.1:21162, learned from #1
+      --> not tried
+      <-- not tried
+    #1  component 1, priority 7277816997797167102, srflx 127.0.0.1:21161 <-> host 127.0.0.1:21162
+      --> failed: it arrived from 127.0.0.1:21160 (attempt 1)
+      <-- not tried
+
+    Result
+    component 1: out of time
+
+    """
+  Prober.links = loopback(text)
+  options = "--controlling local --interval 2s --timeout 500ms --attempts 1"
+  expect run_command("check lab {options} --deadline 500ms --learn --summary", text) == 1
+  expect Stdout.out.utf8() == expected
+}
+
+test "a deadline of zero is refused" {
+  text = "local 1 host 127.0.0.1:21110 2130706431\nremote 1 host 127.0.0.1:21111 2130706431"
+  expect run_command("check lab --controlling local --deadline 0s", text) == 2
+  expect Stdout.out.is_empty() and Log.lines[0].contains("deadline")
+}
