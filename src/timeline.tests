@@ -227,3 +227,101 @@ test "the summary says what the timeline does, of the same checks" (
     }
   }
 }
+
+// Makes a run with a prober of its own. Returns its output, its checklist and how long it took.
+fn timed_run(take fake: FakeProber, ranked: [Pair], plan: Plan) -> (Text, Checklist, Duration) {
+  var output = FakeStdout.new()
+  began = Clock.monotonic()
+  checks = with Prober = take fake, Stdout, Console = edit output {
+    run(Session.open(grants.any_host(), [], 1s, none), ranked, plan)
+  }
+
+  (output.out.utf8_lossy(), checks, Clock.monotonic() - began)
+}
+
+// When a line of the timeline says that its event happened.
+fn time_of(line: Str) -> Duration {
+  (line.cut_text(" ms").0.trim().replace(".", "").to_int() else panic("expected a time")) * 1us
+}
+
+test "a deadline that's never reached changes nothing" (fates: [Fate; 50], learns: Bool) {
+  sim.set_max_delay(0ms)  // Both runs have to see the same times.
+  fake = FakeProber { links: network(fates) }
+  plan = Plan { controlling: :local, interval: 50ms, attempts: 2, learns }
+  (expected, _, duration) = timed_run(fake, learning_lab(), plan)
+  (printed, checks, taken) =
+    timed_run(fake, learning_lab(), Plan { ..plan, deadline: duration + 1us })
+  expect printed == expected and taken == duration and not checks.is_out_of_time(1)
+}
+
+type Percent = Int where 0 <= it <= 100
+
+test "a deadline only stops checks from starting, and the best pairs so far are nominated" (
+  fates: [Fate; 50],
+  learns: Bool,
+  percent: Percent,
+) {
+  sim.set_max_delay(0ms)  // Both runs have to see the same times.
+  fake = FakeProber { links: network(fates) }
+  plan = Plan { controlling: :local, interval: 50ms, attempts: 2, learns }
+  (whole, _, duration) = timed_run(fake, lab(), plan)
+  deadline = max(duration * percent / 100, 1us)
+  (printed, checks, taken) = timed_run(fake, lab(), Plan { ..plan, deadline })
+
+  // Up to the deadline, it's the same run. From then on, it only waits for the checks in flight.
+  lines = printed.lines()
+  expect lines.filter(line => time_of(line) < deadline)
+    == whole.lines().filter(line => time_of(line) < deadline)
+  expect not lines.any(line => line.contains("started") and time_of(line) >= deadline)
+  outcomes = lines.filter(line => line.contains("succeeded") or line.contains("failed"))
+  expect outcomes.size == printed.count("started")
+
+  // A simulated wait ends on a whole millisecond.
+  last_outcome = outcomes.last() else panic("expected an outcome")
+  expect taken == max(deadline.round_up(1ms), time_of(last_outcome))
+
+  // This is the ticket's rule, on the printed outcomes of each pair's two directions.
+  ways = List.filled_by(checks.pairs.size, index => {
+    ["-->", "<--"].map(arrow => {
+      outcomes.filter(line => line.contains("#{index + 1} ") and line.contains(arrow))
+    })
+  })
+
+  for component in 1..=2 {
+    ours = checks.order.filter(index => checks.pairs[index].component() == component)
+    best = ours.first_where(index => ways[index].all(way => has_success(way)))
+    expect checks.nominee(component) == best
+    announced = lines.filter(line => line.ends_with("nominated for component {component}"))
+    expect announced.size == if best is none { 0 } else { 1 }
+    if best is some(index) { expect announced[0].contains("#{index + 1} ") }
+
+    has_check_left =
+      ours.any(index => ways[index].any(way => way.size < 2 and not has_success(way)))
+    expect checks.is_out_of_time(component) == (best is none and has_check_left)
+  }
+}
+
+fn has_success(outcomes: [Str]) -> Bool { outcomes.any(line => line.ends_with("succeeded")) }
+
+test "no check begins after the deadline, however slow the prober is" (
+  fates: [Fate; 50],
+  send_delays_ms: [u8; 8],
+  deadline_ms: u8,
+) {
+  sim.set_max_delay(0ms)  // The only delays are then the ones that the test knows of.
+  fake = FakeProber {
+    links: network(fates),
+    send_delays: send_delays_ms.map(delay => Int(delay) * 1ms),
+  }
+
+  deadline = Int(deadline_ms) * 4ms + 500us
+  plan = Plan { controlling: :local, interval: 1ms, attempts: 2, learns: true, deadline }
+  (printed, _, _) = timed_run(fake, lab(), plan)
+
+  // A line has the time at which its check had left, which may be after the deadline.
+  for at, line in printed.lines().filter(line => line.contains("started")) {
+    expect time_of(line) - (fake.send_delays.get(at) else 0s) < deadline
+  }
+
+  expect printed.count("started") == printed.count("succeeded") + printed.count("failed")
+}
