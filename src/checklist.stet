@@ -87,6 +87,9 @@ pub type Checklist {
   claim every entry in @entries {
     entry.from_local.is_within(@max_attempts) and entry.from_remote.is_within(@max_attempts)
   }
+  claim if @is_cut_short {
+    every entry in @entries { not entry.has_check_in_flight() }
+  }
   claim every method {
     (old @pairs).is_prefix_of(@pairs)
       and @max_attempts == old @max_attempts
@@ -102,7 +105,7 @@ pub type Checklist {
 
 pub fn Checklist.new(ranked: [Pair], max_attempts: Attempts, is_learning: Bool) -> Checklist {
   proved require ranked.strictly_sorted(belongs_before)
-  claim result.pairs == ranked
+  claim result.pairs == ranked and not result.is_cut_short
   claim every check: Check {
     not result.has_succeeded(check)
       and not result.is_in_flight(check)
@@ -145,6 +148,14 @@ pub spec fn Checklist.failures(self, check: Check) -> Int {
 
 pub spec fn Checklist.is_exhausted(self, check: Check) -> Bool {
   not @has_succeeded(check) and @failures(check) == @max_attempts
+}
+
+spec fn Checklist.is_waiting(self, check: Check) -> Bool {
+  not @has_succeeded(check) and not @is_in_flight(check) and @failures(check) < @max_attempts
+}
+
+pub spec fn Checklist.has_check_waiting(self, pair: Size) -> Bool {
+  @is_waiting(Check { pair, from: :local }) or @is_waiting(Check { pair, from: :remote })
 }
 
 // Whether the check is waiting, and no better pair of its component is known to work.
@@ -215,8 +226,8 @@ pub fn Checklist.in_flight(self) -> List<Check> {
 // Notes that a check has started, and returns which attempt it is, counting from 1.
 pub fn Checklist.start(edit self, check: Check) -> Int {
   require check.pair < @entries.size and @status(check) is :waiting
-  proved require @is_due(check)
-  claim @pairs == old @pairs
+  proved require @is_due(check) and not @is_cut_short
+  claim @pairs == old @pairs and not @is_cut_short
   claim every other: Check { @has_succeeded(other) == (old self).has_succeeded(other) }
   claim every other: Check { @failures(other) == (old self).failures(other) }
   claim every component: Component { @nominee(component) == (old self).nominee(component) }
@@ -238,7 +249,7 @@ pub fn Checklist.add(edit self, pair: Pair) -> Size {
   }
 
   proved require every known in @pairs { identity(known) != identity(pair) }
-  claim @pairs == old @pairs + [pair] and result == (old @pairs).size
+  claim @pairs == old @pairs + [pair] and result == (old @pairs).size and not @is_cut_short
   claim every check: Check {
     @has_succeeded(check) == (old self).has_succeeded(check)
       and @is_in_flight(check) == (old self).is_in_flight(check)
@@ -259,7 +270,7 @@ pub fn Checklist.add(edit self, pair: Pair) -> Size {
 // nominate a pair too, by ruling out the last one above it.
 pub fn Checklist.record(edit self, check: Check, is_success: Bool) -> Size? {
   require check.pair < @entries.size and @status(check) is :in_flight
-  claim @pairs == old @pairs
+  claim @pairs == old @pairs and not @is_cut_short
   claim every other: Check {
     @has_succeeded(other) == ((old self).has_succeeded(other) or (other == check and is_success))
   }
@@ -304,14 +315,69 @@ pub fn Checklist.record(edit self, check: Check, is_success: Bool) -> Size? {
 // Gives up on the checks that are waiting, and returns the pairs that are nominated because of
 // that, in the order of their components.
 pub fn Checklist.cut_short(edit self) -> List<Size> {
+  proved require every check: Check { not @is_in_flight(check) }
+  claim @pairs == old @pairs and @is_cut_short
+  claim every check: Check {
+    @has_succeeded(check) == (old self).has_succeeded(check)
+      and @failures(check) == (old self).failures(check)
+      and not @is_in_flight(check)
+  }
+
+  claim every pair in result {
+    pair < @pairs.size
+      and (old self).nominee(@pairs[pair].local.component) is none
+      and @nominee(@pairs[pair].local.component) == pair
+  }
+
+  claim result.all_distinct(pair => pair)
+
+  // No nomination goes unannounced.
+  claim every component: Component {
+    if @nominee(component) is some(pair) {
+      (old self).nominee(component) == pair or result.has(pair)
+    }
+  }
+
+  prove every pair, entry in @entries {
+    not @is_in_flight(Check { pair, from: :local })
+      and not @is_in_flight(Check { pair, from: :remote })
+      and not entry.has_check_in_flight()
+  }
+
   components = Set.of(@entries.map(entry => entry.component)).keys().sorted()
   undecided = components.filter(component => @nominee(component) is none)
+  prove undecided.all_distinct(component => component)
+  prove every entry in @entries {
+    if @nominee(entry.component) is none { undecided.has(entry.component) }
+  }
+
   @is_cut_short = true
-  undecided.filter_map(component => @nominee(component))
+  var nominated = List<Size>()
+  for at, component in undecided {
+    invariant nominated.all_distinct(pair => pair)
+    invariant every pair in nominated {
+      pair < @pairs.size
+        and undecided[..at].has(@entries[pair].component)
+        and @nominee(@entries[pair].component) == pair
+    }
+
+    invariant every done in undecided[..at] {
+      if @nominee(done) is some(pair) { nominated.has(pair) }
+    }
+
+    if @nominee(component) is some(pair) { nominated.push(pair) }
+  }
+
+  nominated
 }
 
 // Whether the component was left with no nominee, and with a check that was never sent.
 pub fn Checklist.is_out_of_time(self, component: Component) -> Bool {
+  claim result
+    == (@is_cut_short and @nominee(component) is none and any pair, known in @pairs {
+      known.local.component == component and @has_check_waiting(pair)
+    })
+
   @is_cut_short
     and @nominee(component) is none
     and @entries.any(entry => entry.component == component and entry.next_sender() is not none)
@@ -327,12 +393,22 @@ pub fn Checklist.nominee(self, component: Component) -> Size? {
       and @entries[pair].component == component
   }
 
-  // Each better pair has failed in some direction, so none of them works or still could.
+  // Each better pair has failed in some direction or been given up, so none of them works or still
+  // could.
   claim if result is some(pair) {
     every better, entry in @entries {
       if entry.component == component and @is_above(better, pair) {
-        entry.from_local.status is :failed or entry.from_remote.status is :failed
+        entry.from_local.status is :failed
+          or entry.from_remote.status is :failed
+          or (@is_cut_short and not entry.works())
       }
+    }
+  }
+
+  // Once the checks are cut short, any pair that works is enough for a nomination.
+  claim every pair, entry in @entries {
+    if @is_cut_short and entry.component == component and entry.works() {
+      result is some(best) and (best == pair or @is_above(best, pair))
     }
   }
 
@@ -363,7 +439,7 @@ fn Checklist.best_left(self, component: Component) -> Size? {
 
 // Once there's nothing to send or to wait for, every pair has been accounted for.
 pub proof fn ends_with_the_best(checks: Checklist) {
-  require checks.next_check() is none, checks.in_flight().is_empty()
+  require checks.next_check() is none, checks.in_flight().is_empty(), not checks.is_cut_short
   claim every pair, known in checks.pairs {
     (checks.nominee(known.local.component) is some(nominee)
         and (nominee == pair or checks.is_above(nominee, pair)))
@@ -389,5 +465,18 @@ pub proof fn ends_with_the_best(checks: Checklist) {
 
       prove checks.nominee(known.local.component) == best
     }
+  }
+}
+
+// Nor does a component end with no nominee while it still has a check to send.
+pub proof fn ends_with_all_tried(checks: Checklist) {
+  require checks.next_check() is none, checks.in_flight().is_empty(), not checks.is_cut_short
+  claim every pair, known in checks.pairs {
+    if checks.has_check_waiting(pair) { checks.nominee(known.local.component) is not none }
+  } by {
+    // The check isn't due, so a better pair works, and that can't have been passed over for none.
+    ends_with_the_best(checks)
+    prove not checks.is_due(Check { pair, from: :local })
+      and not checks.is_due(Check { pair, from: :remote })
   }
 }

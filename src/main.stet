@@ -92,11 +92,16 @@ fn check_pairs(file: cli.File, options: CheckOptions) -> u8 {
       and plan.interval == options.interval
       and plan.attempts == options.attempts
       and plan.summarizes == options.summary
+      and plan.deadline == options.deadline
   }
 
   // The result and the exit code follow the run's own nominations.
-  claim before report.conclusion(shown, component, nominee, _) {
-    any timeline.run returned run { shown == run.pairs and nominee == run.nominee(component) }
+  claim before report.conclusion(shown, component, nominee, is_out_of_time) {
+    any timeline.run returned run {
+      shown == run.pairs
+        and nominee == run.nominee(component)
+        and is_out_of_time == run.is_out_of_time(component)
+    }
   }
 
   claim if succeeds {

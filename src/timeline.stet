@@ -162,6 +162,29 @@ spec fn agrees_with_prober(latest: Map<Check, Latest>) -> Bool {
   }
 }
 
+// The timeline's clock: the time from the run's first reading of the clock to its latest.
+spec fn timeline_time() -> Duration? {
+  readings = Clock.monotonic.calls
+  if readings.first()?.result is some(first) and readings.last()?.result is some(latest) {
+    latest - first
+  } else {
+    none
+  }
+}
+
+spec fn has_reached(deadline: Duration?) -> Bool {
+  deadline is some(limit) and timeline_time() is some(time) and time >= limit
+}
+
+spec fn has_attempt_left(check: Check, attempts: Int) -> Bool {
+  times_sent(check) < attempts and not was_reported(check)
+}
+
+spec fn has_check_left(pair: Size, attempts: Int) -> Bool {
+  has_attempt_left(Check { pair, from: :local }, attempts)
+    or has_attempt_left(Check { pair, from: :remote }, attempts)
+}
+
 // Returns when no check is in flight, and either none is left to send or the deadline has come.
 pub fn run(session: Session, ranked: [Pair], plan: Plan) -> Checklist {
   proved require ranked.strictly_sorted(belongs_before) and ranked.all_distinct(identity)
@@ -231,12 +254,57 @@ pub fn run(session: Session, ranked: [Pair], plan: Plan) -> Checklist {
   }
 
   // A pair is only passed over, for a lower one or for none, if every attempt in one direction
-  // failed.
+  // failed, or if the deadline came before it had succeeded both ways.
   claim if succeeds {
     every index, pair in result.pairs {
       (result.nominee(pair.local.component) is some(nominee)
           and (nominee == index or belongs_before(result.pairs[nominee], pair)))
         or is_blocked(index, plan.attempts)
+        or (has_reached(plan.deadline) and not was_reported_both_ways(index))
+    }
+  }
+
+  // Before a check is sent, the timeline's clock is short of the deadline, and has been read since
+  // the last wait.
+  claim before Prober.send {
+    if plan.deadline is some(deadline) { timeline_time() is some(time) and time < deadline }
+  }
+
+  claim before Prober.send {
+    after Prober.next_outcome returned _ { Clock.monotonic called }
+  }
+
+  claim before report.start(elapsed, _, _, _) { timeline_time() == elapsed }
+
+  // Every check that was sent is waited for, and nothing else is waited for past the deadline.
+  claim if succeeds {
+    every check: Check { times_sent(check) == reports_of(check).size }
+  }
+
+  claim before Prober.next_outcome(_, in_flight, wait) {
+    if in_flight.is_empty() and plan.deadline is some(deadline) {
+      timeline_time() is some(time) and time < deadline and time + wait <= deadline
+    }
+  }
+
+  // A component is out of time just if the deadline left it with no nominee and a check to send.
+  claim if succeeds {
+    every component: Component {
+      if result.is_out_of_time(component) {
+        has_reached(plan.deadline)
+          and result.nominee(component) is none
+          and any index, pair in result.pairs {
+            pair.local.component == component and has_check_left(index, plan.attempts)
+          }
+      }
+    }
+  }
+
+  claim if succeeds {
+    every index, pair in result.pairs {
+      if result.nominee(pair.local.component) is none and has_check_left(index, plan.attempts) {
+        result.is_out_of_time(pair.local.component)
+      }
     }
   }
 
@@ -334,6 +402,9 @@ pub fn run(session: Session, ranked: [Pair], plan: Plan) -> Checklist {
 
     invariant agrees_with_prober(latest)
 
+    invariant not checks.is_cut_short
+    invariant Clock.monotonic.calls.first()?.result == began
+
     invariant pace.interval() == plan.interval
     invariant after Prober.send returned _ {
       any Clock.monotonic returned sent { pace.last_start == sent }
@@ -346,10 +417,29 @@ pub fn run(session: Session, ranked: [Pair], plan: Plan) -> Checklist {
     if not is_sending and in_flight.is_empty() {
       if next is none {
         proof checklist.ends_with_the_best(checks)
+        proof checklist.ends_with_all_tried(checks)
       } else {
-        for index in checks.cut_short() {
+        spec before = checks
+        nominated = checks.cut_short()
+        for at, index in nominated {
+          invariant every report.nomination(_, _, pair) returned _ {
+            pair < checks.pairs.size
+              and (before.nominee(checks.pairs[pair].component()) == pair
+                or nominated[..at].has(pair))
+          }
+
+          invariant every component: Component {
+            if before.nominee(component) is some(pair) { was_announced(pair) }
+          }
+
+          invariant every pair in nominated[..at] { was_announced(pair) }
+
           show(plan, report.nomination(now - began, checks.pairs, index))
         }
+      }
+
+      prove every index in 0..checks.pairs.size {
+        checks.has_check_waiting(index) == has_check_left(index, plan.attempts)
       }
 
       if plan.summarizes {
