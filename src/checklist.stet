@@ -474,9 +474,11 @@ pub proof fn ends_with_all_tried(checks: Checklist) {
   claim every pair, known in checks.pairs {
     if checks.has_check_waiting(pair) { checks.nominee(known.local.component) is not none }
   } by {
-    // The check isn't due, so a better pair works, and that can't have been passed over for none.
-    ends_with_the_best(checks)
+    // A check that's waiting but isn't due has a better pair that works.
     prove not checks.is_due(Check { pair, from: :local })
       and not checks.is_due(Check { pair, from: :remote })
+
+    // That pair can't have been passed over for none.
+    ends_with_the_best(checks)
   }
 }
