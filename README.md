@@ -51,6 +51,7 @@ component 1: nominated #2, host 127.0.0.1:5000 <-> host 127.0.0.1:6000
 | `--helper ADDRESS` | none | The IP address and port of a helper, as below |
 | `--learn` | off | Also try the addresses that checks turn out to arrive from |
 | `--summary` | off | Print what became of each pair, in place of the Ranking and the Timeline |
+| `--deadline TIME` | none | Start no more checks once the timeline's clock reaches this time |
 
 It exits with 0 if every component has a nominated pair, 1 if not, 2 for a bad file or option, and 3
 if the prober reports an error or the helper is lost. It exits with 101 if it crashes, as when the
@@ -88,6 +89,24 @@ Result
 component 1: nominated #2, host 127.0.0.1:5000 <-> prflx 127.0.0.1:6000
 ```
 
+### Giving a run a deadline
+
+Once the timeline's clock reaches `--deadline`, no more checks start. Those in flight are still
+waited for, so a run can last about one `--timeout` longer, or more if a helper is slow. Then each
+component's best pair that has succeeded both ways is nominated. A better pair may not have been
+tried to the end, which the timeline or the summary shows, and the Result doesn't.
+
+A component is out of time if it ends with no nomination and still had a check to send. Here the
+deadline comes after the third check of the first example, so #2 has only been tried one way.
+
+```sh
+out/nominator check lab.txt --controlling local --attempts 1 --deadline 125ms | tail -n 2
+```
+```text
+Result
+component 1: out of time
+```
+
 ### On two machines
 
 Run `check` on the local side's machine, and a helper with the same file on the remote side's. The
@@ -113,7 +132,12 @@ out/nominator check lab.txt --controlling local --helper 127.0.0.1:7000
 - Each check is handed to the prober with its own pair's two addresses and bases, in the direction
   that it names.
 - If a run finishes, its timeline has every check that the prober sent, in that order, and no other.
-  It also has every outcome that the prober reported.
+  It also has every outcome that the prober reported, and there's one for each check.
+- The prober is only told to send a check if the timeline's clock was short of `--deadline` when it
+  was last read, and it has been read since the last wait for an outcome. With nothing in flight,
+  the prober is never asked to wait past the deadline.
+- If a run finishes, a component is out of time exactly when the deadline was reached, it has no
+  nomination, and one of its pairs has a direction that hasn't succeeded and has attempts left.
 - A pair is learned only with `--learn`, and only from a check on one of the file's pairs that the
   prober has just reported as arriving from its address. It joins that address to the candidate that
   the check was sent to, takes the next unused number, and is never one that's listed already.
@@ -124,7 +148,8 @@ out/nominator check lab.txt --controlling local --helper 127.0.0.1:7000
 - Learned or not, a pair is nominated only after the prober has sent a check from each of its
   addresses to the other, and has reported success for both.
 - If a run finishes, a pair, learned or not, was only passed over, for a lower one or for none, if
-  the prober reported that all of its `--attempts` in one direction failed.
+  the prober reported that all of its `--attempts` in one direction failed, or if the deadline was
+  reached and the pair hadn't succeeded both ways.
 - With `--learn`, no pair is nominated while a check of its component has no outcome yet.
 - The summary is made from every pair, once and best first, and from the last outcome that the prober
   reported in each direction, with the attempt's number that the timeline gives it. A run that the
@@ -155,6 +180,9 @@ It's proved that every check that counts as in flight was handed to the prober f
 - That an address's text means the same address to Go as to Stet.
 - That `--summary` changes no check, nomination or exit code, and that a learned pair's line comes
   right after the outcome that taught it.
+- That a deadline that's never reached changes no line of the output, nor its time. That a run ends
+  promptly once the deadline has passed and nothing is in flight, and that the nominations that it
+  then makes are in the order of their components.
 - That a run sends its checks best first, with the sides taking turns, and that it ends.
 - Reading the file and the options, the exit codes for errors, wording and printing the output, and
   that the result has a line for every component.
