@@ -123,44 +123,65 @@ out/nominator check lab.txt --controlling local --helper 127.0.0.1:7000
 
 ## What's proved
 
-- The ranking has every compatible pair of the candidates that were read, once, and no other. Each
-  priority is exactly the formula's, and working it out never overflows 64 bits.
+A run *finishes* if it gets as far as its Result. The rules about checks and nominations cover
+learned pairs too.
+
+**Ranking**
+- The ranking has every compatible pair of the candidates, once, and no other. Each priority is
+  exactly the formula's, and working it out never overflows 64 bits.
 - Higher priorities come first, and ties go by component, then local address, then remote. The
   ranking is the same in whatever order the candidates are listed.
+
+**Checks**
 - The prober is never told to send a check until a whole `--interval` has passed since it said that
   it had sent the last.
-- Each check is handed to the prober with its own pair's two addresses and bases, in the direction
-  that it names.
-- If a run finishes, its timeline has every check that the prober sent, in that order, and no other.
-  It also has every outcome that the prober reported, and there's one for each check.
-- The prober is only told to send a check if the timeline's clock was short of `--deadline` when it
-  was last read, and it has been read since the last wait for an outcome. With nothing in flight,
-  the prober is never asked to wait past the deadline.
-- If a run finishes, a component is out of time exactly when the deadline was reached, it has no
-  nomination, and one of its pairs has a direction that hasn't succeeded and has attempts left.
-- A pair is learned only with `--learn`, and only from a check on one of the file's pairs that the
-  prober has just reported as arriving from its address. It joins that address to the candidate that
-  the check was sent to, takes the next unused number, and is never one that's listed already.
-- A learned candidate has its sender's base and the priority that NOTES.md gives, or keeps those that
-  it first had. Its pair's priority is the formula's. An address that the file lists for that side
-  and component, or that has the wrong IP version, isn't learned. If a run with `--learn` finishes,
-  every other address that such a check arrived from has its pair.
-- Learned or not, a pair is nominated only after the prober has sent a check from each of its
-  addresses to the other, and has reported success for both.
-- If a run finishes, a pair, learned or not, was only passed over, for a lower one or for none, if
-  the prober reported that all of its `--attempts` in one direction failed, or if the deadline was
-  reached and the pair hadn't succeeded both ways.
-- With `--learn`, no pair is nominated while a check of its component has no outcome yet.
-- The summary is made from every pair, once and best first, and from the last outcome that the prober
-  reported in each direction, with the attempt's number that the timeline gives it. A run that the
-  prober or the helper stops with an error has none.
-- A run nominates at most one pair for each component, and never changes a nomination. If it
-  finishes, each line of the result agrees with the timeline's nominations, and the exit code is 0
-  exactly when every component has one.
+- Each check is handed to the prober with its own pair's addresses and bases, in the right direction.
+- If a run finishes, its timeline has every check that was sent, in that order, and no other. Each
+  check has one outcome from the prober, and the timeline has those too.
 
-The proofs begin with the candidates and the options once they've been read. They stop at the calls
-to the Go prober, which they take at its word, and at the functions that word the output. With
-`--summary`, what they say of the timeline holds of the one that would have been printed.
+**Nominations**
+- A pair is nominated only after a check has been sent each way between its addresses, and both
+  have succeeded.
+- A run nominates at most one pair for each component, and never changes a nomination.
+- If a run finishes, there are only two reasons why it passed over a pair, for a lower one or for
+  none. Either all of the pair's `--attempts` in one direction failed, or the deadline was reached
+  and the pair hadn't succeeded both ways.
+- If a run finishes, each line of the Result agrees with the timeline's nominations, and the exit
+  code is 0 exactly when every component has one.
+
+**`--deadline`**
+- The clock is read before each check, after any wait for an outcome. If it has reached the
+  deadline, the check isn't handed to the prober.
+- With no check in flight, the prober is never asked to wait past the deadline.
+- If a run finishes, a component is out of time exactly when the deadline was reached, it has no
+  nomination, and it still had a check or a retry to send.
+
+**`--learn`**
+- A pair is learned only with this option, when a check on one of the file's pairs has just arrived
+  from an unexpected address. The new pair joins that address to the candidate that the check was
+  sent to. It takes the next unused number, and no pair is listed twice.
+- A learned candidate has its sender's base and the priority that NOTES.md gives, and keeps both if
+  it's learned again. Its pair's priority is the formula's.
+- An address isn't learned if the file lists it for that side and component, or if it has the wrong
+  IP version. If a run finishes, no other address that such a check arrived from has been missed.
+- No pair is nominated while a check of its component is in flight.
+
+**`--summary`**
+- The summary has every pair, once and best first, with the last outcome in each direction and the
+  number of that attempt. A run that the prober or the helper stops with an error has none.
+
+### Where the proofs stop
+
+They begin once the file and the options have been read, and end before the output is worded and
+printed. With `--summary`, what they say of the timeline holds of the one that would have been printed.
+
+They also take the Go prober at its word, and end when a check is handed to it. So:
+
+- A pair that the peers could use can still fail its checks, and be passed over. That happens if the
+  prober can't bind its base, or if a helper pauses through its attempts. On Linux, the prober can't
+  normally bind a port below 1024, even for root.
+- A check that's handed over before the deadline can leave after it, by up to 10 seconds if a helper
+  pauses.
 
 ## What's checked as it runs
 
@@ -183,6 +204,8 @@ It's proved that every check that counts as in flight was handed to the prober f
 - That a deadline that's never reached changes no line of the output, nor its time. That a run ends
   promptly once the deadline has passed and nothing is in flight, and that the nominations that it
   then makes are in the order of their components.
-- That a run sends its checks best first, with the sides taking turns, and that it ends.
+- That a run sends each check as soon as the interval allows, best first and with the sides taking
+  turns, and that it ends.
+- That the prober is given the file's sockets to bind, and the `--helper` address.
 - Reading the file and the options, the exit codes for errors, wording and printing the output, and
   that the result has a line for every component.
