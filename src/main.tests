@@ -706,3 +706,146 @@ test "a deadline of zero is refused" {
   expect run_command("check lab --controlling local --deadline 0s", text) == 2
   expect Stdout.out.is_empty() and Log.lines[0].contains("deadline")
 }
+
+test "a deadline that stops the direct pair's retry doesn't get the relay nominated" {
+  text = "{symmetric}\nremote 1 relay 192.0.2.9:7000 16777215"
+  (option, exit_code, conclusion) = each(
+    ("", 0, "nominated #1, host 10.0.0.1:5000 <-> host 198.51.100.2:6000"),
+    ("--deadline 400ms", 1, "out of time"),
+  )
+  Prober.links = loopback(text)
+  Prober.links[0].losses = 1
+  expect run_command("check lab --controlling local {option}", text) == exit_code
+  expect Stdout.out.ends_with("Result\ncomponent 1: {conclusion}\n")
+}
+
+test "a better pair with attempts left both ways holds back one that works" {
+  text = """
+    local 1 srflx 127.0.0.1:21201 1694498815 127.0.0.1:21200
+    local 1 relay 127.0.0.1:21202 16777215
+    remote 1 srflx 127.0.0.1:21204 1694498815 127.0.0.1:21203
+    remote 1 relay 127.0.0.1:21205 16777215
+    """
+  expected = """
+    Pairs
+    #1  component 1, priority 7277816996924751870, srflx 127.0.0.1:21201 <-> srflx 127.0.0.1:21204
+      --> failed: no answer (attempt 1)
+      <-- failed: no answer (attempt 1)
+    #2  component 1, priority 72057593131958271, srflx 127.0.0.1:21201 <-> relay 127.0.0.1:21205
+      --> failed: it arrived from 127.0.0.1:21200 (attempt 2)
+      <-- failed: no answer (attempt 1)
+    #3  component 1, priority 72057593131958270, relay 127.0.0.1:21202 <-> srflx 127.0.0.1:21204
+      --> failed: no answer (attempt 1)
+      <-- failed: it arrived from 127.0.0.1:21203 (attempt 2)
+    #4  component 1, priority 72057589776515070, relay 127.0.0.1:21202 <-> relay 127.0.0.1:21205
+      --> succeeded (attempt 1)
+      <-- succeeded (attempt 1)
+
+    Result
+    component 1: out of time
+
+    """
+  Prober.links = loopback(text)
+  Prober.timeout = 3s
+  options = "--controlling local --interval 100ms --timeout 3s --attempts 2"
+  expect run_command("check lab {options} --deadline 2s --summary", text) == 1
+  expect Stdout.out.utf8() == expected
+}
+
+test "better pairs that use up their attempts after the deadline hold nothing back" {
+  text = """
+    local 1 srflx 127.0.0.1:21211 1694498815 127.0.0.1:21210
+    local 1 relay 127.0.0.1:21212 16777215
+    remote 1 srflx 127.0.0.1:21214 1694498815 127.0.0.1:21213
+    remote 1 relay 127.0.0.1:21215 16777215
+    """
+  expected = """
+    Pairs
+    #1  component 1, priority 7277816996924751870, srflx 127.0.0.1:21211 <-> srflx 127.0.0.1:21214
+      --> failed: no answer (attempt 1)
+      <-- failed: no answer (attempt 1)
+    #2  component 1, priority 72057593131958271, srflx 127.0.0.1:21211 <-> relay 127.0.0.1:21215
+      --> failed: it arrived from 127.0.0.1:21210 (attempt 1)
+      <-- failed: no answer (attempt 1)
+    #3  component 1, priority 72057593131958270, relay 127.0.0.1:21212 <-> srflx 127.0.0.1:21214
+      --> failed: no answer (attempt 1)
+      <-- failed: it arrived from 127.0.0.1:21213 (attempt 1)
+    #4  component 1, priority 72057589776515070, relay 127.0.0.1:21212 <-> relay 127.0.0.1:21215
+      --> succeeded (attempt 1)
+      <-- succeeded (attempt 1)
+
+    Result
+    component 1: nominated #4, relay 127.0.0.1:21212 <-> relay 127.0.0.1:21215
+
+    """
+  Prober.links = loopback(text)
+  Prober.timeout = 3s
+  options = "--controlling local --interval 100ms --timeout 3s --attempts 1"
+  expect run_command("check lab {options} --deadline 2s --summary", text) == 0
+  expect Stdout.out.utf8() == expected
+}
+
+test "a better pair that has used up one direction holds nothing back" {
+  text = """
+    local 1 host 127.0.0.1:21220 2130706431
+    remote 1 srflx 127.0.0.1:21222 1694498815 127.0.0.1:21221
+    remote 1 relay 127.0.0.1:21223 16777215
+    """
+  expected = """
+    Pairs
+    #1  component 1, priority 7277816997797167103, host 127.0.0.1:21220 <-> srflx 127.0.0.1:21222
+      --> failed: no answer (attempt 1)
+      <-- failed: it arrived from 127.0.0.1:21221 (attempt 2)
+    #2  component 1, priority 72057594004373503, host 127.0.0.1:21220 <-> relay 127.0.0.1:21223
+      --> succeeded (attempt 1)
+      <-- succeeded (attempt 1)
+
+    Result
+    component 1: nominated #2, host 127.0.0.1:21220 <-> relay 127.0.0.1:21223
+
+    """
+  Prober.links = loopback(text)
+  Prober.timeout = 2s
+  options = "--controlling local --interval 100ms --timeout 2s --attempts 2"
+  expect run_command("check lab {options} --deadline 1200ms --summary", text) == 0
+  expect Stdout.out.utf8() == expected
+}
+
+test "a component that's held back doesn't hold back another" {
+  text = """
+    local 1 srflx 127.0.0.1:21231 1694498815 127.0.0.1:21230
+    local 1 relay 127.0.0.1:21232 16777215
+    remote 1 srflx 127.0.0.1:21234 1694498815 127.0.0.1:21233
+    remote 1 relay 127.0.0.1:21235 16777215
+    local 2 host 127.0.0.1:21236 2130706431
+    remote 2 host 127.0.0.1:21237 2130706431
+    """
+  expected = """
+    Pairs
+    #1  component 2, priority 9151314442783293438, host 127.0.0.1:21236 <-> host 127.0.0.1:21237
+      --> succeeded (attempt 1)
+      <-- succeeded (attempt 1)
+    #2  component 1, priority 7277816996924751870, srflx 127.0.0.1:21231 <-> srflx 127.0.0.1:21234
+      --> failed: no answer (attempt 1)
+      <-- failed: no answer (attempt 1)
+    #3  component 1, priority 72057593131958271, relay 127.0.0.1:21232 <-> srflx 127.0.0.1:21234
+      --> failed: no answer (attempt 1)
+      <-- failed: it arrived from 127.0.0.1:21233 (attempt 2)
+    #4  component 1, priority 72057593131958270, srflx 127.0.0.1:21231 <-> relay 127.0.0.1:21235
+      --> failed: it arrived from 127.0.0.1:21230 (attempt 2)
+      <-- failed: no answer (attempt 1)
+    #5  component 1, priority 72057589776515070, relay 127.0.0.1:21232 <-> relay 127.0.0.1:21235
+      --> succeeded (attempt 1)
+      <-- succeeded (attempt 1)
+
+    Result
+    component 1: out of time
+    component 2: nominated #1, host 127.0.0.1:21236 <-> host 127.0.0.1:21237
+
+    """
+  Prober.links = loopback(text)
+  Prober.timeout = 3s
+  options = "--controlling remote --interval 100ms --timeout 3s --attempts 2"
+  expect run_command("check lab {options} --deadline 2200ms --summary", text) == 1
+  expect Stdout.out.utf8() == expected
+}
