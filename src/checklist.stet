@@ -393,14 +393,11 @@ pub fn Checklist.nominee(self, component: Component) -> Size? {
       and @entries[pair].component == component
   }
 
-  // Each better pair has failed in some direction or been given up, so none of them works or still
-  // could.
+  // Each better pair has failed in some direction, so none of them works or still could.
   claim if result is some(pair) {
     every better, entry in @entries {
       if entry.component == component and @is_above(better, pair) {
-        entry.from_local.status is :failed
-          or entry.from_remote.status is :failed
-          or (@is_cut_short and not entry.works())
+        entry.from_local.status is :failed or entry.from_remote.status is :failed
       }
     }
   }

@@ -254,13 +254,14 @@ pub fn run(session: Session, ranked: [Pair], plan: Plan) -> Checklist {
   }
 
   // A pair is only passed over, for a lower one or for none, if every attempt in one direction
-  // failed, or if the deadline came before it had succeeded both ways.
+  // failed. A component that's out of time has passed over nothing, and says so.
   claim if succeeds {
     every index, pair in result.pairs {
       (result.nominee(pair.local.component) is some(nominee)
           and (nominee == index or belongs_before(result.pairs[nominee], pair)))
         or is_blocked(index, plan.attempts)
-        or (has_reached(plan.deadline) and not was_reported_both_ways(index))
+        or (result.nominee(pair.local.component) is none
+          and result.is_out_of_time(pair.local.component))
     }
   }
 

@@ -256,7 +256,7 @@ test "a deadline that's never reached changes nothing" (fates: [Fate; 50], learn
 
 type Percent = Int where 0 <= it <= 100
 
-test "a deadline only stops checks from starting, and the best pairs so far are nominated" (
+test "a deadline only stops checks from starting, and never changes a nominee" (
   fates: [Fate; 50],
   learns: Bool,
   percent: Percent,
@@ -264,7 +264,7 @@ test "a deadline only stops checks from starting, and the best pairs so far are 
   sim.set_max_delay(0ms)  // Both runs have to see the same times.
   fake = FakeProber { links: network(fates) }
   plan = Plan { controlling: :local, interval: 50ms, attempts: 2, learns }
-  (whole, _, duration) = timed_run(fake, lab(), plan)
+  (whole, unhurried, duration) = timed_run(fake, lab(), plan)
   deadline = max(duration * percent / 100, 1us)
   (printed, checks, taken) = timed_run(fake, lab(), Plan { ..plan, deadline })
 
@@ -289,8 +289,13 @@ test "a deadline only stops checks from starting, and the best pairs so far are 
 
   for component in 1..=2 {
     ours = checks.order.filter(index => checks.pairs[index].component() == component)
-    best = ours.first_where(index => ways[index].all(way => has_success(way)))
+    left = ours.filter(index => ways[index].all(way => way.size < 2 or has_success(way)))
+    best = left.first_items(1).first_where(index => ways[index].all(way => has_success(way)))
     expect checks.nominee(component) == best
+
+    // Only a pair that's learned later could have beaten it.
+    if best is not none and not learns { expect best == unhurried.nominee(component) }
+
     announced = lines.filter(line => line.ends_with("nominated for component {component}"))
     expect announced.size == if best is none { 0 } else { 1 }
     if best is some(index) { expect announced[0].contains("#{index + 1} ") }
