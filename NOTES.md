@@ -10,8 +10,8 @@ None.
 3. No two checks start closer together than the pacing interval.
 4. Learned or not, a pair is nominated only after its own checks have succeeded in both directions.
 5. At most one pair is nominated for each component.
-6. Learned or not, a pair that works is never passed over for one that ranks lower. In a run that
-   the deadline cuts short, a pair only counts as working if its checks have succeeded both ways.
+6. Learned or not, and deadline or not, a pair is passed over for a lower one only after all its
+   attempts in one direction have failed.
 7. An outcome counts only for a check that was asked for.
 8. Losing the helper never changes a run's answer. It gives the same one, or stops with an error.
 9. A pair is learned only from a check that the prober reported as arriving from that address, and
@@ -47,8 +47,8 @@ None.
 - A check is begun when it's handed to the prober, and its line has the time at which it had left.
   So one that's begun just before the deadline may be shown as starting just after it.
 - The timeline's clock starts once the sockets are bound and any helper has replied.
-- The nominations that the deadline brings about come last in the timeline, in the order of their
-  components, even for a component whose own checks had ended sooner.
+- A nomination waits for both directions of each better pair to end. If the deadline stops that, it
+  comes last in the timeline, in the order of the components, even if its own checks ended sooner.
 - Any check that's still to send makes a component with no nomination "out of time". That includes a
   retry, a check on a pair that was learned after the deadline, and the other direction of a pair
   that has already failed one way.

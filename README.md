@@ -92,9 +92,9 @@ component 1: nominated #2, host 127.0.0.1:5000 <-> prflx 127.0.0.1:6000
 ### Giving a run a deadline
 
 Once the timeline's clock reaches `--deadline`, no more checks start. Those in flight are still
-waited for, so a run can last about one `--timeout` longer, or more if a helper is slow. Then each
-component's best pair that has succeeded both ways is nominated. A better pair may not have been
-tried to the end, which the timeline or the summary shows, and the Result doesn't.
+waited for, so a run can last about one `--timeout` longer, or more if a helper is slow. A pair
+that works is nominated only if each better pair of its component has failed all its attempts in one
+direction. Any other better pair holds it back, even one that's untried or was learned too late.
 
 A component is out of time if it ends with no nomination and still had a check to send. Here the
 deadline comes after the third check of the first example, so #2 has only been tried one way.
@@ -143,9 +143,9 @@ learned pairs too.
 - A pair is nominated only after a check has been sent each way between its addresses, and both
   have succeeded.
 - A run nominates at most one pair for each component, and never changes a nomination.
-- If a run finishes, there are only two reasons why it passed over a pair, for a lower one or for
-  none. Either all of the pair's `--attempts` in one direction failed, or the deadline was reached
-  and the pair hadn't succeeded both ways.
+- If a run finishes, with or without a deadline, it only passed over a pair for a lower one if all
+  of the pair's `--attempts` in one direction failed. If a component has no nomination and isn't out
+  of time, all its pairs failed in that way.
 - If a run finishes, each line of the Result agrees with the timeline's nominations, and the exit
   code is 0 exactly when every component has one.
 

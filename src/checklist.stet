@@ -39,9 +39,14 @@ fn Entry.is_ruled_out(self) -> Bool {
     and not @works()
 }
 
-// Whether the pair may yet be nominated. Once the checks are cut short, it has to work already.
+fn Entry.has_failed_one_way(self) -> Bool {
+  @from_local.status is :failed or @from_remote.status is :failed
+}
+
+// Whether the pair holds back the lower ones. Once the checks are cut short, one that has failed
+// one way has nothing more to show.
 fn Entry.is_left(self, is_cut_short: Bool) -> Bool {
-  if is_cut_short { @works() } else { not @is_ruled_out() }
+  if is_cut_short { not @has_failed_one_way() } else { not @is_ruled_out() }
 }
 
 // The sides take turns. A NAT may let a check in only after one has gone out through it, so one
@@ -402,10 +407,16 @@ pub fn Checklist.nominee(self, component: Component) -> Size? {
     }
   }
 
-  // Once the checks are cut short, any pair that works is enough for a nomination.
+  // Once the checks are cut short, only a better pair that could still have worked holds one back.
   claim every pair, entry in @entries {
-    if @is_cut_short and entry.component == component and entry.works() {
-      result is some(best) and (best == pair or @is_above(best, pair))
+    if @is_cut_short and entry.component == component and entry.works() and result is none {
+      any better, other in @entries {
+        other.component == component
+          and @is_above(better, pair)
+          and other.from_local.status is not :failed
+          and other.from_remote.status is not :failed
+          and not other.works()
+      }
     }
   }
 
@@ -477,5 +488,23 @@ pub proof fn ends_with_all_tried(checks: Checklist) {
 
     // That pair can't have been passed over for none.
     ends_with_the_best(checks)
+  }
+}
+
+// When the checks are cut short, a pair that hasn't failed is only left behind by a better nominee.
+pub proof fn ends_in_time_or_says_so(checks: Checklist) {
+  require checks.is_cut_short
+  claim every pair, known in checks.pairs {
+    (checks.nominee(known.local.component) is some(nominee)
+        and (nominee == pair or checks.is_above(nominee, pair)))
+      or checks.is_exhausted(Check { pair, from: :local })
+      or checks.is_exhausted(Check { pair, from: :remote })
+      or (checks.nominee(known.local.component) is none
+        and checks.is_out_of_time(known.local.component))
+  } by {
+    // The best pair that's left has no check in flight, so it works or has one waiting.
+    if checks.best_left(known.local.component) is some(best) {
+      prove checks.entries[best].works() or checks.has_check_waiting(best)
+    }
   }
 }

@@ -123,16 +123,32 @@ test "a pair that works waits for a better one that a lower pair's last check te
   expect checklist.record(remote(2), learned_works) == if learned_works { 2 } else { 0 }
 }
 
-test "cutting short nominates the best pair that works, in each component that's undecided" {
-  var checklist = checklist_of([2, 2, 2, 1, 1, 3], 2)
-  for check in checklist.start_all() {
-    _ = checklist.record(check, check != remote(0) and check != local(3))
+test "cutting short nominates a pair that works only if each better one has failed one way" {
+  var checklist = checklist_of([2, 2, 2, 1, 1, 3, 4, 4], 1)
+  for check in [remote(0), local(3)] {
+    _ = checklist.start(check)
+    _ = checklist.record(check, false)
   }
 
-  expect [1, 2, 3].map(component => checklist.nominee(component)) == [none, none, some(5)]
+  for check in [2, 1, 4, 5, 7].flat_map(pair => [local(Size(pair)), remote(Size(pair))]) {
+    _ = checklist.start(check)
+    _ = checklist.record(check, true)
+  }
+
+  expect [1, 2, 3, 4].map(component => checklist.nominee(component)) == [none, none, some(5), none]
   expect checklist.cut_short() == [4, 1]
-  expect [1, 2, 3].map(component => checklist.nominee(component)) == [some(4), some(1), some(5)]
-  expect not [1, 2, 3].any(component => checklist.is_out_of_time(component))
+  expect [1, 2, 3, 4].map(component => checklist.nominee(component))
+    == [some(4), some(1), some(5), none]
+  expect [1, 2, 3, 4].filter(component => checklist.is_out_of_time(component)) == [4]
+}
+
+test "a better pair that's learned from the last check, and never tried, holds back one that works" {
+  var checklist = checklist_of([1, 1], 1, is_learning: true)
+  _ = checklist.start_all()
+  for check in [local(0), remote(0), local(1)] { _ = checklist.record(check, true) }
+  _ = checklist.add(pair_in(1, 105))
+  _ = checklist.record(remote(1), false)
+  expect checklist.cut_short().is_empty() and checklist.is_out_of_time(1)
 }
 
 test "a component is out of time if it has no nominee, and any check left to send" {

@@ -462,7 +462,7 @@ test "each component learns for itself, and the summary ranks them together" {
   expect Stdout.out.utf8() == expected
 }
 
-test "after the deadline, outcomes are still shown, and then the best pair so far is nominated" {
+test "after the deadline, outcomes are still shown, and then a pair may still be nominated" {
   sim.set_max_delay(0ms)
   Prober.links[2].losses = 0
   expected = """

@@ -437,6 +437,8 @@ pub fn run(session: Session, ranked: [Pair], plan: Plan) -> Checklist {
 
           show(plan, report.nomination(now - began, checks.pairs, index))
         }
+
+        proof checklist.ends_in_time_or_says_so(checks)
       }
 
       prove every index in 0..checks.pairs.size {

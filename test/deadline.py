@@ -37,8 +37,9 @@ def test_a_long_interval_is_not_waited_out(has_helper):
     assert (code, result) == (1, "component 1: out of time\n") and seconds >= 2, (code, result, seconds)
 
 
-def test_the_best_pair_so_far_is_nominated(has_helper):
-    # The better pair's first check outlasts the deadline, so its retry never starts.
+def test_a_pair_that_has_failed_one_way_is_passed_over(has_helper):
+    # The better pair's first check outlasts the deadline, so its retry never starts. The other
+    # direction has used up its attempts by then.
     code, events, result, _ = check(LAB, has_helper, "--interval 10ms --timeout 3s --attempts 2 --deadline 2s")
     assert events[-2:] == ["#1 --> failed: no answer", "#2 nominated for component 1"], events
     assert "#1 --> started, attempt 2" not in events, events
@@ -59,5 +60,5 @@ def test_ten_thousand_pairs_are_cut_short(has_helper):
 
 for has_helper in [False, True]:
     test_a_long_interval_is_not_waited_out(has_helper)
-    test_the_best_pair_so_far_is_nominated(has_helper)
+    test_a_pair_that_has_failed_one_way_is_passed_over(has_helper)
     test_ten_thousand_pairs_are_cut_short(has_helper)
