@@ -2,6 +2,7 @@
 import sim
 import system { FakeDisk, FakeEnv, FakeLog, FakeStdout }
 import ./fake_prober { FakeProber, Link }
+import ./prober { Verdict }
 
 const lab = """
   local 1 host 10.0.0.1:5000 2130706431
@@ -222,12 +223,19 @@ test "an address that can't be read is the prober's error" {
 }
 
 // A network like loopback, where only bases can be reached, and every check arrives from its own.
+// A base at 192.0.2.1 is another machine's, and can't be bound.
 fn loopback(text: Str) -> List<Link> {
   listed = candidates.parse(text)
   var links = List<Link>()
   for sender in listed {
     for receiver in listed.filter(other => other.side != sender.side) {
       (base, to) = ("{sender.base}", "{receiver.base}")
+      if base.starts_with("192.0.2.1:") {
+        verdict = Verdict.not_sent("bind: cannot assign requested address")
+        links.push(Link { from: "{sender.address}", to: "{receiver.address}", verdict })
+        continue
+      }
+
       links.push(Link { from: base, to })
       if sender.address != sender.base {
         links.push(Link { from: "{sender.address}", to, verdict: :seen_as(base) })
@@ -847,5 +855,124 @@ test "a component that's held back doesn't hold back another" {
   Prober.timeout = 3s
   options = "--controlling remote --interval 100ms --timeout 3s --attempts 2"
   expect run_command("check lab {options} --deadline 2200ms --summary", text) == 1
+  expect Stdout.out.utf8() == expected
+}
+
+test "a pair whose check couldn't be sent is in doubt" {
+  text = """
+    local 1 host 127.0.0.1:21240 2130706431
+    remote 1 srflx 127.0.0.1:21241 1694498815 192.0.2.1:21241
+    remote 1 relay 127.0.0.1:21242 16777215
+    """
+  expected = """
+    Pairs
+    #1  component 1, priority 7277816997797167103, host 127.0.0.1:21240 <-> srflx 127.0.0.1:21241
+      --> failed: no answer (attempt 2)
+      <-- failed: not sent: bind: cannot assign requested address (attempt 2)
+    #2  component 1, priority 72057594004373503, host 127.0.0.1:21240 <-> relay 127.0.0.1:21242
+      --> succeeded (attempt 1)
+      <-- succeeded (attempt 1)
+
+    Result
+    component 1: nominated #2, host 127.0.0.1:21240 <-> relay 127.0.0.1:21242
+      #1 is in doubt: not sent: bind: cannot assign requested address
+
+    """
+  Prober.links = loopback(text)
+  options = "--controlling local --interval 100ms --timeout 500ms --attempts 2"
+  expect run_command("check lab {options} --summary", text) == 0
+  expect Stdout.out.utf8() == expected
+}
+
+test "a pair below the nominee isn't in doubt" {
+  text = """
+    local 1 host 127.0.0.1:21250 2130706431
+    remote 1 host 127.0.0.1:21251 2130706431 192.0.2.1:21251
+    remote 1 host 127.0.0.1:21252 2130706175
+    remote 1 relay 127.0.0.1:21253 16777215 192.0.2.1:21253
+    """
+  expected = """
+    Pairs
+    #1  component 1, priority 9151314442783293438, host 127.0.0.1:21250 <-> host 127.0.0.1:21251
+      --> failed: no answer (attempt 1)
+      <-- failed: not sent: bind: cannot assign requested address (attempt 1)
+    #2  component 1, priority 9151313343271665663, host 127.0.0.1:21250 <-> host 127.0.0.1:21252
+      --> succeeded (attempt 1)
+      <-- succeeded (attempt 1)
+    #3  component 1, priority 72057594004373503, host 127.0.0.1:21250 <-> relay 127.0.0.1:21253
+      --> not tried
+      <-- not tried
+
+    Result
+    component 1: nominated #2, host 127.0.0.1:21250 <-> host 127.0.0.1:21252
+      #1 is in doubt: not sent: bind: cannot assign requested address
+
+    """
+  Prober.links = loopback(text)
+  options = "--controlling local --interval 200ms --timeout 500ms --attempts 1"
+  expect run_command("check lab {options} --summary", text) == 0
+  expect Stdout.out.utf8() == expected
+}
+
+test "with no nominee, each of the component's pairs in doubt is listed once" {
+  text = """
+    local 1 host 127.0.0.1:21260 2130706431 192.0.2.1:21260
+    remote 1 host 127.0.0.1:21261 2130706431 192.0.2.1:21261
+    remote 1 relay 127.0.0.1:21262 16777215
+    local 2 host 127.0.0.1:21263 2130706430
+    remote 2 host 127.0.0.1:21264 2130706430
+    """
+  expected = """
+    Pairs
+    #1  component 1, priority 9151314442783293438, host 127.0.0.1:21260 <-> host 127.0.0.1:21261
+      --> failed: not sent: bind: cannot assign requested address (attempt 1)
+      <-- failed: not sent: bind: cannot assign requested address (attempt 1)
+    #2  component 2, priority 9151314438488326140, host 127.0.0.1:21263 <-> host 127.0.0.1:21264
+      --> succeeded (attempt 1)
+      <-- succeeded (attempt 1)
+    #3  component 1, priority 72057594004373502, host 127.0.0.1:21260 <-> relay 127.0.0.1:21262
+      --> failed: not sent: bind: cannot assign requested address (attempt 1)
+      <-- failed: no answer (attempt 1)
+
+    Result
+    component 1: no pair succeeded in both directions
+      #1 is in doubt: not sent: bind: cannot assign requested address
+      #3 is in doubt: not sent: bind: cannot assign requested address
+    component 2: nominated #2, host 127.0.0.1:21263 <-> host 127.0.0.1:21264
+
+    """
+  Prober.links = loopback(text)
+  options = "--controlling remote --interval 100ms --timeout 500ms --attempts 1"
+  expect run_command("check lab {options} --summary", text) == 1
+  expect Stdout.out.utf8() == expected
+}
+
+test "a pair above a learned nominee is in doubt" {
+  text = """
+    local 1 host 127.0.0.1:21270 2130706431
+    remote 1 host 127.0.0.1:21271 2130706431 192.0.2.1:21271
+    remote 1 srflx 127.0.0.1:21273 1694498815 127.0.0.1:21272
+    """
+  expected = """
+    Pairs
+    #1  component 1, priority 9151314442783293438, host 127.0.0.1:21270 <-> host 127.0.0.1:21271
+      --> failed: no answer (attempt 1)
+      <-- failed: not sent: bind: cannot assign requested address (attempt 1)
+    #3  component 1, priority 7998392938176446463, host 127.0.0.1:21270 <-> prflx 127.0.0.1:21272, learned from #2
+      --> succeeded (attempt 1)
+      <-- succeeded (attempt 1)
+    #2  component 1, priority 7277816997797167103, host 127.0.0.1:21270 <-> srflx 127.0.0.1:21273
+      --> failed: no answer (attempt 1)
+      <-- failed: it arrived from 127.0.0.1:21272 (attempt 1)
+
+    Result
+    component 1: nominated #3, host 127.0.0.1:21270 <-> prflx 127.0.0.1:21272
+      #1 is in doubt: not sent: bind: cannot assign requested address
+
+    """
+  Prober.links = loopback(text)
+  Prober.timeout = 1s
+  options = "--controlling local --interval 100ms --timeout 1s --attempts 1"
+  expect run_command("check lab {options} --learn --summary", text) == 0
   expect Stdout.out.utf8() == expected
 }
