@@ -10,6 +10,7 @@ pub data Link {
   losses: Int = 0,  // This many are lost before one gets through.
   latency: Duration = 10ms,
   verdict: Verdict = :succeeded,
+  attempt: Int? = none,  // If this is set, the link is only for that attempt.
 }
 
 pub data Sent { check: Check, from: Text, to: Text, time: MonotonicTime }
@@ -31,7 +32,12 @@ pub FakeProber is Prober {
     earlier = @sent.count(other => other.from == from.address and other.to == to.address)
     @sent.push(Sent { check, from: from.address, to: to.address, time: now })
 
-    found = @links.first_where(link => link.from == from.address and link.to == to.address)
+    found = @links.first_where(link => {
+      link.from == from.address
+        and link.to == to.address
+        and (link.attempt is none or link.attempt == earlier + 1)
+    })
+
     if found is some(link) and earlier >= link.losses {
       @coming.push((now + link.latency, Outcome { check, verdict: link.verdict }))
     } else {

@@ -976,3 +976,86 @@ test "a pair above a learned nominee is in doubt" {
   expect run_command("check lab {options} --learn --summary", text) == 0
   expect Stdout.out.utf8() == expected
 }
+
+// What becomes of one check.
+type Fate = answered | lost | translated | answered_by_stranger | refused
+
+// Gives a fate to both attempts on each route of `crossed`, and on those that it can learn.
+fn fated_links(fates: [Fate?]) -> List<Link> {
+  var links = List<Link>()
+  for (near, far) in [("10.0.0.1", "10.0.0.2"), ("10.0.0.2", "10.0.0.1")] {
+    for route in 0..16 {
+      (from, to) = ("{near}:{route / 4 + 1}", "{far}:{route % 4 + 1}")
+      for attempt in 1..=2 {
+        link = Link { from, to, attempt }
+        links.push(match fates[links.size] {
+          none | some(:answered) => link
+          some(:lost) => Link { ..link, losses: 2 }
+          some(:translated) => Link { ..link, verdict: :seen_as("{near}:4") }
+          some(:answered_by_stranger) => Link { ..link, verdict: :answered_from("10.9.9.9:9") }
+          some(:refused) => Link { ..link, verdict: :not_sent("refusal {links.size}") }
+        })
+      }
+    }
+  }
+
+  links
+}
+
+// The two components' pairs are mixed in the ranking, and learned ones fall among them.
+const crossed = """
+  local 1 host 10.0.0.1:1 2130706431
+  local 1 srflx 10.0.0.1:2 1694498815
+  local 2 host 10.0.0.1:3 2130706430
+  remote 1 host 10.0.0.2:1 2130706431
+  remote 1 relay 10.0.0.2:2 16777215
+  remote 2 host 10.0.0.2:3 2130706430
+  remote 2 srflx 10.0.0.2:2 1694498814
+  """
+
+// The ticket's rule, on a pair's three lines in the summary.
+fn doubt_in(pair: [Str]) -> Text? {
+  for way in pair[1..] {
+    if way.cut_text(" (attempt").0.cut_text("failed: not sent: ").1 is some(reason) {
+      return "not sent: {reason}"
+    }
+  }
+
+  none
+}
+
+test "the Result lists a passed-over pair as in doubt exactly when it is, on any network" (
+  fates: [Fate?; 64],
+  learns: Bool,
+  deadline_steps: u8?,
+) {
+  sim.set_max_delay(0ms)  // Both runs have to see the same times.
+  learning = if learns { "--learn" } else { "" }
+  deadline = deadline_steps.map(steps => "--deadline {Int(steps) * 10 + 1}ms") else ""
+  var outputs = List<Text>()
+  for option in ["", "--summary"] {
+    Prober.links = fated_links(fates)
+    Prober.sent = []
+    Stdout.out = []
+    arguments = "check lab --controlling local --attempts 2 {learning} {deadline} {option}"
+    expect run_command(arguments, crossed) <= 1
+    outputs.push(Stdout.out.utf8_lossy())
+  }
+
+  (summary, some(printed)) = outputs[1].cut_text("\n\nResult\n") else panic("expected a Result")
+  expect outputs[0].ends_with("\nResult\n{printed}")
+
+  var expected = List<Text>()
+  for conclusion in printed.lines().filter(line => line.starts_with("component")) {
+    expected.push(conclusion)
+    for pair in summary.lines()[1..].chunks(3) {
+      number = pair[0].cut(' ').0
+      if conclusion.contains("nominated {number},") { break }
+      if pair[0].contains("{conclusion.cut(':').0},") and doubt_in(pair) is some(reason) {
+        expected.push("  {number} is in doubt: {reason}")
+      }
+    }
+  }
+
+  expect printed == "{expected.join("\n")}\n"
+}
