@@ -23,6 +23,7 @@ None.
     outcome shown.
 13. A deadline that's never reached changes nothing, and a component is only called out of time if
     the deadline kept one of its checks from starting.
+14. The Result lists a passed-over pair as in doubt exactly when it is.
 
 ## Other rules
 - A candidate's priority is from 1 to 2,147,483,647, which is ICE's range (RFC 8445).

@@ -59,6 +59,20 @@ prober's process is killed, or if it can't write its output.
 
 Link-local IPv6 pairs always fail, and so do pairs that need TURN, even if the peers could use them.
 
+### Pairs in doubt
+
+A pair that failed its checks isn't always blocked. Under each component's line, the Result lists
+the pairs in doubt that rank above the nominee, or all of them if there's none, best first. That
+changes no check, nomination or exit code.
+
+```text
+component 1: nominated #2, host 127.0.0.1:5000 <-> relay 127.0.0.1:6000
+  #1 is in doubt: not sent: bind: cannot assign requested address
+```
+
+- **`not sent`** is shown if that was the last outcome in either direction, as when a NAT's address
+  is listed without its base. If it was in both, the reason is the local side's.
+
 ### Learning addresses, and summing up
 
 Behind a symmetric NAT, a check arrives from an address that the file doesn't have. With `--learn`,

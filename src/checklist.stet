@@ -349,8 +349,7 @@ pub fn Checklist.cut_short(edit self) -> List<Size> {
       and not entry.has_check_in_flight()
   }
 
-  components = Set.of(@entries.map(entry => entry.component)).keys().sorted()
-  undecided = components.filter(component => @nominee(component) is none)
+  undecided = @components().filter(component => @nominee(component) is none)
   prove undecided.all_distinct(component => component)
   prove every entry in @entries {
     if @nominee(entry.component) is none { undecided.has(entry.component) }
@@ -374,6 +373,32 @@ pub fn Checklist.cut_short(edit self) -> List<Size> {
   }
 
   nominated
+}
+
+// Whether the pair ranks above its component's nominee, or there's none.
+pub spec fn Checklist.is_passed_over(self, pair: Size) -> Bool {
+  pair < @pairs.size and match @nominee(@pairs[pair].local.component) {
+    some(nominee) => @is_above(pair, nominee)
+    none => true
+  }
+}
+
+// Returns the pairs that were passed over, for a lower one or for none, best first.
+pub fn Checklist.passed_over(self) -> List<Size> {
+  claim every pair: Size { result.has(pair) == @is_passed_over(pair) }
+  claim every j in 0..result.size {
+    every i in 0..j { belongs_before(@pairs[result[i]], @pairs[result[j]]) }
+  }
+
+  nominees = Map.of(@components(), component => (component, @nominee(component)))
+  @order.filter(pair => match nominees[@entries[pair].component] {
+    some(nominee) => ranks_above(@pairs[pair], @pairs[nominee])
+    none => true
+  })
+}
+
+fn Checklist.components(self) -> List<Component> {
+  Set.of(@entries.map(entry => entry.component)).keys().sorted()
 }
 
 // Whether the component was left with no nominee, and with a check that was never sent.

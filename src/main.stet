@@ -17,7 +17,7 @@ import ./pacer { Interval }
 import ./pairs
 import ./prober { Helper, Prober, Session, Socket }
 import ./report
-import ./timeline { Plan, ProberError }
+import ./timeline { Ending, Plan, ProberError }
 
 // No check or nomination gets round what's proved of one call of `timeline.run`.
 claim never uses Prober.send except [timeline.run]
@@ -96,11 +96,12 @@ fn check_pairs(file: cli.File, options: CheckOptions) -> u8 {
   }
 
   // The result and the exit code follow the run's own nominations.
-  claim before report.conclusion(shown, component, nominee, is_out_of_time) {
+  claim before report.conclusion(shown, component, nominee, is_out_of_time, doubts) {
     any timeline.run returned run {
-      shown == run.pairs
-        and nominee == run.nominee(component)
-        and is_out_of_time == run.is_out_of_time(component)
+      shown == run.checks.pairs
+        and nominee == run.checks.nominee(component)
+        and is_out_of_time == run.checks.is_out_of_time(component)
+        and doubts == run.doubts.filter(doubt => shown[doubt.pair].local.component == component)
     }
   }
 
@@ -108,7 +109,7 @@ fn check_pairs(file: cli.File, options: CheckOptions) -> u8 {
     last read_candidates returned in_file
       and last timeline.run returned run
       and result
-        == if in_file.all(candidate => run.nominee(candidate.component) is not none) {
+        == if in_file.all(candidate => run.checks.nominee(candidate.component) is not none) {
           0
         } else {
           1
@@ -139,13 +140,14 @@ fn check_pairs(file: cli.File, options: CheckOptions) -> u8 {
     deadline: options.deadline,
   }
 
-  checks = timeline.run(session, ranked, plan)
+  Ending { checks, doubts } = timeline.run(session, ranked, plan)
 
   Console.print("\nResult")
   components = Set.of(listed.map(candidate => candidate.component)).keys().sorted()
   for component in components {
     (nominee, is_out_of_time) = (checks.nominee(component), checks.is_out_of_time(component))
-    Console.print(report.conclusion(checks.pairs, component, nominee, is_out_of_time))
+    its_doubts = doubts.filter(doubt => checks.pairs[doubt.pair].component() == component)
+    Console.print(report.conclusion(checks.pairs, component, nominee, is_out_of_time, its_doubts))
   }
 
   if components.all(component => checks.nominee(component) is not none) { 0 } else { 1 }

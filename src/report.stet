@@ -8,6 +8,10 @@ import ./prober { Outcome, Verdict }
 // How a check's latest attempt ended, and which attempt that was.
 pub data Latest { verdict: Verdict, attempt: Int }
 
+// Why a pair that was passed over may work after all.
+pub type Reason = | not_sent(Text)
+pub data Doubt { pair: Size, reason: Reason }
+
 // People count pairs from 1.
 fn label(index: Size) -> Text { "#{index + 1}" }
 
@@ -94,13 +98,15 @@ pub fn summary(known: [Pair], order: [Size], latest: Map<Check, Latest>) -> Text
   text
 }
 
+// A component's part of the Result.
 pub fn conclusion(
   known: [Pair],
   component: Component,
   nominee: Size?,
   is_out_of_time: Bool,
+  doubts: [Doubt],
 ) -> Text {
-  if nominee is some(index) {
+  var text: Text = if nominee is some(index) {
     "component {component}: nominated {label(index)}, {ends(known[index])}"
   } else if is_out_of_time {
     "component {component}: out of time"
@@ -109,4 +115,15 @@ pub fn conclusion(
   } else {
     "component {component}: no compatible pair"
   }
+
+  for doubt in doubts { text.add("\n  {caveat(doubt)}") }
+  text
+}
+
+fn caveat(doubt: Doubt) -> Text {
+  reason = match doubt.reason {
+    :not_sent(why) => "not sent: {why}"
+  }
+
+  "{label(doubt.pair)} is in doubt: {reason}"
 }

@@ -5,8 +5,8 @@ import ./candidates { Candidate, Component, Side }
 import ./checklist { Attempts, Check, Checklist, is_best_first }
 import ./pacer { Interval, Pacer }
 import ./pairs { Pair, Sighting, belongs_before, identity, is_news, is_well_formed, joins }
-import ./prober { Outcome, Prober, Session, Socket }
-import ./report { Latest }
+import ./prober { Outcome, Prober, Session, Socket, Verdict }
+import ./report { Doubt, Latest, Reason }
 
 // The prober broke, so nothing can be said about the pairs that were still open.
 pub data ProberError { message: Text }
@@ -19,6 +19,8 @@ pub data Plan {
   summarizes: Bool = false,  // Whether a summary is printed in place of the timeline.
   deadline: Interval? = none,
 }
+
+pub data Ending { checks: Checklist, doubts: List<Doubt> }
 
 fn Plan.is_late(self, elapsed: Duration) -> Bool {
   @deadline is some(deadline) and elapsed >= deadline
@@ -162,6 +164,24 @@ spec fn agrees_with_prober(latest: Map<Check, Latest>) -> Bool {
   }
 }
 
+spec fn last_verdict(check: Check) -> Verdict? {
+  if reports_of(check).last() is some(call) and call.result is some(:ok(some(outcome))) {
+    outcome.verdict
+  } else {
+    none
+  }
+}
+
+// What the prober's own reports leave in doubt about a pair.
+spec fn reported_doubt(pair: Size) -> Reason? {
+  (outward, inward) = (Check { pair, from: :local }, Check { pair, from: :remote })
+  match (last_verdict(outward), last_verdict(inward)) {
+    (some(:not_sent(why)), _) => :not_sent(why)
+    (_, some(:not_sent(why))) => :not_sent(why)
+    else => none
+  }
+}
+
 // The timeline's clock: the time from the run's first reading of the clock to its latest.
 spec fn timeline_time() -> Duration? {
   readings = Clock.monotonic.calls
@@ -185,8 +205,14 @@ spec fn has_check_left(pair: Size, attempts: Int) -> Bool {
     or has_attempt_left(Check { pair, from: :remote }, attempts)
 }
 
+spec fn is_in_rank_order(doubts: [Doubt], known: [Pair]) -> Bool {
+  every j in 0..doubts.size {
+    every i in 0..j { belongs_before(known[doubts[i].pair], known[doubts[j].pair]) }
+  }
+}
+
 // Returns when no check is in flight, and either none is left to send or the deadline has come.
-pub fn run(session: Session, ranked: [Pair], plan: Plan) -> Checklist {
+pub fn run(session: Session, ranked: [Pair], plan: Plan) -> Ending {
   proved require ranked.strictly_sorted(belongs_before) and ranked.all_distinct(identity)
   proved require every pair in ranked {
     is_well_formed(pair, plan.controlling) and pair.learned_from is none
@@ -222,7 +248,7 @@ pub fn run(session: Session, ranked: [Pair], plan: Plan) -> Checklist {
   claim before report.learning(_, _, pair) { last pairs.learn returned taught and taught == pair }
 
   // No check that has something to teach is ignored.
-  claim if succeeds and plan.learns { has_learned_all(result.pairs) }
+  claim if succeeds and plan.learns { has_learned_all(result.checks.pairs) }
 
   // It takes the next unused number, and no pair is listed twice.
   claim before report.learning(_, index, pair) {
@@ -231,7 +257,7 @@ pub fn run(session: Session, ranked: [Pair], plan: Plan) -> Checklist {
       and every report.learning(_, _, other) returned _ { identity(other) != identity(pair) }
   }
 
-  claim if succeeds { is_every_pair(result.pairs, ranked) }
+  claim if succeeds { is_every_pair(result.checks.pairs, ranked) }
 
   // The prober's outcomes are held to a list of checks that have all really been sent.
   claim before Prober.next_outcome(_, in_flight, _) {
@@ -247,8 +273,8 @@ pub fn run(session: Session, ranked: [Pair], plan: Plan) -> Checklist {
 
   claim if succeeds {
     every component: Component {
-      if result.nominee(component) is some(pair) {
-        was_reported_both_ways(pair) and is_connected(result.pairs, pair)
+      if result.checks.nominee(component) is some(pair) {
+        was_reported_both_ways(pair) and is_connected(result.checks.pairs, pair)
       }
     }
   }
@@ -256,14 +282,32 @@ pub fn run(session: Session, ranked: [Pair], plan: Plan) -> Checklist {
   // A pair is only passed over, for a lower one or for none, if every attempt in one direction
   // failed. A component that's out of time has passed over nothing, and says so.
   claim if succeeds {
-    every index, pair in result.pairs {
-      (result.nominee(pair.local.component) is some(nominee)
-          and (nominee == index or belongs_before(result.pairs[nominee], pair)))
+    every index, pair in result.checks.pairs {
+      (result.checks.nominee(pair.local.component) is some(nominee)
+          and (nominee == index or belongs_before(result.checks.pairs[nominee], pair)))
         or is_blocked(index, plan.attempts)
-        or (result.nominee(pair.local.component) is none
-          and result.is_out_of_time(pair.local.component))
+        or (result.checks.nominee(pair.local.component) is none
+          and result.checks.is_out_of_time(pair.local.component))
     }
   }
+
+  // A pair is listed as in doubt exactly when it was passed over and is in doubt, with its reason.
+  claim if succeeds {
+    every doubt in result.doubts {
+      result.checks.is_passed_over(doubt.pair) and reported_doubt(doubt.pair) == doubt.reason
+    }
+  }
+
+  claim if succeeds {
+    every pair: Size {
+      if result.checks.is_passed_over(pair) and reported_doubt(pair) is not none {
+        any doubt in result.doubts { doubt.pair == pair }
+      }
+    }
+  }
+
+  // They're listed best first, and so once each.
+  claim if succeeds { is_in_rank_order(result.doubts, result.checks.pairs) }
 
   // Before a check is sent, the timeline's clock is short of the deadline, and has been read since
   // the last wait.
@@ -291,10 +335,10 @@ pub fn run(session: Session, ranked: [Pair], plan: Plan) -> Checklist {
   // A component is out of time just if the deadline left it with no nominee and a check to send.
   claim if succeeds {
     every component: Component {
-      if result.is_out_of_time(component) {
+      if result.checks.is_out_of_time(component) {
         has_reached(plan.deadline)
-          and result.nominee(component) is none
-          and any index, pair in result.pairs {
+          and result.checks.nominee(component) is none
+          and any index, pair in result.checks.pairs {
             pair.local.component == component and has_check_left(index, plan.attempts)
           }
       }
@@ -302,17 +346,18 @@ pub fn run(session: Session, ranked: [Pair], plan: Plan) -> Checklist {
   }
 
   claim if succeeds {
-    every index, pair in result.pairs {
-      if result.nominee(pair.local.component) is none and has_check_left(index, plan.attempts) {
-        result.is_out_of_time(pair.local.component)
+    every index, pair in result.checks.pairs {
+      if result.checks.nominee(pair.local.component) is none
+          and has_check_left(index, plan.attempts) {
+        result.checks.is_out_of_time(pair.local.component)
       }
     }
   }
 
   // The timeline announces just the nominations that are returned.
   claim if succeeds {
-    every index, pair in result.pairs {
-      (result.nominee(pair.local.component) == index) == was_announced(index)
+    every index, pair in result.checks.pairs {
+      (result.checks.nominee(pair.local.component) == index) == was_announced(index)
     }
   }
 
@@ -445,11 +490,12 @@ pub fn run(session: Session, ranked: [Pair], plan: Plan) -> Checklist {
         checks.has_check_waiting(index) == has_check_left(index, plan.attempts)
       }
 
+      doubts = find_doubts(checks, latest)
       if plan.summarizes {
         Console.print(report.summary(checks.pairs, checks.order, latest))
       }
 
-      return checks
+      return Ending { checks, doubts }
     }
 
     // Outcomes come first, since one may make the next check needless.
@@ -477,6 +523,18 @@ pub fn run(session: Session, ranked: [Pair], plan: Plan) -> Checklist {
       show(plan, report.start(sent - began, checks.pairs, check, attempt))
     }
   }
+}
+
+fn find_doubts(checks: Checklist, latest: Map<Check, Latest>) -> List<Doubt> {
+  checks.passed_over().filter_map(pair => Doubt { pair, reason: try reason_to_doubt(pair, latest) })
+}
+
+fn reason_to_doubt(pair: Size, latest: Map<Check, Latest>) -> Reason? {
+  for from in [Side.local, Side.remote] {
+    if latest.get(Check { pair, from })?.verdict is some(:not_sent(why)) { return :not_sent(why) }
+  }
+
+  none
 }
 
 // This reads the clock afresh, since the wait for an outcome may have run past the deadline.

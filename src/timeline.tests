@@ -11,7 +11,7 @@ with Prober = FakeProber {}, Stdout, Console = FakeStdout.new()
 
 fn run_on(ranked: [Pair], interval: Interval, attempts: Attempts) -> Checklist {
   session = Session.open(grants.any_host(), [], 1s, none)
-  run(session, ranked, Plan { controlling: :local, interval, attempts })
+  run(session, ranked, Plan { controlling: :local, interval, attempts }).checks
 }
 
 // Two components, with four pairs in the first and two in the second.
@@ -145,7 +145,8 @@ test "what's learned and nominated follows from the outcomes, on any network" (
   ranked = learning_lab()
   interval = Int(interval_ms) * 1ms + 500us
   session = Session.open(grants.any_host(), [], 1s, none)
-  checks = run(session, ranked, Plan { controlling: :local, interval, attempts: 2, learns: true })
+  plan = Plan { controlling: :local, interval, attempts: 2, learns: true }
+  checks = run(session, ranked, plan).checks
 
   sent = Prober.sent
   for i in 1..sent.size { expect sent[i].time - sent[i - 1].time >= interval }
@@ -200,7 +201,7 @@ test "the summary says what the timeline does, of the same checks" (
     Stdout.out = []
     session = Session.open(grants.any_host(), [], 1s, none)
     plan = Plan { controlling: :local, interval: 50ms, attempts: 2, learns, summarizes }
-    nominees.push(run(session, learning_lab(), plan).nominee(1))
+    nominees.push(run(session, learning_lab(), plan).checks.nominee(1))
     outputs.push(Stdout.out.utf8_lossy())
     sends.push(Prober.sent.map(sent => sent.check))
   }
@@ -233,7 +234,7 @@ fn timed_run(take fake: FakeProber, ranked: [Pair], plan: Plan) -> (Text, Checkl
   var output = FakeStdout.new()
   began = Clock.monotonic()
   checks = with Prober = take fake, Stdout, Console = edit output {
-    run(Session.open(grants.any_host(), [], 1s, none), ranked, plan)
+    run(Session.open(grants.any_host(), [], 1s, none), ranked, plan).checks
   }
 
   (output.out.utf8_lossy(), checks, Clock.monotonic() - began)

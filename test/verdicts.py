@@ -64,6 +64,9 @@ class Path:
     def address(self, side):
         return written(self.public[side].getsockname())
 
+    def expected_doubts(self):
+        return ["not sent: bind: address already in use"] if self.fault == "base taken" else []
+
     def expected_outcome(self, side):
         if self.fault == "base taken":
             is_victim = side == self.victim
@@ -119,10 +122,11 @@ def test_only_the_sound_path_is_nominated(host, has_helper):
     assert done.returncode == 1, done
     assert sorted(re.findall(r"#.*  (?:succeeded|failed.*)", done.stdout)) == sorted(outcomes), done.stdout
     assert re.findall(r"#\d+  nominated.*", done.stdout) == ["#1  nominated for component 1"], done.stdout
-    assert done.stdout.split("Result\n")[1].splitlines() == [
-        f"component 1: nominated #1, srflx {paths[0].address('local')} <-> srflx {paths[0].address('remote')}",
-        *(f"component {n}: no pair succeeded in both directions" for n in range(2, len(paths) + 1)),
-    ], done.stdout
+    result = [f"component 1: nominated #1, srflx {paths[0].address('local')} <-> srflx {paths[0].address('remote')}"]
+    for n, path in enumerate(paths[1:], 2):
+        result.append(f"component {n}: no pair succeeded in both directions")
+        result += [f"  #{n} is in doubt: {reason}" for reason in path.expected_doubts()]
+    assert done.stdout.split("Result\n")[1].splitlines() == result, done.stdout
 
 
 if __name__ == "__main__":
