@@ -1,0 +1,122 @@
+#!/usr/bin/env python3
+"""Answers checks after their timeout. The Result has to say so, and nothing else may change."""
+import os
+import select
+import signal
+import subprocess
+import threading
+import time
+
+from verdicts import OTHER, PORT, PROGRAM, helper_options, open_socket, take_over, written
+
+HOST = "127.0.0.1"
+HELPER = f"{HOST}:{PORT}"
+BASES = {"local": (HOST, PORT + 1), "remote": (HOST, PORT + 2)}
+BLOCKED = "no pair succeeded in both directions"
+DOUBT = "is in doubt: an answer came after the timeout"
+
+
+class Path:
+    """Gives each side a public address. What comes to one is passed to `carry`, to deliver or not."""
+
+    def __init__(self):
+        self.public = {side: open_socket(HOST) for side in OTHER}
+
+    def lines(self, component):
+        threading.Thread(target=self.forward, daemon=True).start()
+        return [f"{side} {component} srflx {self.address(side)} 100 {written(BASES[side])}" for side in OTHER]
+
+    def address(self, side):
+        return written(self.public[side].getsockname())
+
+    def nomination(self, number):
+        return f"nominated #{number}, srflx {self.address('local')} <-> srflx {self.address('remote')}"
+
+    def forward(self):
+        targets = {public: side for side, public in self.public.items()}
+        while True:
+            for ready in select.select(targets, [], [])[0]:
+                packet = ready.recv(1500)
+                self.carry(packet, targets[ready], is_check=packet[:2] == b"\0\1")
+
+    def deliver(self, packet, target):
+        self.public[OTHER[target]].sendto(packet, BASES[target])
+
+
+def write_lab(lines):
+    for port in range(PORT + 1, PORT + 5):
+        take_over(HOST, port).close()
+    with open("lab", "w") as file:
+        file.write("\n".join(lines))
+
+
+def start(*arguments):
+    """Starts the program in a process group of its own, as a shell would, so that it can be paused."""
+    return subprocess.Popen([PROGRAM, *arguments], stdout=subprocess.PIPE, text=True, start_new_session=True)
+
+
+def check(lines, has_helper, options):
+    write_lab(lines)
+    with helper_options("lab", HOST, has_helper) as helper:
+        command = [PROGRAM, "check", "lab", "--controlling", "local", *helper, *options.split()]
+        return subprocess.run(command, capture_output=True, text=True, timeout=60)
+
+
+def result_of(output):
+    return output.split("Result\n")[1].splitlines()
+
+
+class SlowPath(Path):
+    def carry(self, packet, target, is_check):
+        threading.Timer(0.3, self.deliver, [packet, target]).start()
+
+
+def test_a_slow_path_is_in_doubt(has_helper):
+    here, there = f"{HOST}:{PORT + 3}", f"{HOST}:{PORT + 4}"
+    relay = [f"local 1 relay {here} 1", f"remote 1 relay {there} 1"]
+    done = check(SlowPath().lines(1) + relay, has_helper, "")
+    assert done.returncode == 0 and done.stdout.count("  #1  ") == 12, done
+    assert result_of(done.stdout) == [f"component 1: nominated #4, relay {here} <-> relay {there}", f"  #1 {DOUBT}"], done.stdout
+
+
+class PausingPath(Path):
+    """Pauses one side's process from just before its answer reaches it, until well past the timeout."""
+
+    def __init__(self, paused):
+        super().__init__()
+        self.paused, self.process, self.is_ready = paused, None, threading.Event()
+
+    def carry(self, packet, target, is_check):
+        self.is_ready.wait()
+        if is_check or target != self.paused:
+            return self.deliver(packet, target)
+        os.killpg(self.process.pid, signal.SIGSTOP)
+        time.sleep(0.1)
+        self.deliver(packet, target)
+        threading.Timer(1.5, os.killpg, [self.process.pid, signal.SIGCONT]).start()
+
+
+def test_a_pause_never_passes_for_a_blocked_path(paused):
+    path = PausingPath(paused)
+    write_lab(path.lines(1))
+    with start("serve", "lab", "--listen", HELPER) as helper:
+        try:
+            assert helper.stdout.readline().startswith("Helping")
+            with start("check", "lab", "--controlling", "local", "--helper", HELPER, "--attempts", "1") as run:
+                path.process = run if paused == "local" else helper
+                path.is_ready.set()
+                output = run.communicate(timeout=60)[0]
+        finally:
+            helper.terminate()
+
+    # On waking, the prober has both an answer and an expired timer, and may see either one first.
+    if "no answer" in output:
+        assert (run.returncode, result_of(output)) == (1, [f"component 1: {BLOCKED}", f"  #1 {DOUBT}"]), output
+    else:
+        assert (run.returncode, result_of(output)) == (0, [f"component 1: {path.nomination(1)}"]), output
+
+
+for has_helper in [False, True]:
+    test_a_slow_path_is_in_doubt(has_helper)
+for paused in OTHER:
+    test_a_pause_never_passes_for_a_blocked_path(paused)
