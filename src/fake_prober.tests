@@ -21,6 +21,7 @@ pub data FakeProber {
   send_delays: List<Duration> = [],  // How long each of the first sends takes.
   sent: List<Sent> = [],
   coming: List<(MonotonicTime, Outcome)> = [],
+  late: List<(MonotonicTime, Check)> = [],  // The answers that miss their timeout, and when they come.
 }
 
 pub FakeProber is Prober {
@@ -39,11 +40,15 @@ pub FakeProber is Prober {
     })
 
     if found is some(link) and earlier >= link.losses {
-      @coming.push((now + link.latency, Outcome { check, verdict: link.verdict }))
-    } else {
-      @coming.push((now + @timeout, Outcome { check, verdict: :no_answer }))
+      if link.latency <= @timeout {
+        @coming.push((now + link.latency, Outcome { check, verdict: link.verdict }))
+        return :ok
+      }
+
+      @late.push((now + link.latency, check))
     }
 
+    @coming.push((now + @timeout, Outcome { check, verdict: :no_answer }))
     :ok
   }
 

@@ -978,7 +978,7 @@ test "a pair above a learned nominee is in doubt" {
 }
 
 // What becomes of one check.
-type Fate = answered | lost | translated | answered_by_stranger | refused
+type Fate = answered | lost | translated | answered_by_stranger | refused | late(u8)
 
 // Gives a fate to both attempts on each route of `crossed`, and on those that it can learn.
 fn fated_links(fates: [Fate?]) -> List<Link> {
@@ -994,6 +994,7 @@ fn fated_links(fates: [Fate?]) -> List<Link> {
           some(:translated) => Link { ..link, verdict: :seen_as("{near}:4") }
           some(:answered_by_stranger) => Link { ..link, verdict: :answered_from("10.9.9.9:9") }
           some(:refused) => Link { ..link, verdict: :not_sent("refusal {links.size}") }
+          some(:late(steps)) => Link { ..link, latency: 501ms + Int(steps) * 10ms }
         })
       }
     }
@@ -1013,11 +1014,19 @@ const crossed = """
   remote 2 srflx 10.0.0.2:2 1694498814
   """
 
-// The ticket's rule, on a pair's three lines in the summary.
+// The ticket's rule, on a pair's three lines in the summary of a run that has just ended.
 fn doubt_in(pair: [Str]) -> Text? {
   for way in pair[1..] {
     if way.cut_text(" (attempt").0.cut_text("failed: not sent: ").1 is some(reason) {
       return "not sent: {reason}"
+    }
+  }
+
+  for (time, check) in Prober.late {
+    if time <= Clock.monotonic()
+        and pair[0].starts_with("#{check.pair + 1} ")
+        and pair[if check.from is :local { 1 } else { 2 }].contains("no answer") {
+      return "an answer came after the timeout"
     }
   }
 
@@ -1036,6 +1045,7 @@ test "the Result lists a passed-over pair as in doubt exactly when it is, on any
   for option in ["", "--summary"] {
     Prober.links = fated_links(fates)
     Prober.sent = []
+    Prober.late = []
     Stdout.out = []
     arguments = "check lab --controlling local --attempts 2 {learning} {deadline} {option}"
     expect run_command(arguments, crossed) <= 1
@@ -1058,4 +1068,25 @@ test "the Result lists a passed-over pair as in doubt exactly when it is, on any
   }
 
   expect printed == "{expected.join("\n")}\n"
+}
+
+test "a late answer changes nothing but the doubts, and isn't waited for" (fates: [Fate?; 64]) {
+  sim.set_max_delay(0ms)  // Both runs have to see the same times.
+  slow = fated_links(fates)
+  lossy = slow.filter(link => link.latency <= Prober.timeout)
+  option = each("", "--summary")
+  var runs = List<(u8, List<Text>, Duration)>()
+  for links in [slow, lossy] {
+    Prober.links = links
+    Prober.sent = []
+    Prober.late = []
+    Stdout.out = []
+    began = Clock.monotonic()
+    exit_code = run_command("check lab --controlling local --attempts 2 --learn {option}", crossed)
+    printed = Stdout.out.utf8_lossy()
+    lines = printed.lines().filter(line => not line.ends_with("came after the timeout"))
+    runs.push((exit_code, lines.map(line => "{line}"), Clock.monotonic() - began))
+  }
+
+  expect runs[0] == runs[1]
 }

@@ -1,13 +1,15 @@
 #!/usr/bin/env python3
 """Answers checks after their timeout. The Result has to say so, and nothing else may change."""
+import itertools
 import os
+import re
 import select
 import signal
 import subprocess
 import threading
 import time
 
-from verdicts import OTHER, PORT, PROGRAM, helper_options, open_socket, take_over, written
+from verdicts import ARROW, OTHER, PORT, PROGRAM, helper_options, open_socket, take_over, written
 
 HOST = "127.0.0.1"
 HELPER = f"{HOST}:{PORT}"
@@ -79,6 +81,53 @@ def test_a_slow_path_is_in_doubt(has_helper):
     assert result_of(done.stdout) == [f"component 1: nominated #4, relay {here} <-> relay {there}", f"  #1 {DOUBT}"], done.stdout
 
 
+class FatedPath(Path):
+    """Gives each of the victim's two attempts a fate. The first's answer is late if it waits for the second."""
+
+    def __init__(self, victim, fates):
+        super().__init__()
+        self.victim, self.fates, self.stranger = victim, fates, open_socket(HOST)
+        self.fate_by_id, self.held = {}, []
+
+    def carry(self, packet, target, is_check):
+        if (OTHER[target] if is_check else target) != self.victim:
+            return self.deliver(packet, target)
+        if is_check:
+            self.fate_by_id[packet[8:20]] = self.fates[len(self.fate_by_id)]
+            for sender, answer in self.held:
+                sender.sendto(answer, BASES[self.victim])
+            return self.deliver(packet, target)
+
+        fate = self.fate_by_id[packet[8:20]]
+        sender = self.stranger if "stranger" in fate else self.public[OTHER[target]]
+        if "late" in fate or "twice" in fate:
+            self.held.append((sender, packet))
+        if "late" not in fate and fate != "lost":
+            sender.sendto(packet, BASES[target])
+
+    def expected_outcomes(self):
+        stranger = f"failed: the answer came from {written(self.stranger.getsockname())}"
+        on_time = {"answered": "succeeded", "stranger": stranger, "stranger twice": stranger}
+        return [on_time.get(fate, "failed: no answer") for fate in self.fates]
+
+    def expected_result(self, number):
+        first, second = self.fates
+        conclusion = self.nomination(number) if second == "answered" else BLOCKED
+        return [f"component {number}: {conclusion}"] + [f"  #{number} {DOUBT}"] * ("late" in first and second == "lost")
+
+
+def test_only_a_late_answer_in_a_silent_direction_leaves_a_doubt(has_helper):
+    fates = itertools.product(["lost", "late", "late stranger", "stranger twice"], ["lost", "answered", "stranger"])
+    paths = dict(enumerate(itertools.starmap(FatedPath, itertools.product(OTHER, fates)), 1))
+    lines = [line for number, path in paths.items() for line in path.lines(number)]
+    done = check(lines, has_helper, "--attempts 2 --interval 5ms --timeout 3s")
+    for number, path in paths.items():
+        outcomes = re.findall(rf"#{number}  \S+ {ARROW[path.victim]} \S+  (succeeded|failed.*)", done.stdout)
+        assert outcomes == path.expected_outcomes(), (number, done)
+    result = [line for number, path in paths.items() for line in path.expected_result(number)]
+    assert (done.returncode, result_of(done.stdout)) == (1, result), done.stdout
+
+
 class PausingPath(Path):
     """Pauses one side's process from just before its answer reaches it, until well past the timeout."""
 
@@ -117,6 +166,7 @@ def test_a_pause_never_passes_for_a_blocked_path(paused):
 
 
 for has_helper in [False, True]:
+    test_only_a_late_answer_in_a_silent_direction_leaves_a_doubt(has_helper)
     test_a_slow_path_is_in_doubt(has_helper)
 for paused in OTHER:
     test_a_pause_never_passes_for_a_blocked_path(paused)
