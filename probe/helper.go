@@ -15,7 +15,10 @@ import (
 // A Sender sends one side's checks. It's a Peer on this machine, or a Client of a Helper.
 type Sender interface {
 	// Send returns once the check has left. The caller has to call the Await.
-	Send(route Route, timeout time.Duration) (Await, error)
+	Send(request Request) (Await, error)
+	// AnsweredLate returns the numbers of the checks whose answers have come, but after their timeout.
+	// It doesn't wait for any more.
+	AnsweredLate() ([]int, error)
 	// Ping returns an error unless this side is still there to answer the other's checks.
 	Ping() error
 	Close() error
@@ -36,8 +39,11 @@ func (h Helper) Serve(connection net.Conn) {
 	// Since the last run, the user may have freed a port or added an address.
 	h.Peer.bindMissing()
 
+	run := new(ledger)
+	defer h.Peer.forget(run)
+
 	server := rpc.NewServer()
-	if err := server.RegisterName("Helper", &service{helper: h}); err != nil {
+	if err := server.RegisterName("Helper", &service{helper: h, run: run}); err != nil {
 		panic(err) // The methods of service don't have the form that net/rpc needs.
 	}
 	server.ServeCodec(jsonrpc.NewServerCodec(connection))
@@ -46,14 +52,9 @@ func (h Helper) Serve(connection net.Conn) {
 // A service answers the calls on one connection.
 type service struct {
 	helper  Helper
+	run     *ledger
 	awaits  sync.Map // From a request's number to its Await.
 	learned sync.Map // Its keys are the Candidates that this run's own checks have arrived from.
-}
-
-type Request struct {
-	Number  int
-	Route   Route
-	Timeout time.Duration
 }
 
 func (s *service) Send(request Request, _ *struct{}) error {
@@ -61,7 +62,7 @@ func (s *service) Send(request Request, _ *struct{}) error {
 	if !s.maySendFrom(route.From) || !s.maySendTo(route.To) {
 		return fmt.Errorf("its file doesn't have the pair of %v and %v", route.To, route.From.Address)
 	}
-	await, err := s.helper.Peer.Send(route, request.Timeout)
+	await, err := s.helper.Peer.send(s.run, request, s.helper.Peer.encodeCheck)
 	if err == nil {
 		s.awaits.Store(request.Number, s.learning(route.From.Base, await))
 	}
@@ -99,13 +100,18 @@ func (s *service) Await(number int, result *Result) (err error) {
 	return err
 }
 
+func (s *service) AnsweredLate(_ struct{}, numbers *[]int) error {
+	late, err := s.helper.Peer.answeredLate(s.run)
+	*numbers = append(*numbers, late...) // JSON-RPC takes a nil slice for a missing reply.
+	return err
+}
+
 func (s *service) Ping(struct{}, *struct{}) error { return nil }
 
-// A Client has a Helper send checks. Only one goroutine may call its Send at a time.
+// A Client has a Helper send checks.
 type Client struct {
 	connection *rpc.Client
 	patience   time.Duration
-	sent       int
 }
 
 // Dial connects to a Helper, which counts as lost if a reply is overdue by `patience`.
@@ -117,19 +123,25 @@ func Dial(address string, patience time.Duration) (*Client, error) {
 	return &Client{connection: jsonrpc.NewClient(connection), patience: patience}, nil
 }
 
-func (c *Client) Send(route Route, timeout time.Duration) (Await, error) {
-	c.sent++
-	number := c.sent
-	if err := c.call("Send", Request{number, route, timeout}, &struct{}{}, c.patience); err != nil {
+func (c *Client) Send(request Request) (Await, error) {
+	if err := c.call("Send", request, &struct{}{}, c.patience); err != nil {
 		return nil, err
 	}
 	return func() (Result, error) {
 		result := new(Result)
-		if err := c.call("Await", number, result, timeout+c.patience); err != nil {
+		if err := c.call("Await", request.Number, result, request.Timeout+c.patience); err != nil {
 			return Result{}, err
 		}
 		return *result, nil
 	}, nil
+}
+
+func (c *Client) AnsweredLate() ([]int, error) {
+	numbers := new([]int)
+	if err := c.call("AnsweredLate", struct{}{}, numbers, c.patience); err != nil {
+		return nil, err
+	}
+	return *numbers, nil
 }
 
 func (c *Client) Ping() error { return c.call("Ping", struct{}{}, &struct{}{}, c.patience) }

@@ -75,7 +75,7 @@ func TestAHelperOnlySendsOnItsOwnPairs(t *testing.T) {
 
 	client := dial(t, listener, patient)
 	for _, route := range []Route{{there, stranger}, {Candidate{stranger, there.Base}, here.Address}} {
-		_, err := client.Send(route, brief)
+		_, err := client.Send(Request{Route: route, Timeout: brief})
 		expectError(t, err, "doesn't have the pair")
 	}
 }
@@ -94,7 +94,7 @@ func TestAHelperSendsToAnAddressOnlyOnceACheckHasComeFromIt(t *testing.T) {
 	}
 	other.WriteToUDPAddrPort(encodeRequest(sampleID, "remote"), there.Address)
 	nextMessage(t, other)
-	_, err := client.Send(Route{there, natAddress}, brief)
+	_, err := client.Send(Request{Route: Route{there, natAddress}, Timeout: brief})
 	expectError(t, err, "doesn't have the pair")
 
 	nat.WriteToUDPAddrPort(encodeRequest(sampleID, "remote"), there.Address)
@@ -114,7 +114,7 @@ func TestAHelperSendsAsAnAddressOnlyOnceItsCheckHasArrivedFromIt(t *testing.T) {
 	// Each run learns for itself, in whichever way the address is written.
 	for _, written := range []string{"203.0.113.7:61000", "[::ffff:203.0.113.7]:61000"} {
 		client := dial(t, listener, patient)
-		_, err := client.Send(Route{learned, targetAddress}, brief)
+		_, err := client.Send(Request{Route: Route{learned, targetAddress}, Timeout: brief})
 		expectError(t, err, "doesn't have the pair")
 
 		await := send(t, client, Route{there, targetAddress}, patient)
@@ -148,18 +148,60 @@ func TestRunsLearnThroughOneHelperAtTheSameTime(t *testing.T) {
 	runs.Wait()
 }
 
+func TestRunsOfOneHelperGetTheirOwnLateAnswers(t *testing.T) {
+	remote, there := listen(t, "remote", "local")
+	var runs sync.WaitGroup
+	for run := range 8 {
+		target, targetAddress := openSocket(t)
+		listener := listenTCP(t)
+		go serve(Helper{remote, []Candidate{there}, []Candidate{{targetAddress, targetAddress}}}, listener)
+		client := dial(t, listener, patient)
+		runs.Add(1)
+		go func() {
+			defer runs.Done()
+			defer client.Close()
+			expectLate(t, client)
+
+			// Every run uses the same numbers, and a different one of them is answered.
+			for number := range 8 {
+				await := sendRequest(t, client, Request{number, Route{there, targetAddress}, time.Microsecond})
+				expectResult(t, await, Result{Verdict: NoAnswer})
+				if id := nextMessage(t, target).id; number == run {
+					target.WriteToUDPAddrPort(encodeAnswer(id, there.Address), there.Address)
+				}
+			}
+			expectLate(t, client, run)
+		}()
+	}
+	runs.Wait()
+
+	// The helper keeps nothing for the checks of runs that have ended.
+	pending := func() int {
+		remote.mutex.Lock()
+		defer remote.mutex.Unlock()
+		return len(remote.pending)
+	}
+	for began := time.Now(); pending() > 0; time.Sleep(time.Millisecond) {
+		if time.Since(began) > patient {
+			t.Fatalf("%d checks are still pending", pending())
+		}
+	}
+}
+
 func TestALostHelperIsAnErrorAndNotAResult(t *testing.T) {
 	listener := listenTCP(t)
 	client := dial(t, listener, brief)
-	_, err := client.Send(Route{}, brief)
+	_, err := client.Send(Request{Route: Route{}, Timeout: brief})
 	expectError(t, err, "didn't reply in time")
 	expectError(t, client.Ping(), "didn't reply in time")
 
 	connection, _ := listener.Accept()
 	connection.Close()
-	_, err = client.Send(Route{}, brief)
+	_, err = client.Send(Request{Route: Route{}, Timeout: brief})
 	expectError(t, err, "lost the helper")
 	expectError(t, client.Ping(), "lost the helper")
+	_, err = client.AnsweredLate()
+	expectError(t, err, "lost the helper")
 }
 
 func TestAHelperThatIsLostDuringACheckIsAnErrorToo(t *testing.T) {

@@ -6,8 +6,10 @@ import (
 	"crypto/rand"
 	"errors"
 	"fmt"
+	"maps"
 	"net"
 	"net/netip"
+	"slices"
 	"sync"
 	"time"
 )
@@ -21,6 +23,13 @@ type Candidate struct {
 type Route struct {
 	From Candidate
 	To   netip.AddrPort
+}
+
+// A Request asks for one check. No other check of its run has the same Number.
+type Request struct {
+	Number  int
+	Route   Route
+	Timeout time.Duration
 }
 
 type Verdict int
@@ -48,14 +57,26 @@ type Peer struct {
 	mutex      sync.Mutex
 	sockets    map[netip.AddrPort]*net.UDPConn
 	bindErrors map[netip.AddrPort]error // Has each base that has no socket.
-	pending    map[transactionID]pendingCheck
+	pending    map[transactionID]*pendingCheck
 	heardFrom  map[netip.AddrPort]bool // Has each address from which a check has arrived.
+	own        ledger                  // For the checks that aren't a Helper's.
 }
 
+// A check stays pending after its timeout, until it's answered or its run ends.
 type pendingCheck struct {
-	route  Route
-	result chan Result
+	Request
+	run       *ledger
+	result    chan Result
+	isOverdue bool
 }
+
+// A ledger stands for one of the runs that share a Peer. The Peer's mutex guards it.
+type ledger struct {
+	late []int // The numbers of the checks that were answered after their timeout.
+}
+
+// How long to wait for a socket's datagram to itself, which a full queue or a firewall may drop.
+const markerTimeout = 200 * time.Millisecond
 
 // Listen binds each candidate's base. If one can't be bound, the checks from it say why, and the
 // other candidates still work.
@@ -68,7 +89,7 @@ func Listen(name, otherName string, candidates []Candidate) *Peer {
 		otherName:  otherName,
 		sockets:    map[netip.AddrPort]*net.UDPConn{},
 		bindErrors: map[netip.AddrPort]error{},
-		pending:    map[transactionID]pendingCheck{},
+		pending:    map[transactionID]*pendingCheck{},
 		heardFrom:  map[netip.AddrPort]bool{},
 	}
 	for _, candidate := range candidates {
@@ -95,7 +116,12 @@ func (p *Peer) bindMissing() {
 }
 
 // Send sends one check. If the system refuses to, that is the check's result and not an error.
-func (p *Peer) Send(route Route, timeout time.Duration) (Await, error) {
+func (p *Peer) Send(request Request) (Await, error) { return p.send(&p.own, request, p.encodeCheck) }
+
+func (p *Peer) encodeCheck(id transactionID) []byte { return encodeRequest(id, p.otherName) }
+
+func (p *Peer) send(run *ledger, request Request, datagram func(transactionID) []byte) (Await, error) {
+	route := request.Route
 	p.mutex.Lock()
 	socket, bindError := p.sockets[route.From.Base], p.bindErrors[route.From.Base]
 	p.mutex.Unlock()
@@ -112,17 +138,70 @@ func (p *Peer) Send(route Route, timeout time.Duration) (Await, error) {
 	}
 	result := make(chan Result, 1)
 	p.mutex.Lock()
-	p.pending[id] = pendingCheck{route, result}
+	p.pending[id] = &pendingCheck{Request: request, run: run, result: result}
 	p.mutex.Unlock()
 
-	if _, err := socket.WriteToUDPAddrPort(encodeRequest(id, p.otherName), route.To); err != nil {
+	if _, err := socket.WriteToUDPAddrPort(datagram(id), route.To); err != nil {
 		p.finish(id, notSentResult(err))
 	}
-	timer := time.AfterFunc(timeout, func() { p.finish(id, Result{Verdict: NoAnswer}) })
+	timer := time.AfterFunc(request.Timeout, func() { p.expire(id) })
 	return func() (Result, error) {
 		defer timer.Stop()
 		return <-result, nil
 	}, nil
+}
+
+func (p *Peer) AnsweredLate() ([]int, error) { return p.answeredLate(&p.own) }
+
+func (p *Peer) answeredLate(run *ledger) ([]int, error) {
+	if err := p.catchUp(p.pendingBases(run)); err != nil {
+		return nil, err
+	}
+	p.mutex.Lock()
+	defer p.mutex.Unlock()
+	return slices.Clone(run.late), nil
+}
+
+func (p *Peer) pendingBases(run *ledger) map[netip.AddrPort]bool {
+	p.mutex.Lock()
+	defer p.mutex.Unlock()
+	bases := map[netip.AddrPort]bool{}
+	for _, check := range p.pending {
+		if check.run == run {
+			bases[check.Route.From.Base] = true
+		}
+	}
+	return bases
+}
+
+// catchUp returns once all that has already reached these bases has been read, which takes a moment
+// after this process has been paused. Each socket sends itself an answer, to mark its queue's end.
+func (p *Peer) catchUp(bases map[netip.AddrPort]bool) error {
+	markers := new(ledger)
+	defer p.forget(markers)
+
+	var awaits []Await
+	for base := range bases {
+		request := Request{Route: Route{Candidate{base, base}, base}, Timeout: markerTimeout}
+		await, err := p.send(markers, request, func(id transactionID) []byte { return encodeAnswer(id, base) })
+		if err != nil {
+			return err
+		}
+		awaits = append(awaits, await)
+	}
+	for _, await := range awaits {
+		if _, err := await(); err != nil {
+			return err
+		}
+	}
+	return nil
+}
+
+// forget drops the checks of a run that has ended.
+func (p *Peer) forget(run *ledger) {
+	p.mutex.Lock()
+	defer p.mutex.Unlock()
+	maps.DeleteFunc(p.pending, func(_ transactionID, check *pendingCheck) bool { return check.run == run })
 }
 
 // Ping never fails, since a Peer is in its caller's own process.
@@ -150,12 +229,28 @@ func plain(address netip.AddrPort) netip.AddrPort {
 	return netip.AddrPortFrom(address.Addr().Unmap().WithZone(""), address.Port())
 }
 
-// finish gives a check its result, unless it already has one.
-func (p *Peer) finish(id transactionID, result Result) {
+// expire fails a check for want of an answer, unless it already has a result.
+func (p *Peer) expire(id transactionID) {
 	p.mutex.Lock()
 	defer p.mutex.Unlock()
 	if check, isPending := p.pending[id]; isPending {
-		delete(p.pending, id)
+		check.isOverdue = true
+		check.result <- Result{Verdict: NoAnswer}
+	}
+}
+
+// finish gives a check its result, or notes that it came too late. Only the first one counts.
+func (p *Peer) finish(id transactionID, result Result) {
+	p.mutex.Lock()
+	defer p.mutex.Unlock()
+	check, isPending := p.pending[id]
+	if !isPending {
+		return
+	}
+	delete(p.pending, id)
+	if check.isOverdue {
+		check.run.late = append(check.run.late, check.Number)
+	} else {
 		check.result <- result
 	}
 }
@@ -186,8 +281,8 @@ func (p *Peer) receive(base netip.AddrPort, socket *net.UDPConn) {
 			p.mutex.Lock()
 			check, isPending := p.pending[received.id]
 			p.mutex.Unlock()
-			if isPending && check.route.From.Base == base {
-				p.finish(received.id, judge(check.route, sender, received.mapped))
+			if isPending && check.Route.From.Base == base {
+				p.finish(received.id, judge(check.Route, sender, received.mapped))
 			}
 		}
 	}

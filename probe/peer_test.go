@@ -3,8 +3,10 @@ package probe
 import (
 	"net"
 	"net/netip"
+	"slices"
 	"strings"
 	"sync"
+	"sync/atomic"
 	"testing"
 	"time"
 )
@@ -33,8 +35,14 @@ func listen(t *testing.T, name, otherName string) (*Peer, Candidate) {
 	return peer, candidate
 }
 
+var lastNumber atomic.Int32
+
 func send(t *testing.T, sender Sender, route Route, timeout time.Duration) Await {
-	await, err := sender.Send(route, timeout)
+	return sendRequest(t, sender, Request{int(lastNumber.Add(1)), route, timeout})
+}
+
+func sendRequest(t *testing.T, sender Sender, request Request) Await {
+	await, err := sender.Send(request)
 	if err != nil {
 		t.Fatal(err)
 	}
@@ -45,6 +53,13 @@ func expectResult(t *testing.T, await Await, expected Result) {
 	t.Helper()
 	if result, err := await(); err != nil || result != expected {
 		t.Errorf("expected %+v, but got %+v, %v", expected, result, err)
+	}
+}
+
+func expectLate(t *testing.T, sender Sender, expected ...int) {
+	t.Helper()
+	if late, err := sender.AnsweredLate(); err != nil || !slices.Equal(late, expected) {
+		t.Errorf("expected %v to be late, but got %v, %v", expected, late, err)
 	}
 }
 
@@ -161,6 +176,23 @@ func TestALateAnswerDoesNotCountForTheRetry(t *testing.T) {
 	retry := send(t, local, Route{here, targetAddress}, 10*brief)
 	target.WriteToUDPAddrPort(late, here.Address)
 	expectResult(t, retry, Result{Verdict: NoAnswer})
+}
+
+func TestALateAnswerIsNotedAsSoonAsItHasArrived(t *testing.T) {
+	local, here := listen(t, "local", "remote")
+	target, targetAddress := openSocket(t)
+	var late []int
+	for number := range 100 {
+		await := sendRequest(t, local, Request{number, Route{here, targetAddress}, time.Microsecond})
+		expectResult(t, await, Result{Verdict: NoAnswer})
+		answer := encodeAnswer(nextMessage(t, target).id, here.Address)
+		expectLate(t, local, late...)
+
+		target.WriteToUDPAddrPort(answer, here.Address)
+		target.WriteToUDPAddrPort(answer, here.Address)
+		late = append(late, number)
+		expectLate(t, local, late...)
+	}
 }
 
 // A second datagram would get round the pacing.

@@ -6,6 +6,7 @@ import (
 	"fmt"
 	"net"
 	"net/netip"
+	"sync"
 	"time"
 
 	"nominator/probe"
@@ -19,6 +20,9 @@ type Session struct {
 	timeout time.Duration
 	reports chan report
 	closed  chan struct{}
+
+	mutex sync.Mutex
+	sent  []Check // A request's number is its place here.
 }
 
 type report struct {
@@ -43,7 +47,7 @@ func SessionOpen(sockets []Socket, timeout time.Duration, helper *string) (*Sess
 
 func (s *Session) Send(_ context.Context, check Check, from Socket, to Socket) error {
 	route := probe.Route{From: candidateOf(from), To: candidateOf(to).Address}
-	await, err := s.sides[from.Side].Send(route, s.timeout)
+	await, err := s.sides[from.Side].Send(probe.Request{Number: s.number(check), Route: route, Timeout: s.timeout})
 	if err != nil {
 		return err
 	}
@@ -60,6 +64,13 @@ func (s *Session) Send(_ context.Context, check Check, from Socket, to Socket) e
 		}
 	}()
 	return nil
+}
+
+func (s *Session) number(check Check) int {
+	s.mutex.Lock()
+	defer s.mutex.Unlock()
+	s.sent = append(s.sent, check)
+	return len(s.sent) - 1
 }
 
 func (s *Session) NextOutcome(ctx context.Context, _ []Check, wait time.Duration) (*Outcome, error) {
