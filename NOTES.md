@@ -53,6 +53,12 @@ None.
 - Any check that's still to send makes a component with no nomination "out of time". That includes a
   retry, a check on a pair that was learned after the deadline, and the other direction of a pair
   that has already failed one way.
+- A late answer counts even if it would have failed the check, as one from another address does. A
+  second copy of an answer that came in time doesn't count.
+- If a passed-over pair's check from the helper ended with "no answer", the run asks the helper for
+  late answers as it ends. If the helper is lost by then, the run stops with exit code 3.
+- Before a side tells of late answers, each socket with an unanswered check sends itself one
+  datagram, to be sure that it has read all that has arrived. If that's dropped, it costs 200 ms.
 - A candidate's kind is only shown, and doesn't affect its rank. The prober doesn't speak TURN, so a
   relay's pairs succeed only if the relay forwards plain UDP both ways.
 - A base that can't be bound fails its own checks, with the reason, and the run goes on. That

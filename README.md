@@ -72,6 +72,10 @@ component 1: nominated #2, host 127.0.0.1:5000 <-> relay 127.0.0.1:6000
 
 - **`not sent`** is shown if that was the last outcome in either direction, as when a NAT's address
   is listed without its base. If it was in both, the reason is the local side's.
+- Otherwise, **`an answer came after the timeout`** is shown if a direction's last outcome was
+  "no answer", though one of its checks was answered late. The path is slow, or the command or its
+  helper was paused, so try a longer `--timeout`. A late answer is no success and teaches nothing.
+  The run doesn't wait for one, so one that comes after the run has ended is missed.
 
 ### Learning addresses, and summing up
 

@@ -1,5 +1,6 @@
 // A prober for a made-up network, in simulated time.
 import tasks
+import ./candidates { Side }
 import ./checklist { Check }
 import ./prober { Outcome, Prober, Session, Socket, Verdict }
 
@@ -21,7 +22,8 @@ pub data FakeProber {
   send_delays: List<Duration> = [],  // How long each of the first sends takes.
   sent: List<Sent> = [],
   coming: List<(MonotonicTime, Outcome)> = [],
-  late: List<(MonotonicTime, Check)> = [],  // The answers that miss their timeout, and when they come.
+  // The answers that miss their timeout, and when they come.
+  late: List<(MonotonicTime, Check)> = [],
 }
 
 pub FakeProber is Prober {
@@ -67,5 +69,10 @@ pub FakeProber is Prober {
 
     _ = tasks.sleep(wait)
     :ok(none)
+  }
+
+  fn answered_late(edit self, _session: Session, from: Side) -> Prober.answered_late {
+    now = Clock.monotonic()
+    :ok(@late.filter(((time, check)) => time <= now and check.from == from).map(late => late.1))
   }
 }

@@ -1,4 +1,5 @@
 // These tests run the real main with a fake prober, in simulated time.
+import glue
 import sim
 import system { FakeDisk, FakeEnv, FakeLog, FakeStdout }
 import ./fake_prober { FakeProber, Link }
@@ -1089,4 +1090,14 @@ test "a late answer changes nothing but the doubts, and isn't waited for" (fates
   }
 
   expect runs[0] == runs[1]
+}
+
+test "a helper that's lost before it has told of its late answers leaves no Result" {
+  Prober.answered_late.answer_next(each(:failed(glue.LibraryError { message: "lost" }), :malformed))
+  expect run_command("check lab --controlling local --summary") == 3 and Stdout.out.is_empty()
+}
+
+test "a side is only asked for late answers if they could leave a pair in doubt" {
+  expect run_command("check lab --controlling local") == 0
+  expect Prober.answered_late.calls.map(call => call.args.from) == [:remote]
 }

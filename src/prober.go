@@ -91,6 +91,24 @@ func (s *Session) NextOutcome(ctx context.Context, _ []Check, wait time.Duration
 	}
 }
 
+func (s *Session) AnsweredLate(_ context.Context, from Side) ([]Check, error) {
+	numbers, err := s.sides[from].AnsweredLate()
+	if err != nil {
+		return nil, err
+	}
+
+	s.mutex.Lock()
+	defer s.mutex.Unlock()
+	var checks []Check
+	for _, number := range numbers {
+		if number < 0 || number >= len(s.sent) || s.sent[number].From != from {
+			return nil, fmt.Errorf("the %s side didn't send check %d", from, number)
+		}
+		checks = append(checks, s.sent[number])
+	}
+	return checks, nil
+}
+
 func (s *Session) Close() {
 	close(s.closed)
 	for _, side := range s.sides {

@@ -43,6 +43,11 @@ pub port Prober {
   Session.next_outcome(self, in_flight: [Check], wait: Duration) within forever
     -> ok(Outcome?) | failed(glue.LibraryError)
     guarded claim if result is :ok(some(outcome)) { in_flight.has(outcome.check) }
+
+  // Returns this side's checks that have had an answer after an attempt's timeout. It doesn't wait
+  // for any more.
+  Session.answered_late(self, from: Side) within forever
+    -> ok(List<Check>) | failed(glue.LibraryError)
 }
 
 // The remote side's half of a session, for when that side is another machine.

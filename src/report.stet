@@ -9,7 +9,7 @@ import ./prober { Outcome, Verdict }
 pub data Latest { verdict: Verdict, attempt: Int }
 
 // Why a pair that was passed over may work after all.
-pub type Reason = | not_sent(Text)
+pub type Reason = not_sent(Text) | answered_late
 pub data Doubt { pair: Size, reason: Reason }
 
 // People count pairs from 1.
@@ -123,6 +123,7 @@ pub fn conclusion(
 fn caveat(doubt: Doubt) -> Text {
   reason = match doubt.reason {
     :not_sent(why) => "not sent: {why}"
+    :answered_late => "an answer came after the timeout"
   }
 
   "{label(doubt.pair)} is in doubt: {reason}"

@@ -172,12 +172,20 @@ spec fn last_verdict(check: Check) -> Verdict? {
   }
 }
 
+spec fn was_answered_late(check: Check) -> Bool {
+  any Prober.answered_late(_, from) returned reply {
+    from == check.from and reply is :ok(late) and late.has(check)
+  }
+}
+
 // What the prober's own reports leave in doubt about a pair.
 spec fn reported_doubt(pair: Size) -> Reason? {
   (outward, inward) = (Check { pair, from: :local }, Check { pair, from: :remote })
   match (last_verdict(outward), last_verdict(inward)) {
     (some(:not_sent(why)), _) => :not_sent(why)
     (_, some(:not_sent(why))) => :not_sent(why)
+    (some(:no_answer), _) if was_answered_late(outward) => :answered_late
+    (_, some(:no_answer)) if was_answered_late(inward) => :answered_late
     else => none
   }
 }
@@ -305,6 +313,18 @@ pub fn run(session: Session, ranked: [Pair], plan: Plan) -> Ending {
       }
     }
   }
+
+  // A late answer that could matter is asked for, and only once all the checks have ended.
+  claim if succeeds {
+    every check: Check {
+      if result.checks.is_passed_over(check.pair) and last_verdict(check) is some(:no_answer) {
+        any Prober.answered_late(_, from) returned :ok(_) { from == check.from }
+      }
+    }
+  }
+
+  claim before Prober.next_outcome { not Prober.answered_late called }
+  claim before Prober.send { not Prober.answered_late called }
 
   // They're listed best first, and so once each.
   claim if succeeds { is_in_rank_order(result.doubts, result.checks.pairs) }
@@ -490,7 +510,7 @@ pub fn run(session: Session, ranked: [Pair], plan: Plan) -> Ending {
         checks.has_check_waiting(index) == has_check_left(index, plan.attempts)
       }
 
-      doubts = find_doubts(checks, latest)
+      doubts = find_doubts(session, checks.passed_over(), latest)
       if plan.summarizes {
         Console.print(report.summary(checks.pairs, checks.order, latest))
       }
@@ -525,16 +545,48 @@ pub fn run(session: Session, ranked: [Pair], plan: Plan) -> Ending {
   }
 }
 
-fn find_doubts(checks: Checklist, latest: Map<Check, Latest>) -> List<Doubt> {
-  checks.passed_over().filter_map(pair => Doubt { pair, reason: try reason_to_doubt(pair, latest) })
+fn find_doubts(session: Session, passed_over: [Size], latest: Map<Check, Latest>) -> List<Doubt> {
+  outward = late_answers(session, :local, passed_over, latest)
+  inward = late_answers(session, :remote, passed_over, latest)
+  passed_over.filter_map(pair => {
+    reason: Reason = if refusal(Check { pair, from: :local }, latest) is some(why) {
+      :not_sent(why)
+    } else if refusal(Check { pair, from: :remote }, latest) is some(why) {
+      :not_sent(why)
+    } else if outward.has(pair) or inward.has(pair) {
+      :answered_late
+    } else {
+      return none
+    }
+
+    Doubt { pair, reason }
+  })
 }
 
-fn reason_to_doubt(pair: Size, latest: Map<Check, Latest>) -> Reason? {
-  for from in [Side.local, Side.remote] {
-    if latest.get(Check { pair, from })?.verdict is some(:not_sent(why)) { return :not_sent(why) }
+// Why the check's last attempt wasn't sent, if it wasn't.
+fn refusal(check: Check, latest: Map<Check, Latest>) -> Text? {
+  some(:not_sent(why)) = latest.get(check)?.verdict else return none
+  why
+}
+
+// Returns those of the pairs on which this side's checks ended with no answer, but did get a late
+// one. The side is only asked if there could be any, so that a run needn't wait on its helper.
+fn late_answers(
+  session: Session,
+  from: Side,
+  among: [Size],
+  latest: Map<Check, Latest>,
+) -> Set<Size> {
+  silent = among.filter(pair => latest.get(Check { pair, from })?.verdict is some(:no_answer))
+  if silent.is_empty() { return Set() }
+
+  late = match session.answered_late(from) {
+    :ok(checks) => Set.of(checks)
+    :failed(e) => fail ProberError { message: e.message }
+    :timed_out | :canceled | :malformed => fail no_reply()
   }
 
-  none
+  Set.of(silent.filter(pair => late.has(Check { pair, from })))
 }
 
 // This reads the clock afresh, since the wait for an outcome may have run past the deadline.
