@@ -59,6 +59,10 @@ prober's process is killed, or if it can't write its output.
 
 Link-local IPv6 pairs always fail, and so do pairs that need TURN, even if the peers could use them.
 
+On Linux, neither `check` nor a helper can use a base with a port below 1024, such as 443, even as
+root, since the prober's sandbox drops root's privileges. The reason in the output says so. The
+machine's own setting `net.ipv4.ip_unprivileged_port_start` decides where that limit is.
+
 ### Pairs in doubt
 
 A pair that failed its checks isn't always blocked. Under each component's line, the Result lists
@@ -196,8 +200,8 @@ printed. With `--summary`, what they say of the timeline holds of the one that w
 They also take the Go prober at its word, and end when a check is handed to it. So:
 
 - A pair that the peers could use can still fail its checks, and be passed over. That happens if the
-  prober can't bind its base, or if a helper pauses through its attempts. On Linux, the prober can't
-  normally bind a port below 1024, even for root.
+  prober can't bind its base, or if its answers come after the timeout. The Result then lists it as
+  in doubt, unless no late answer had come by the end of the run.
 - A check that's handed over before the deadline can leave after it, by up to 10 seconds if a helper
   pauses.
 

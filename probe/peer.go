@@ -9,6 +9,7 @@ import (
 	"maps"
 	"net"
 	"net/netip"
+	"os"
 	"slices"
 	"sync"
 	"time"
@@ -106,13 +107,21 @@ func (p *Peer) bindMissing() {
 	for base := range p.bindErrors {
 		socket, err := net.ListenUDP("udp", net.UDPAddrFromAddrPort(base))
 		if err != nil {
-			p.bindErrors[base] = err
+			p.bindErrors[base] = explainBindError(base, err)
 			continue
 		}
 		delete(p.bindErrors, base)
 		p.sockets[base] = socket
 		go p.receive(base, socket)
 	}
+}
+
+// explainBindError saves the user from trying sudo. The prober's sandbox drops root's privileges.
+func explainBindError(base netip.AddrPort, err error) error {
+	if base.Port() < 1024 && errors.Is(err, os.ErrPermission) {
+		return fmt.Errorf("%w (root doesn't help with a port below 1024)", withoutAddresses(err))
+	}
+	return err
 }
 
 // Send sends one check. If the system refuses to, that is the check's result and not an error.
@@ -303,11 +312,13 @@ func notSent(err error) Await {
 	return func() (Result, error) { return notSentResult(err), nil }
 }
 
-func notSentResult(err error) Result {
-	// The timeline already has the addresses, which an OpError repeats.
+func notSentResult(err error) Result { return Result{NotSent, withoutAddresses(err).Error()} }
+
+// The timeline already has the addresses, which an OpError repeats.
+func withoutAddresses(err error) error {
 	var operation *net.OpError
 	if errors.As(err, &operation) {
-		err = operation.Err
+		return operation.Err
 	}
-	return Result{NotSent, err.Error()}
+	return err
 }
