@@ -82,4 +82,6 @@ None.
 - A check from the local side only fails with "no answer" once the helper has said that it's still
   there. The timeline has the times at which the command heard of things, so a distant helper makes
   them late, and adds its round trip to the gap around each of its checks.
-- A helper that's 10 seconds late with a reply counts as lost. It serves up to 50 runs at once.
+- A helper's reply is due as soon as it's asked for, except that a check's outcome is due at its
+  timeout. If the command itself was paused, it allows up to a second more to read the reply.
+- A helper serves up to 50 runs at once.

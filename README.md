@@ -114,9 +114,12 @@ component 1: nominated #2, host 127.0.0.1:5000 <-> prflx 127.0.0.1:6000
 ### Giving a run a deadline
 
 Once the timeline's clock reaches `--deadline`, no more checks start. Those in flight are still
-waited for, so a run can last about one `--timeout` longer, or more if a helper is slow. A pair
-that works is nominated only if each better pair of its component has failed all its attempts in one
-direction. Any other better pair holds it back, even one that's untried or was learned too late.
+waited for, so a run can last about one `--timeout` longer. A pair that works is nominated only if
+each better pair of its component has failed all its attempts in one direction. Any other better
+pair holds it back, even one that's untried or was learned after the deadline.
+
+A helper counts as lost if a reply is 10 seconds overdue, or just one once the deadline has passed.
+For connecting and its first reply, the deadline is counted from when the command began to connect.
 
 A component is out of time if it ends with no nomination and still had a check to send. Here the
 deadline comes after the third check of the first example, so #2 has only been tried one way.
@@ -202,8 +205,8 @@ They also take the Go prober at its word, and end when a check is handed to it. 
 - A pair that the peers could use can still fail its checks, and be passed over. That happens if the
   prober can't bind its base, or if its answers come after the timeout. The Result then lists it as
   in doubt, unless no late answer had come by the end of the run.
-- A check that's handed over before the deadline can leave after it, by up to 10 seconds if a helper
-  pauses.
+- A check that's handed over before the deadline can leave after it, if a helper pauses. The helper
+  may even send it on waking, after the run has given it up as lost.
 
 ## What's checked as it runs
 

@@ -29,7 +29,7 @@ func serve(helper Helper, listener net.Listener) {
 }
 
 func dial(t *testing.T, listener net.Listener, patience time.Duration) *Client {
-	client, err := Dial(listener.Addr().String(), patience)
+	client, err := Dial(listener.Addr().String(), patience, nil)
 	if err != nil {
 		t.Fatal(err)
 	}
@@ -230,4 +230,18 @@ func TestAHelperIsNotLateWhileItsCheckMayStillBeAnswered(t *testing.T) {
 	answer := encodeAnswer(nextMessage(t, target).id, there.Address)
 	time.AfterFunc(5*brief, func() { target.WriteToUDPAddrPort(answer, there.Address) })
 	expectResult(t, await, Result{Verdict: Succeeded})
+}
+
+func TestTheDeadlineOnlyShortensTheWaitForAReply(t *testing.T) {
+	due := time.Now()
+	client := &Client{patience: 10 * time.Second}
+	if wait := client.lostAt(due).Sub(due); wait != 10*time.Second {
+		t.Errorf("with no deadline, the wait is %v", wait)
+	}
+	for untilDeadline, expected := range map[time.Duration]time.Duration{-3600: 1, 0: 1, 1: 1, 4: 4, 10: 10, 3600: 10} {
+		client.SetDeadline(due.Add(untilDeadline * time.Second))
+		if wait := client.lostAt(due).Sub(due); wait != expected*time.Second {
+			t.Errorf("with a deadline in %v, the wait is %v", untilDeadline*time.Second, wait)
+		}
+	}
 }

@@ -27,7 +27,7 @@ pub data FakeProber {
 }
 
 pub FakeProber is Prober {
-  forward open
+  forward open, set_deadline
 
   fn send(edit self, _session: Session, check: Check, from: Socket, to: Socket) -> Prober.send {
     if @send_delays.get(@sent.size) is some(delay) { _ = tasks.sleep(delay) }

@@ -82,7 +82,10 @@ fn check_pairs(file: cli.File, options: CheckOptions) -> u8 {
       and controlling == options.controlling
   }
 
-  claim before Prober.open(_, _, timeout, _) { timeout == options.timeout }
+  claim before Prober.open(_, _, timeout, _, deadline) {
+    timeout == options.timeout and deadline == options.deadline
+  }
+
   claim before timeline.run(_, checked, plan) {
     last pairs.rank returned ranking
       and checked == ranking
@@ -126,6 +129,7 @@ fn check_pairs(file: cli.File, options: CheckOptions) -> u8 {
     listed.map(Socket.of),
     options.timeout,
     helper,
+    options.deadline,
   ) catch e {
     fail ProberError { message: e.message }
   }

@@ -12,7 +12,7 @@ import (
 	"nominator/probe"
 )
 
-// How long a helper may keep a session waiting before it counts as lost.
+// How long a helper may keep a session waiting before it counts as lost, short of a deadline.
 const helperPatience = 10 * time.Second
 
 type Session struct {
@@ -31,8 +31,8 @@ type report struct {
 	err    error
 }
 
-func SessionOpen(sockets []Socket, timeout time.Duration, helper *string) (*Session, error) {
-	remote, err := remoteSender(sockets, helper)
+func SessionOpen(sockets []Socket, timeout time.Duration, helper *string, deadline *time.Duration) (*Session, error) {
+	remote, err := remoteSender(sockets, helper, deadline)
 	if err != nil {
 		return nil, err
 	}
@@ -43,6 +43,12 @@ func SessionOpen(sockets []Socket, timeout time.Duration, helper *string) (*Sess
 		reports: make(chan report),
 		closed:  make(chan struct{}),
 	}, nil
+}
+
+func (s *Session) SetDeadline(deadline time.Duration) {
+	if client, hasHelper := s.sides[SideRemote].(*probe.Client); hasHelper {
+		client.SetDeadline(time.Now().Add(deadline))
+	}
 }
 
 func (s *Session) Send(_ context.Context, check Check, from Socket, to Socket) error {
@@ -175,11 +181,16 @@ func (c *Channel) Read(ctx context.Context) ([]byte, error) {
 
 func (c *Channel) Close() { c.pipe.Close() }
 
-func remoteSender(sockets []Socket, helper *string) (probe.Sender, error) {
+func remoteSender(sockets []Socket, helper *string, deadline *time.Duration) (probe.Sender, error) {
 	if helper == nil {
 		return listen(SideRemote, SideLocal, sockets), nil
 	}
-	client, err := probe.Dial(*helper, helperPatience)
+	var connectBy *time.Time
+	if deadline != nil {
+		at := time.Now().Add(*deadline)
+		connectBy = &at
+	}
+	client, err := probe.Dial(*helper, helperPatience, connectBy)
 	if err != nil {
 		return nil, err
 	}

@@ -26,13 +26,18 @@ pub foreign type Session
 
 pub port Prober {
   // A check fails if it has no answer after `timeout`. The remote side's checks are sent by the
-  // helper at that address, or from this machine if there's none.
+  // helper at that address, or from this machine if there's none. Once `deadline` has passed, a
+  // helper that's a second late with a reply is lost.
   Session.open(
     network: grants.Network,
     sockets: [Socket],
     timeout: Duration,
     helper: Text?,
+    deadline: Duration?,
   ) -> Session fails glue.LibraryError
+
+  // Counts the deadline from now, and no longer from when the session began to connect.
+  Session.set_deadline(self, deadline: Duration)
 
   // Sends one datagram, and returns once that has left.
   Session.send(self, check: Check, from: Socket, to: Socket) within forever

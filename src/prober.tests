@@ -8,7 +8,9 @@ const there = Socket { side: :remote, address: "[2001:db8::2]:6000", base: "[200
 const outward = Check { pair: 7, from: :local }
 const inward = Check { pair: 7, from: :remote }
 
-fn open() -> Session { Session.open(grants.any_host(), [here, there], 1s, none) }
+fn open() -> Session {
+  Session.open(grants.any_host(), [here, there], 1s, none, none)
+}
 
 test "each check has exactly one outcome" {
   session = open()
@@ -52,7 +54,7 @@ test "Go reads every address as the one that Stet wrote" (address: Addr, port: u
   }
 
   // A session with no sockets refuses the check, and its message has the address as Go read it.
-  session = Session.open(grants.any_host(), [], 1s, none)
+  session = Session.open(grants.any_host(), [], 1s, none, none)
   :failed(e) = session.send(outward, Socket.of(candidate), there) else panic("expected a refusal")
   expect addr.parse_endpoint(e.message.cut(' ').0) == base
 }

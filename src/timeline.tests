@@ -10,7 +10,7 @@ import ./prober { Verdict }
 with Prober = FakeProber {}, Stdout, Console = FakeStdout.new()
 
 fn run_on(ranked: [Pair], interval: Interval, attempts: Attempts) -> Checklist {
-  session = Session.open(grants.any_host(), [], 1s, none)
+  session = Session.open(grants.any_host(), [], 1s, none, none)
   run(session, ranked, Plan { controlling: :local, interval, attempts }).checks
 }
 
@@ -144,7 +144,7 @@ test "what's learned and nominated follows from the outcomes, on any network" (
   Prober.links = network(fates)
   ranked = learning_lab()
   interval = Int(interval_ms) * 1ms + 500us
-  session = Session.open(grants.any_host(), [], 1s, none)
+  session = Session.open(grants.any_host(), [], 1s, none, none)
   plan = Plan { controlling: :local, interval, attempts: 2, learns: true }
   checks = run(session, ranked, plan).checks
 
@@ -199,7 +199,7 @@ test "the summary says what the timeline does, of the same checks" (
     Prober.links = network(fates)
     Prober.sent = []
     Stdout.out = []
-    session = Session.open(grants.any_host(), [], 1s, none)
+    session = Session.open(grants.any_host(), [], 1s, none, none)
     plan = Plan { controlling: :local, interval: 50ms, attempts: 2, learns, summarizes }
     nominees.push(run(session, learning_lab(), plan).checks.nominee(1))
     outputs.push(Stdout.out.utf8_lossy())
@@ -234,7 +234,7 @@ fn timed_run(take fake: FakeProber, ranked: [Pair], plan: Plan) -> (Text, Checkl
   var output = FakeStdout.new()
   began = Clock.monotonic()
   checks = with Prober = take fake, Stdout, Console = edit output {
-    run(Session.open(grants.any_host(), [], 1s, none), ranked, plan).checks
+    run(Session.open(grants.any_host(), [], 1s, none, none), ranked, plan).checks
   }
 
   (output.out.utf8_lossy(), checks, Clock.monotonic() - began)

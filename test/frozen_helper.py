@@ -16,10 +16,14 @@ HELPER = f"{HOST}:{PORT}"
 SLACK = 3  # How many seconds a busy machine may add to a run.
 
 
+def check_command(helper, options):
+    take_over(HOST, PORT + 1).close()
+    return [PROGRAM, "check", "lab", "--controlling", "local", "--helper", helper, *options.split()]
+
+
 def check(helper, options):
     """Returns the finished run, and how many seconds it took."""
-    take_over(HOST, PORT + 1).close()
-    command = [PROGRAM, "check", "lab", "--controlling", "local", "--helper", helper, *options.split()]
+    command = check_command(helper, options)
     began = time.monotonic()
     done = subprocess.run(command, capture_output=True, text=True, timeout=60)
     return done, time.monotonic() - began
@@ -98,6 +102,17 @@ def test_a_helper_that_is_not_late_enough_is_kept():
         assert done.returncode == 1 and done.stdout.endswith("no pair succeeded in both directions\n"), done
 
 
+def test_a_pause_of_the_command_is_not_blamed_on_the_helper():
+    command = check_command(HELPER, "--attempts 1 --timeout 1s --deadline 1s")
+    with subprocess.Popen(command, stdout=subprocess.PIPE, text=True, start_new_session=True) as run:
+        next(line for line in run.stdout if "<--" in line)
+        time.sleep(0.1)
+        os.killpg(run.pid, signal.SIGSTOP)
+        time.sleep(3)
+        os.killpg(run.pid, signal.SIGCONT)
+        assert run.wait(timeout=60) == 1
+
+
 # Nothing answers the pair's checks, so a run makes every kind of call to its helper.
 silent = [open_socket(HOST) for _ in range(2)]
 with open("lab", "w") as file:
@@ -112,6 +127,7 @@ with subprocess.Popen(serve, stdout=subprocess.PIPE, start_new_session=True) as 
         test_nor_is_a_connection()
         test_an_overdue_reply_is_waited_for_until_the_deadline()
         test_a_helper_that_is_not_late_enough_is_kept()
+        test_a_pause_of_the_command_is_not_blamed_on_the_helper()
         test_a_helper_that_froze_before_the_run_is_lost()
     finally:
         helper.terminate()
