@@ -178,16 +178,29 @@ spec fn was_answered_late(check: Check) -> Bool {
   }
 }
 
-// What the prober's own reports leave in doubt about a pair.
-spec fn reported_doubt(pair: Size) -> Reason? {
-  (outward, inward) = (Check { pair, from: :local }, Check { pair, from: :remote })
-  match (last_verdict(outward), last_verdict(inward)) {
+// What's in doubt about a pair whose two directions ended with these verdicts.
+spec fn doubt_after(pair: Size, outward: Verdict?, inward: Verdict?) -> Reason? {
+  match (outward, inward) {
     (some(:not_sent(why)), _) => :not_sent(why)
     (_, some(:not_sent(why))) => :not_sent(why)
-    (some(:no_answer), _) if was_answered_late(outward) => :answered_late
-    (_, some(:no_answer)) if was_answered_late(inward) => :answered_late
+    (some(:no_answer), _) if was_answered_late(Check { pair, from: :local }) => :answered_late
+    (_, some(:no_answer)) if was_answered_late(Check { pair, from: :remote }) => :answered_late
     else => none
   }
+}
+
+spec fn reported_doubt(pair: Size) -> Reason? {
+  (outward, inward) = (Check { pair, from: :local }, Check { pair, from: :remote })
+  doubt_after(pair, last_verdict(outward), last_verdict(inward))
+}
+
+spec fn noted_doubt(pair: Size, latest: Map<Check, Latest>) -> Reason? {
+  (outward, inward) = (Check { pair, from: :local }, Check { pair, from: :remote })
+  doubt_after(pair, latest.get(outward)?.verdict, latest.get(inward)?.verdict)
+}
+
+spec fn was_asked_for_late_answers(side: Side) -> Bool {
+  any Prober.answered_late(_, from) returned :ok(_) { from == side }
 }
 
 // The timeline's clock: the time from the run's first reading of the clock to its latest.
@@ -318,7 +331,7 @@ pub fn run(session: Session, ranked: [Pair], plan: Plan) -> Ending {
   claim if succeeds {
     every check: Check {
       if result.checks.is_passed_over(check.pair) and last_verdict(check) is some(:no_answer) {
-        any Prober.answered_late(_, from) returned :ok(_) { from == check.from }
+        was_asked_for_late_answers(check.from)
       }
     }
   }
@@ -479,6 +492,7 @@ pub fn run(session: Session, ranked: [Pair], plan: Plan) -> Ending {
     invariant agrees_with_prober(latest)
 
     invariant not checks.is_cut_short
+    invariant not Prober.answered_late called
     invariant Clock.monotonic.calls.first()?.result == began
 
     invariant pace.interval() == plan.interval
@@ -516,11 +530,23 @@ pub fn run(session: Session, ranked: [Pair], plan: Plan) -> Ending {
         proof checklist.ends_in_time_or_says_so(checks)
       }
 
+      prove every index, pair in checks.pairs {
+        (checks.nominee(pair.local.component) == index) == was_announced(index)
+      }
+
+      prove every index in 0..checks.pairs.size {
+        if checks.is_exhausted(Check { pair: index, from: :local })
+            or checks.is_exhausted(Check { pair: index, from: :remote }) {
+          is_blocked(index, plan.attempts)
+        }
+      }
+
       prove every index in 0..checks.pairs.size {
         checks.has_check_waiting(index) == has_check_left(index, plan.attempts)
       }
 
-      doubts = find_doubts(session, checks.passed_over(), latest)
+      prove every check: Check { latest.get(check)?.verdict == last_verdict(check) }
+      doubts = find_doubts(session, checks, latest)
       if plan.summarizes {
         Console.print(report.summary(checks.pairs, checks.order, latest))
       }
@@ -555,28 +581,55 @@ pub fn run(session: Session, ranked: [Pair], plan: Plan) -> Ending {
   }
 }
 
-fn find_doubts(session: Session, passed_over: [Size], latest: Map<Check, Latest>) -> List<Doubt> {
-  outward = late_answers(session, :local, passed_over, latest)
-  inward = late_answers(session, :remote, passed_over, latest)
-  passed_over.filter_map(pair => {
-    reason: Reason = if refusal(Check { pair, from: :local }, latest) is some(why) {
-      :not_sent(why)
-    } else if refusal(Check { pair, from: :remote }, latest) is some(why) {
-      :not_sent(why)
-    } else if outward.has(pair) or inward.has(pair) {
-      :answered_late
-    } else {
-      return none
+// Returns the doubts about the pairs that were passed over, best first.
+fn find_doubts(session: Session, checks: Checklist, latest: Map<Check, Latest>) -> List<Doubt> {
+  claim if succeeds {
+    every doubt in result {
+      checks.is_passed_over(doubt.pair) and noted_doubt(doubt.pair, latest) == doubt.reason
     }
+  }
 
-    Doubt { pair, reason }
+  claim if succeeds {
+    every pair: Size {
+      if checks.is_passed_over(pair) and noted_doubt(pair, latest) is not none {
+        any doubt in result { doubt.pair == pair }
+      }
+    }
+  }
+
+  claim if succeeds { is_in_rank_order(result, checks.pairs) }
+  claim if succeeds {
+    every check: Check {
+      if checks.is_passed_over(check.pair) and latest.get(check)?.verdict is some(:no_answer) {
+        was_asked_for_late_answers(check.from)
+      }
+    }
+  }
+
+  among = checks.passed_over()
+  outward = late_answers(session, :local, among, latest)
+  inward = late_answers(session, :remote, among, latest)
+  prove every pair in among {
+    reason_to_doubt(pair, latest, outward.has(pair) or inward.has(pair))
+      == noted_doubt(pair, latest)
+  }
+
+  among.filter_map(pair => {
+    is_late = outward.has(pair) or inward.has(pair)
+    Doubt { pair, reason: try reason_to_doubt(pair, latest, is_late) }
   })
 }
 
-// Why the check's last attempt wasn't sent, if it wasn't.
-fn refusal(check: Check, latest: Map<Check, Latest>) -> Text? {
-  some(:not_sent(why)) = latest.get(check)?.verdict else return none
-  why
+fn reason_to_doubt(pair: Size, latest: Map<Check, Latest>, is_late: Bool) -> Reason? {
+  if latest.get(Check { pair, from: :local })?.verdict is some(:not_sent(why)) {
+    :not_sent(why)
+  } else if latest.get(Check { pair, from: :remote })?.verdict is some(:not_sent(why)) {
+    :not_sent(why)
+  } else if is_late {
+    :answered_late
+  } else {
+    none
+  }
 }
 
 // Returns those of the pairs on which this side's checks ended with no answer, but did get a late
