@@ -155,6 +155,14 @@ pub spec fn Checklist.is_exhausted(self, check: Check) -> Bool {
   not @has_succeeded(check) and @failures(check) == @max_attempts
 }
 
+pub spec fn Checklist.works(self, pair: Size) -> Bool {
+  @has_succeeded(Check { pair, from: :local }) and @has_succeeded(Check { pair, from: :remote })
+}
+
+pub spec fn Checklist.is_blocked(self, pair: Size) -> Bool {
+  @is_exhausted(Check { pair, from: :local }) or @is_exhausted(Check { pair, from: :remote })
+}
+
 spec fn Checklist.is_waiting(self, check: Check) -> Bool {
   not @has_succeeded(check) and not @is_in_flight(check) and @failures(check) < @max_attempts
 }
@@ -522,8 +530,7 @@ pub proof fn ends_in_time_or_says_so(checks: Checklist) {
   claim every pair, known in checks.pairs {
     (checks.nominee(known.local.component) is some(nominee)
         and (nominee == pair or checks.is_above(nominee, pair)))
-      or checks.is_exhausted(Check { pair, from: :local })
-      or checks.is_exhausted(Check { pair, from: :remote })
+      or checks.is_blocked(pair)
       or (checks.nominee(known.local.component) is none
         and checks.is_out_of_time(known.local.component))
   } by {
@@ -532,4 +539,24 @@ pub proof fn ends_in_time_or_says_so(checks: Checklist) {
       prove checks.entries[best].works() or checks.has_check_waiting(best)
     }
   }
+}
+
+// Whether each pair that works has a nominee, or else a better pair that's still open.
+pub spec fn Checklist.holds_back_with_cause(self) -> Bool {
+  every pair, known in @pairs {
+    if @works(pair) and @nominee(known.local.component) is none {
+      any better, other in @pairs {
+        other.local.component == known.local.component
+          and belongs_before(other, known)
+          and not @is_blocked(better)
+          and not @works(better)
+      }
+    }
+  }
+}
+
+// Nor does cutting them short hold back a pair for nothing.
+pub proof fn cut_holds_back_with_cause(checks: Checklist) {
+  require checks.is_cut_short
+  claim checks.holds_back_with_cause()
 }

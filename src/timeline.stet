@@ -312,6 +312,21 @@ pub fn run(session: Session, ranked: [Pair], plan: Plan) -> Ending {
     }
   }
 
+  // A pair that works is only left with no nomination for the sake of a better one that still
+  // could.
+  claim if succeeds {
+    every index, pair in result.checks.pairs {
+      if was_reported_both_ways(index) and result.checks.nominee(pair.local.component) is none {
+        any better, other in result.checks.pairs {
+          other.local.component == pair.local.component
+            and belongs_before(other, pair)
+            and not is_blocked(better, plan.attempts)
+            and not was_reported_both_ways(better)
+        }
+      }
+    }
+  }
+
   // A pair is listed as in doubt exactly when it was passed over and is in doubt, with its reason.
   claim if succeeds {
     every doubt in result.doubts {
@@ -528,17 +543,18 @@ pub fn run(session: Session, ranked: [Pair], plan: Plan) -> Ending {
         }
 
         proof checklist.ends_in_time_or_says_so(checks)
+        proof checklist.cut_holds_back_with_cause(checks)
       }
+
+      prove checks.holds_back_with_cause()
 
       prove every index, pair in checks.pairs {
         (checks.nominee(pair.local.component) == index) == was_announced(index)
       }
 
       prove every index in 0..checks.pairs.size {
-        if checks.is_exhausted(Check { pair: index, from: :local })
-            or checks.is_exhausted(Check { pair: index, from: :remote }) {
-          is_blocked(index, plan.attempts)
-        }
+        checks.is_blocked(index) == is_blocked(index, plan.attempts)
+          and checks.works(index) == was_reported_both_ways(index)
       }
 
       prove every index in 0..checks.pairs.size {
