@@ -86,7 +86,8 @@ component 1: nominated #2, host 127.0.0.1:5000 <-> relay 127.0.0.1:6000
 Behind a symmetric NAT, a check arrives from an address that the file doesn't have. With `--learn`,
 that address becomes a `prflx` candidate, and forms one new pair with the candidate that the check
 was sent to. The timeline announces the pair under the next unused number, and it's then checked and
-nominated in its place by priority. NOTES.md has the exact rules.
+nominated in its place by priority. Once a pair works, the lower ones are left unchecked, though
+they might have taught a better one. NOTES.md has the exact rules.
 
 `--summary` lists every pair, best first, with the last outcome in each direction. Each option also
 works without the other.
@@ -171,8 +172,16 @@ learned pairs too.
 - If a run finishes, with or without a deadline, it only passed over a pair for a lower one if all
   of the pair's `--attempts` in one direction failed. If a component has no nomination and isn't out
   of time, all its pairs failed in that way.
+- If a run finishes, and a component has a pair that works but no nomination, then it has a better
+  pair that had neither succeeded both ways nor failed in that way.
 - If a run finishes, each line of the Result agrees with the timeline's nominations, and the exit
   code is 0 exactly when every component has one.
+
+**Pairs in doubt**
+- If a run finishes, a pair is listed as in doubt exactly when it was passed over and the prober's
+  reports leave it in doubt, as described above. It's listed once, with the right reason, under its
+  own component and in its place by rank.
+- The prober is asked for any late answers that could matter, and only once all the checks have ended.
 
 **`--deadline`**
 - The clock is read before each check, after any wait for an outcome. If it has reached the
@@ -222,6 +231,10 @@ It's proved that every check that counts as in flight was handed to the prober f
   real machines.
 - That losing the helper never changes a run's answer, and that a helper uses a port that has been
   freed since it started.
+- That the prober notices each late answer, and tells of it for the right check and the right run.
+  That a late answer changes nothing else, and isn't waited for.
+- When a slow helper counts as lost, and the reason that's given for a port below 1024. The script
+  for that reason is skipped on a machine that doesn't have Linux's usual limit.
 - That a helper sends only to the file's candidates, and to addresses from which a check has reached it.
 - That an address's text means the same address to Go as to Stet.
 - That `--summary` changes no check, nomination or exit code, and that a learned pair's line comes
