@@ -1,7 +1,9 @@
 # Notes
 
 ## Open questions
-None.
+- **Should a run still give its Result if the helper is lost just as it ends?** If a passed-over
+  pair's check from the helper ended with "no answer", the run then asks the helper for late answers.
+  Without a reply it stops with exit code 3, since the Result might leave out a doubt (rules 8 and 14).
 
 ## Rules that must always hold
 1. Every compatible pair of the file's candidates is in the Ranking, once, and no other pair is.
@@ -10,8 +12,8 @@ None.
 3. No two checks start closer together than the pacing interval.
 4. Learned or not, a pair is nominated only after its own checks have succeeded in both directions.
 5. At most one pair is nominated for each component.
-6. Learned or not, and deadline or not, a pair is passed over for a lower one only after all its
-   attempts in one direction have failed.
+6. Learned or not, a pair that works is never passed over for one that ranks lower. Deadline or not,
+   a pair is passed over for a lower one only after all its attempts in one direction have failed.
 7. An outcome counts only for a check that was asked for.
 8. Losing the helper never changes a run's answer. It gives the same one, or stops with an error.
 9. A pair is learned only from a check that the prober reported as arriving from that address, and
@@ -55,8 +57,6 @@ None.
   that has already failed one way.
 - A late answer counts even if it would have failed the check, as one from another address does. A
   second copy of an answer that came in time doesn't count.
-- If a passed-over pair's check from the helper ended with "no answer", the run asks the helper for
-  late answers as it ends. If the helper is lost by then, the run stops with exit code 3.
 - Before a side tells of late answers, each socket with an unanswered check sends itself one
   datagram, to be sure that it has read all that has arrived. If that's dropped, it costs 200 ms.
 - A candidate's kind is only shown, and doesn't affect its rank. The prober doesn't speak TURN, so a

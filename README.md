@@ -67,7 +67,7 @@ machine's own setting `net.ipv4.ip_unprivileged_port_start` decides where that l
 
 A pair that failed its checks isn't always blocked. Under each component's line, the Result lists
 the pairs in doubt that rank above the nominee, or all of them if there's none, best first. That
-changes no check, nomination or exit code.
+changes no check, nomination or exit code, unless the helper is lost as it's asked for late answers.
 
 ```text
 component 1: nominated #2, host 127.0.0.1:5000 <-> relay 127.0.0.1:6000
