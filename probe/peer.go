@@ -1,5 +1,3 @@
-// Package probe sends connectivity checks over UDP, and answers them. It never decides when a check
-// is sent: each call of Send is one datagram, with no retransmission.
 package probe
 
 import (
@@ -14,42 +12,6 @@ import (
 	"sync"
 	"time"
 )
-
-// A Candidate is an address that the other side sends to, and the socket that's behind it.
-type Candidate struct {
-	Address, Base netip.AddrPort
-}
-
-// A Route is the way that one check goes.
-type Route struct {
-	From Candidate
-	To   netip.AddrPort
-}
-
-// A Request asks for one check. No other check of its run has the same Number.
-type Request struct {
-	Number  int
-	Route   Route
-	Timeout time.Duration
-}
-
-type Verdict int
-
-const (
-	NoAnswer     Verdict = iota
-	Succeeded            // The check and its answer both went between the route's two addresses.
-	SeenAs               // The check arrived from another address, which is the Detail.
-	AnsweredFrom         // The answer came from another address, which is the Detail.
-	NotSent              // The Detail says why.
-)
-
-type Result struct {
-	Verdict Verdict
-	Detail  string
-}
-
-// Await waits for a check's result. An error means that the result can't be known.
-type Await func() (Result, error)
 
 // A Peer has one side's sockets. It answers the other side's checks until it's closed.
 type Peer struct {
