@@ -27,7 +27,7 @@ func TestAHelperThatIsLostDuringACheckIsAnErrorToo(t *testing.T) {
 	listener := listenTCP(t)
 	client := dial(t, listener, patient)
 	connection, _ := listener.Accept()
-	go Helper{remote, []Candidate{there}, []Candidate{{silent, silent}}}.Serve(connection)
+	go Helper{remote.peer, []Candidate{there}, []Candidate{{silent, silent}}}.Serve(connection)
 
 	await := send(t, client, Route{there, silent}, patient)
 	connection.Close()
@@ -39,7 +39,7 @@ func TestAHelperIsNotLateWhileItsCheckMayStillBeAnswered(t *testing.T) {
 	remote, there := listen(t, "remote", "local")
 	target, targetAddress := openSocket(t)
 	listener := listenTCP(t)
-	go serve(Helper{remote, []Candidate{there}, []Candidate{{targetAddress, targetAddress}}}, listener)
+	go serve(Helper{remote.peer, []Candidate{there}, []Candidate{{targetAddress, targetAddress}}}, listener)
 
 	client := dial(t, listener, patient)
 	await := send(t, client, Route{there, targetAddress}, patient)

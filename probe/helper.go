@@ -25,8 +25,8 @@ func (h Helper) Serve(connection net.Conn) {
 	// Since the last run, the user may have freed a port or added an address.
 	h.Peer.bindMissing()
 
-	run := new(ledger)
-	defer h.Peer.forget(run)
+	run := newRun(h.Peer)
+	defer run.end()
 
 	server := rpc.NewServer()
 	if err := server.RegisterName("Helper", &service{helper: h, run: run}); err != nil {
@@ -38,7 +38,7 @@ func (h Helper) Serve(connection net.Conn) {
 // A service answers the calls on one connection.
 type service struct {
 	helper  Helper
-	run     *ledger
+	run     *run
 	awaits  sync.Map // From a request's number to its Await.
 	learned sync.Map // Its keys are the Candidates that this run's own checks have arrived from.
 }
@@ -48,7 +48,7 @@ func (s *service) Send(request Request, _ *struct{}) error {
 	if !s.maySendFrom(route.From) || !s.maySendTo(route.To) {
 		return fmt.Errorf("its file doesn't have the pair of %v and %v", route.To, route.From.Address)
 	}
-	await, err := s.helper.Peer.send(s.run, request, s.helper.Peer.encodeCheck)
+	await, err := s.run.Send(request)
 	if err == nil {
 		s.awaits.Store(request.Number, s.learning(route.From.Base, await))
 	}
@@ -70,7 +70,7 @@ func (s *service) learning(base netip.AddrPort, await Await) Await {
 	return func() (Result, error) {
 		result, err := await()
 		if result.Verdict == SeenAs {
-			// The Peer printed this address, so it's well formed.
+			// The run printed this address, so it's well formed.
 			s.learned.Store(Candidate{plain(netip.MustParseAddrPort(result.Detail)), base}, true)
 		}
 		return result, err
@@ -87,7 +87,7 @@ func (s *service) Await(number int, result *Result) (err error) {
 }
 
 func (s *service) AnsweredLate(_ struct{}, numbers *[]int) error {
-	late, err := s.helper.Peer.answeredLate(s.run)
+	late, err := s.run.AnsweredLate()
 	*numbers = append(*numbers, late...) // JSON-RPC takes a nil slice for a missing reply.
 	return err
 }

@@ -49,7 +49,7 @@ func TestClientsOfOneHelperGetTheirOwnResults(t *testing.T) {
 	remote, there := listen(t, "remote", "local")
 	_, silent := openSocket(t)
 	listener := listenTCP(t)
-	go serve(Helper{remote, []Candidate{there}, []Candidate{here, {silent, silent}}}, listener)
+	go serve(Helper{remote.peer, []Candidate{there}, []Candidate{here, {silent, silent}}}, listener)
 
 	var clients sync.WaitGroup
 	for range 4 {
@@ -71,7 +71,7 @@ func TestAHelperOnlySendsOnItsOwnPairs(t *testing.T) {
 	remote, there := listen(t, "remote", "local")
 	_, stranger := openSocket(t)
 	listener := listenTCP(t)
-	go serve(Helper{remote, []Candidate{there}, []Candidate{here}}, listener)
+	go serve(Helper{remote.peer, []Candidate{there}, []Candidate{here}}, listener)
 
 	client := dial(t, listener, patient)
 	for _, route := range []Route{{there, stranger}, {Candidate{stranger, there.Base}, here.Address}} {
@@ -85,7 +85,7 @@ func TestAHelperSendsToAnAddressOnlyOnceACheckHasComeFromIt(t *testing.T) {
 	nat, natAddress := openSocket(t)
 	other, _ := openSocket(t)
 	listener := listenTCP(t)
-	go serve(Helper{remote, []Candidate{there}, nil}, listener)
+	go serve(Helper{remote.peer, []Candidate{there}, nil}, listener)
 	client := dial(t, listener, patient)
 
 	// None of these is a check for the helper's side. The other socket's answer shows they were read.
@@ -108,7 +108,7 @@ func TestAHelperSendsAsAnAddressOnlyOnceItsCheckHasArrivedFromIt(t *testing.T) {
 	remote, there := listen(t, "remote", "local")
 	target, targetAddress := openSocket(t)
 	listener := listenTCP(t)
-	go serve(Helper{remote, []Candidate{there}, []Candidate{{targetAddress, targetAddress}}}, listener)
+	go serve(Helper{remote.peer, []Candidate{there}, []Candidate{{targetAddress, targetAddress}}}, listener)
 	learned := Candidate{netip.MustParseAddrPort("203.0.113.7:61000"), there.Base}
 
 	// Each run learns for itself, in whichever way the address is written.
@@ -131,7 +131,7 @@ func TestRunsLearnThroughOneHelperAtTheSameTime(t *testing.T) {
 	remote, there := listen(t, "remote", "local")
 	listed := Candidate{netip.MustParseAddrPort("203.0.113.7:61000"), there.Base}
 	listener := listenTCP(t)
-	go serve(Helper{remote, []Candidate{listed}, nil}, listener)
+	go serve(Helper{remote.peer, []Candidate{listed}, nil}, listener)
 
 	var runs sync.WaitGroup
 	for range 8 {
@@ -154,7 +154,7 @@ func TestRunsOfOneHelperGetTheirOwnLateAnswers(t *testing.T) {
 	for run := range 8 {
 		target, targetAddress := openSocket(t)
 		listener := listenTCP(t)
-		go serve(Helper{remote, []Candidate{there}, []Candidate{{targetAddress, targetAddress}}}, listener)
+		go serve(Helper{remote.peer, []Candidate{there}, []Candidate{{targetAddress, targetAddress}}}, listener)
 		client := dial(t, listener, patient)
 		runs.Add(1)
 		go func() {
@@ -177,9 +177,9 @@ func TestRunsOfOneHelperGetTheirOwnLateAnswers(t *testing.T) {
 
 	// The helper keeps nothing for the checks of runs that have ended.
 	pending := func() int {
-		remote.mutex.Lock()
-		defer remote.mutex.Unlock()
-		return len(remote.pending)
+		remote.peer.mutex.Lock()
+		defer remote.peer.mutex.Unlock()
+		return len(remote.peer.expected)
 	}
 	for began := time.Now(); pending() > 0; time.Sleep(time.Millisecond) {
 		if time.Since(began) > patient {

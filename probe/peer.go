@@ -1,45 +1,37 @@
 package probe
 
 import (
-	"crypto/rand"
+	"context"
 	"errors"
 	"fmt"
-	"maps"
 	"net"
 	"net/netip"
 	"os"
-	"slices"
 	"sync"
 	"time"
 )
 
-// A Peer has one side's sockets. It answers the other side's checks until it's closed.
+// A Peer has one side's sockets. Until it's closed, it answers the other side's checks, and passes
+// each answer that it gets to whoever is expecting it.
 type Peer struct {
 	name, otherName string
 
 	mutex      sync.Mutex
 	sockets    map[netip.AddrPort]*net.UDPConn
 	bindErrors map[netip.AddrPort]error // Has each base that has no socket.
-	pending    map[transactionID]*pendingCheck
+	expected   map[transactionID]expectation
 	heardFrom  map[netip.AddrPort]bool // Has each address from which a check has arrived.
-	own        ledger                  // For the checks that aren't a Helper's.
 }
 
-// A check stays pending after its timeout, until it's answered or its run ends.
-type pendingCheck struct {
-	Request
-	run       *ledger
-	result    chan Result
-	isOverdue bool
+// An expectation is of one answer, at one base.
+type expectation struct {
+	base     netip.AddrPort
+	onAnswer answerHandler
 }
 
-// A ledger stands for one of the runs that share a Peer. The Peer's mutex guards it.
-type ledger struct {
-	late []int // The numbers of the checks that were answered after their timeout.
-}
-
-// How long to wait for a socket's datagram to itself, which a full queue or a firewall may drop.
-const markerTimeout = 200 * time.Millisecond
+// An answerHandler is told where an answer came from, and where it says that the check came from.
+// The socket reads nothing more until it returns.
+type answerHandler func(sender, mapped netip.AddrPort)
 
 // Listen binds each candidate's base. If one can't be bound, the checks from it say why, and the
 // other candidates still work.
@@ -52,7 +44,7 @@ func Listen(name, otherName string, candidates []Candidate) *Peer {
 		otherName:  otherName,
 		sockets:    map[netip.AddrPort]*net.UDPConn{},
 		bindErrors: map[netip.AddrPort]error{},
-		pending:    map[transactionID]*pendingCheck{},
+		expected:   map[transactionID]expectation{},
 		heardFrom:  map[netip.AddrPort]bool{},
 	}
 	for _, candidate := range candidates {
@@ -86,98 +78,6 @@ func explainBindError(base netip.AddrPort, err error) error {
 	return err
 }
 
-// Send sends one check. If the system refuses to, that is the check's result and not an error.
-func (p *Peer) Send(request Request) (Await, error) { return p.send(&p.own, request, p.encodeCheck) }
-
-func (p *Peer) encodeCheck(id transactionID) []byte { return encodeRequest(id, p.otherName) }
-
-func (p *Peer) send(run *ledger, request Request, datagram func(transactionID) []byte) (Await, error) {
-	route := request.Route
-	p.mutex.Lock()
-	socket, bindError := p.sockets[route.From.Base], p.bindErrors[route.From.Base]
-	p.mutex.Unlock()
-	if bindError != nil {
-		return notSent(bindError), nil
-	}
-	if socket == nil {
-		return nil, fmt.Errorf("%v isn't a base of the %s side", route.From.Base, p.name)
-	}
-
-	var id transactionID
-	if _, err := rand.Read(id[:]); err != nil {
-		return nil, err
-	}
-	result := make(chan Result, 1)
-	p.mutex.Lock()
-	p.pending[id] = &pendingCheck{Request: request, run: run, result: result}
-	p.mutex.Unlock()
-
-	if _, err := socket.WriteToUDPAddrPort(datagram(id), route.To); err != nil {
-		p.finish(id, notSentResult(err))
-	}
-	timer := time.AfterFunc(request.Timeout, func() { p.expire(id) })
-	return func() (Result, error) {
-		defer timer.Stop()
-		return <-result, nil
-	}, nil
-}
-
-func (p *Peer) AnsweredLate() ([]int, error) { return p.answeredLate(&p.own) }
-
-func (p *Peer) answeredLate(run *ledger) ([]int, error) {
-	if err := p.catchUp(p.pendingBases(run)); err != nil {
-		return nil, err
-	}
-	p.mutex.Lock()
-	defer p.mutex.Unlock()
-	return slices.Clone(run.late), nil
-}
-
-func (p *Peer) pendingBases(run *ledger) map[netip.AddrPort]bool {
-	p.mutex.Lock()
-	defer p.mutex.Unlock()
-	bases := map[netip.AddrPort]bool{}
-	for _, check := range p.pending {
-		if check.run == run {
-			bases[check.Route.From.Base] = true
-		}
-	}
-	return bases
-}
-
-// catchUp returns once all that has already reached these bases has been read, which takes a moment
-// after this process has been paused. Each socket sends itself an answer, to mark its queue's end.
-func (p *Peer) catchUp(bases map[netip.AddrPort]bool) error {
-	markers := new(ledger)
-	defer p.forget(markers)
-
-	var awaits []Await
-	for base := range bases {
-		request := Request{Route: Route{Candidate{base, base}, base}, Timeout: markerTimeout}
-		await, err := p.send(markers, request, func(id transactionID) []byte { return encodeAnswer(id, base) })
-		if err != nil {
-			return err
-		}
-		awaits = append(awaits, await)
-	}
-	for _, await := range awaits {
-		if _, err := await(); err != nil {
-			return err
-		}
-	}
-	return nil
-}
-
-// forget drops the checks of a run that has ended.
-func (p *Peer) forget(run *ledger) {
-	p.mutex.Lock()
-	defer p.mutex.Unlock()
-	maps.DeleteFunc(p.pending, func(_ transactionID, check *pendingCheck) bool { return check.run == run })
-}
-
-// Ping never fails, since a Peer is in its caller's own process.
-func (p *Peer) Ping() error { return nil }
-
 func (p *Peer) Close() error {
 	p.mutex.Lock()
 	defer p.mutex.Unlock()
@@ -189,41 +89,74 @@ func (p *Peer) Close() error {
 	return errors.Join(errs...)
 }
 
-func (p *Peer) hasHeardFrom(address netip.AddrPort) bool {
+func (p *Peer) hasBase(base netip.AddrPort) bool {
 	p.mutex.Lock()
 	defer p.mutex.Unlock()
-	return p.heardFrom[address]
+	return p.sockets[base] != nil || p.bindErrors[base] != nil
 }
 
-// plain returns an address as a learned candidate has it, with no zone and no IPv4 mapping.
-func plain(address netip.AddrPort) netip.AddrPort {
-	return netip.AddrPortFrom(address.Addr().Unmap().WithZone(""), address.Port())
+// ask sends a check from one of the Peer's bases, or returns the reason that it can't. The first
+// answer goes to onAnswer, however long it takes, unless the id has been forgotten by then.
+func (p *Peer) ask(id transactionID, route Route, onAnswer answerHandler) error {
+	p.expect(id, route.From.Base, onAnswer)
+	err := p.write(route.From.Base, encodeRequest(id, p.otherName), route.To)
+	if err != nil {
+		p.forget(id)
+	}
+	return err
 }
 
-// expire fails a check for want of an answer, unless it already has a result.
-func (p *Peer) expire(id transactionID) {
+// How long to wait for a socket's datagram to itself, which a full queue or a firewall may drop.
+const markerTimeout = 200 * time.Millisecond
+
+// catchUp returns once all that has already reached these bases has been read, which takes a moment
+// after this process has been paused. Each socket sends itself an answer, to mark its queue's end.
+func (p *Peer) catchUp(bases map[netip.AddrPort]bool) error {
+	var markers []chan struct{}
+	for base := range bases {
+		id, err := newTransactionID()
+		if err != nil {
+			return err
+		}
+		wasRead := make(chan struct{})
+		p.expect(id, base, func(_, _ netip.AddrPort) { close(wasRead) })
+		defer p.forget(id)
+		if p.write(base, encodeAnswer(id, base), base) == nil {
+			markers = append(markers, wasRead)
+		}
+	}
+
+	timeout, cancel := context.WithTimeout(context.Background(), markerTimeout)
+	defer cancel()
+	for _, wasRead := range markers {
+		select {
+		case <-wasRead:
+		case <-timeout.Done():
+		}
+	}
+	return nil
+}
+
+func (p *Peer) write(base netip.AddrPort, datagram []byte, to netip.AddrPort) error {
+	p.mutex.Lock()
+	socket, err := p.sockets[base], p.bindErrors[base]
+	p.mutex.Unlock()
+	if err == nil {
+		_, err = socket.WriteToUDPAddrPort(datagram, to)
+	}
+	return err
+}
+
+func (p *Peer) expect(id transactionID, base netip.AddrPort, onAnswer answerHandler) {
 	p.mutex.Lock()
 	defer p.mutex.Unlock()
-	if check, isPending := p.pending[id]; isPending {
-		check.isOverdue = true
-		check.result <- Result{Verdict: NoAnswer}
-	}
+	p.expected[id] = expectation{base, onAnswer}
 }
 
-// finish gives a check its result, or notes that it came too late. Only the first one counts.
-func (p *Peer) finish(id transactionID, result Result) {
+func (p *Peer) forget(id transactionID) {
 	p.mutex.Lock()
 	defer p.mutex.Unlock()
-	check, isPending := p.pending[id]
-	if !isPending {
-		return
-	}
-	delete(p.pending, id)
-	if check.isOverdue {
-		check.run.late = append(check.run.late, check.Number)
-	} else {
-		check.result <- result
-	}
+	delete(p.expected, id)
 }
 
 func (p *Peer) receive(base netip.AddrPort, socket *net.UDPConn) {
@@ -250,31 +183,26 @@ func (p *Peer) receive(base netip.AddrPort, socket *net.UDPConn) {
 			_, _ = socket.WriteToUDPAddrPort(encodeAnswer(received.id, sender), sender)
 		case received.kind == bindingSuccess && received.mapped.IsValid():
 			p.mutex.Lock()
-			check, isPending := p.pending[received.id]
+			expected, isExpected := p.expected[received.id]
 			p.mutex.Unlock()
-			if isPending && check.Route.From.Base == base {
-				p.finish(received.id, judge(check.Route, sender, received.mapped))
+			if isExpected && expected.base == base {
+				p.forget(received.id)
+				expected.onAnswer(sender, received.mapped)
 			}
 		}
 	}
 }
 
-// judge only passes an answer that shows that this very pair of addresses is connected.
-func judge(route Route, sender, mapped netip.AddrPort) Result {
-	switch {
-	case sender != route.To:
-		return Result{AnsweredFrom, sender.String()}
-	case mapped != route.From.Address:
-		return Result{SeenAs, mapped.String()}
-	}
-	return Result{Verdict: Succeeded}
+func (p *Peer) hasHeardFrom(address netip.AddrPort) bool {
+	p.mutex.Lock()
+	defer p.mutex.Unlock()
+	return p.heardFrom[address]
 }
 
-func notSent(err error) Await {
-	return func() (Result, error) { return notSentResult(err), nil }
+// plain returns an address as a learned candidate has it, with no zone and no IPv4 mapping.
+func plain(address netip.AddrPort) netip.AddrPort {
+	return netip.AddrPortFrom(address.Addr().Unmap().WithZone(""), address.Port())
 }
-
-func notSentResult(err error) Result { return Result{NotSent, withoutAddresses(err).Error()} }
 
 // The timeline already has the addresses, which an OpError repeats.
 func withoutAddresses(err error) error {

@@ -26,13 +26,13 @@ func openSocket(t *testing.T) (*net.UDPConn, netip.AddrPort) {
 }
 
 // listen starts a side that has one host candidate, on a free port.
-func listen(t *testing.T, name, otherName string) (*Peer, Candidate) {
+func listen(t *testing.T, name, otherName string) (Local, Candidate) {
 	socket, address := openSocket(t)
 	socket.Close()
 	candidate := Candidate{address, address}
 	peer := Listen(name, otherName, []Candidate{candidate, candidate})
 	t.Cleanup(func() { peer.Close() })
-	return peer, candidate
+	return NewLocal(peer), candidate
 }
 
 var lastNumber atomic.Int32
@@ -82,11 +82,11 @@ func TestOverlappingChecksInBothDirections(t *testing.T) {
 	_, silent := openSocket(t)
 
 	var checks sync.WaitGroup
-	start := func(peer *Peer, route Route, timeout time.Duration, expected Verdict) {
+	start := func(side Local, route Route, timeout time.Duration, expected Verdict) {
 		checks.Add(1)
 		go func() {
 			defer checks.Done()
-			expectResult(t, send(t, peer, route, timeout), Result{Verdict: expected})
+			expectResult(t, send(t, side, route, timeout), Result{Verdict: expected})
 		}()
 	}
 	for range 20 {
@@ -158,7 +158,7 @@ func TestAnAnswerAtAnotherSocketDoesNotCount(t *testing.T) {
 	second, beside := openSocket(t)
 	first.Close()
 	second.Close()
-	local := Listen("local", "remote", []Candidate{{here, here}, {beside, beside}})
+	local := NewLocal(Listen("local", "remote", []Candidate{{here, here}, {beside, beside}}))
 	defer local.Close()
 
 	target, targetAddress := openSocket(t)
@@ -231,7 +231,7 @@ func TestACheckThatTheSystemRefusesSaysWhy(t *testing.T) {
 func TestABaseThatCannotBeBoundSaysWhy(t *testing.T) {
 	_, taken := openSocket(t)
 	candidate := Candidate{taken, taken}
-	local := Listen("local", "remote", []Candidate{candidate})
+	local := NewLocal(Listen("local", "remote", []Candidate{candidate}))
 	result, _ := send(t, local, Route{candidate, taken}, patient)()
 	if result.Verdict != NotSent || !strings.Contains(result.Detail, "in use") {
 		t.Errorf("got %+v", result)

@@ -7,7 +7,7 @@ import (
 	"time"
 )
 
-// A Sender sends one side's checks. It's a Peer on this machine, or a Client of a Helper.
+// A Sender sends one side's checks. It's a Local, or a Client of a Helper.
 type Sender interface {
 	// Send returns once the check has left. The caller has to call the Await.
 	Send(request Request) (Await, error)

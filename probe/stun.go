@@ -1,6 +1,7 @@
 package probe
 
 import (
+	"crypto/rand"
 	"crypto/subtle"
 	"encoding/binary"
 	"net/netip"
@@ -23,6 +24,11 @@ const (
 )
 
 type transactionID [12]byte
+
+func newTransactionID() (id transactionID, err error) {
+	_, err = rand.Read(id[:])
+	return id, err
+}
 
 // A message is a request, which has a username, or an answer, which has a mapped address.
 type message struct {

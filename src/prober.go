@@ -38,7 +38,7 @@ func SessionOpen(sockets []Socket, timeout time.Duration, helper *string, deadli
 	}
 
 	return &Session{
-		sides:   map[Side]probe.Sender{SideLocal: listen(SideLocal, SideRemote, sockets), SideRemote: remote},
+		sides:   map[Side]probe.Sender{SideLocal: probe.NewLocal(listen(SideLocal, SideRemote, sockets)), SideRemote: remote},
 		timeout: timeout,
 		reports: make(chan report),
 		closed:  make(chan struct{}),
@@ -183,7 +183,7 @@ func (c *Channel) Close() { c.pipe.Close() }
 
 func remoteSender(sockets []Socket, helper *string, deadline *time.Duration) (probe.Sender, error) {
 	if helper == nil {
-		return listen(SideRemote, SideLocal, sockets), nil
+		return probe.NewLocal(listen(SideRemote, SideLocal, sockets)), nil
 	}
 	var connectBy *time.Time
 	if deadline != nil {
