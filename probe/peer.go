@@ -16,11 +16,17 @@ import (
 type Peer struct {
 	name, otherName string
 
-	mutex      sync.Mutex
-	sockets    map[netip.AddrPort]*net.UDPConn
-	bindErrors map[netip.AddrPort]error // Has each base that has no socket.
-	expected   map[transactionID]expectation
-	heardFrom  map[netip.AddrPort]bool // Has each address from which a check has arrived.
+	mutex     sync.Mutex
+	bases     map[netip.AddrPort]binding
+	isClosed  bool
+	expected  map[transactionID]expectation
+	heardFrom map[netip.AddrPort]bool // Has each address from which a check has arrived.
+}
+
+// A binding has a base's socket, or else the reason that it couldn't be bound.
+type binding struct {
+	socket *net.UDPConn
+	err    error
 }
 
 // An expectation is of one answer, at one base.
@@ -40,34 +46,42 @@ type answerHandler func(sender, mapped netip.AddrPort)
 // would each answer their own check, and seem to be connected.
 func Listen(name, otherName string, candidates []Candidate) *Peer {
 	peer := &Peer{
-		name:       name,
-		otherName:  otherName,
-		sockets:    map[netip.AddrPort]*net.UDPConn{},
-		bindErrors: map[netip.AddrPort]error{},
-		expected:   map[transactionID]expectation{},
-		heardFrom:  map[netip.AddrPort]bool{},
+		name:      name,
+		otherName: otherName,
+		bases:     map[netip.AddrPort]binding{},
+		expected:  map[transactionID]expectation{},
+		heardFrom: map[netip.AddrPort]bool{},
 	}
 	for _, candidate := range candidates {
-		peer.bindErrors[candidate.Base] = net.ErrClosed
+		if !peer.hasBase(candidate.Base) {
+			peer.bases[candidate.Base] = peer.bind(candidate.Base)
+		}
 	}
-	peer.bindMissing()
 	return peer
 }
 
-// bindMissing tries to bind each base that has no socket.
+// bindMissing tries again to bind each base that has no socket.
 func (p *Peer) bindMissing() {
 	p.mutex.Lock()
 	defer p.mutex.Unlock()
-	for base := range p.bindErrors {
-		socket, err := net.ListenUDP("udp", net.UDPAddrFromAddrPort(base))
-		if err != nil {
-			p.bindErrors[base] = explainBindError(base, err)
-			continue
-		}
-		delete(p.bindErrors, base)
-		p.sockets[base] = socket
-		go p.receive(base, socket)
+	if p.isClosed {
+		return
 	}
+	for base, bound := range p.bases {
+		if bound.err != nil {
+			p.bases[base] = p.bind(base)
+		}
+	}
+}
+
+// bind opens a socket at the base, and starts to read from it.
+func (p *Peer) bind(base netip.AddrPort) binding {
+	socket, err := net.ListenUDP("udp", net.UDPAddrFromAddrPort(base))
+	if err != nil {
+		return binding{err: explainBindError(base, err)}
+	}
+	go p.receive(base, socket)
+	return binding{socket: socket}
 }
 
 // explainBindError saves the user from trying sudo. The prober's sandbox drops root's privileges.
@@ -81,10 +95,12 @@ func explainBindError(base netip.AddrPort, err error) error {
 func (p *Peer) Close() error {
 	p.mutex.Lock()
 	defer p.mutex.Unlock()
-	clear(p.bindErrors) // Nothing may be bound after this.
+	p.isClosed = true
 	var errs []error
-	for _, socket := range p.sockets {
-		errs = append(errs, socket.Close())
+	for _, bound := range p.bases {
+		if bound.err == nil {
+			errs = append(errs, bound.socket.Close())
+		}
 	}
 	return errors.Join(errs...)
 }
@@ -92,7 +108,8 @@ func (p *Peer) Close() error {
 func (p *Peer) hasBase(base netip.AddrPort) bool {
 	p.mutex.Lock()
 	defer p.mutex.Unlock()
-	return p.sockets[base] != nil || p.bindErrors[base] != nil
+	_, isBase := p.bases[base]
+	return isBase
 }
 
 // ask sends a check from one of the Peer's bases, or returns the reason that it can't. The first
@@ -139,11 +156,12 @@ func (p *Peer) catchUp(bases map[netip.AddrPort]bool) error {
 
 func (p *Peer) write(base netip.AddrPort, datagram []byte, to netip.AddrPort) error {
 	p.mutex.Lock()
-	socket, err := p.sockets[base], p.bindErrors[base]
+	bound := p.bases[base]
 	p.mutex.Unlock()
-	if err == nil {
-		_, err = socket.WriteToUDPAddrPort(datagram, to)
+	if bound.err != nil {
+		return bound.err
 	}
+	_, err := bound.socket.WriteToUDPAddrPort(datagram, to)
 	return err
 }
 
