@@ -14,17 +14,18 @@ import (
 type Client struct {
 	connection *rpc.Client
 	patience   time.Duration
-	deadline   atomic.Pointer[time.Time] // This is nil if there's none.
+	deadline   *time.Duration            // This is nil if there's none.
+	began      atomic.Pointer[time.Time] // The deadline is counted from this time.
 }
 
 // How overdue a reply may be once the deadline has passed.
 const grace = time.Second
 
 // Dial connects to a Helper, which counts as lost if a reply is overdue by `patience`, or by `grace`
-// once the deadline has passed.
-func Dial(address string, patience time.Duration, deadline *time.Time) (*Client, error) {
-	client := &Client{patience: patience}
-	client.deadline.Store(deadline)
+// once the deadline has passed. That's counted from now, until CountDeadlineFrom is called.
+func Dial(address string, patience time.Duration, deadline *time.Duration) (*Client, error) {
+	client := &Client{patience: patience, deadline: deadline}
+	client.CountDeadlineFrom(time.Now())
 	dialer := net.Dialer{Deadline: client.lostAt(time.Now())}
 	connection, err := dialer.Dial("tcp", address)
 	if err != nil {
@@ -34,14 +35,15 @@ func Dial(address string, patience time.Duration, deadline *time.Time) (*Client,
 	return client, nil
 }
 
-// SetDeadline replaces the deadline, for the calls that come after it.
-func (c *Client) SetDeadline(deadline time.Time) { c.deadline.Store(&deadline) }
+// CountDeadlineFrom moves the deadline, for the calls that come after it.
+func (c *Client) CountDeadlineFrom(began time.Time) { c.began.Store(&began) }
 
 // lostAt returns when to give up on a reply that's due at this time.
 func (c *Client) lostAt(due time.Time) time.Time {
 	wait := c.patience
-	if deadline := c.deadline.Load(); deadline != nil {
-		wait = min(wait, max(grace, deadline.Sub(due)))
+	if c.deadline != nil {
+		untilDeadline := c.began.Load().Add(*c.deadline).Sub(due)
+		wait = min(wait, max(grace, untilDeadline))
 	}
 	return due.Add(wait)
 }

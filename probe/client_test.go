@@ -55,8 +55,11 @@ func TestTheDeadlineOnlyShortensTheWaitForAReply(t *testing.T) {
 	if wait := client.lostAt(due).Sub(due); wait != 10*time.Second {
 		t.Errorf("with no deadline, the wait is %v", wait)
 	}
+
+	deadline := 2 * time.Hour
+	client.deadline = &deadline
 	for untilDeadline, expected := range map[time.Duration]time.Duration{-3600: 1, 0: 1, 1: 1, 4: 4, 10: 10, 3600: 10} {
-		client.SetDeadline(due.Add(untilDeadline * time.Second))
+		client.CountDeadlineFrom(due.Add(untilDeadline*time.Second - deadline))
 		if wait := client.lostAt(due).Sub(due); wait != expected*time.Second {
 			t.Errorf("with a deadline in %v, the wait is %v", untilDeadline*time.Second, wait)
 		}

@@ -27,7 +27,7 @@ pub data FakeProber {
 }
 
 pub FakeProber is Prober {
-  forward open, set_deadline
+  forward open, restart_deadline
 
   fn send(edit self, _session: Session, check: Check, from: Socket, to: Socket) -> Prober.send {
     if @send_delays.get(@sent.size) is some(delay) { _ = tasks.sleep(delay) }

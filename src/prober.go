@@ -17,6 +17,7 @@ const helperPatience = 10 * time.Second
 
 type Session struct {
 	sides   map[Side]probe.Sender
+	helper  *probe.Client // This is the remote side's Sender, or nil if there's no helper.
 	timeout time.Duration
 	reports chan report
 	closed  chan struct{}
@@ -32,22 +33,28 @@ type report struct {
 }
 
 func SessionOpen(sockets []Socket, timeout time.Duration, helper *string, deadline *time.Duration) (*Session, error) {
-	remote, err := remoteSender(sockets, helper, deadline)
-	if err != nil {
-		return nil, err
-	}
-
-	return &Session{
-		sides:   map[Side]probe.Sender{SideLocal: probe.NewLocal(listen(SideLocal, SideRemote, sockets)), SideRemote: remote},
+	session := &Session{
+		sides:   map[Side]probe.Sender{},
 		timeout: timeout,
 		reports: make(chan report),
 		closed:  make(chan struct{}),
-	}, nil
+	}
+	if helper == nil {
+		session.sides[SideRemote] = probe.NewLocal(listen(SideRemote, SideLocal, sockets))
+	} else {
+		client, err := connect(*helper, deadline)
+		if err != nil {
+			return nil, err
+		}
+		session.sides[SideRemote], session.helper = client, client
+	}
+	session.sides[SideLocal] = probe.NewLocal(listen(SideLocal, SideRemote, sockets))
+	return session, nil
 }
 
-func (s *Session) SetDeadline(deadline time.Duration) {
-	if client, hasHelper := s.sides[SideRemote].(*probe.Client); hasHelper {
-		client.SetDeadline(time.Now().Add(deadline))
+func (s *Session) RestartDeadline() {
+	if s.helper != nil {
+		s.helper.CountDeadlineFrom(time.Now())
 	}
 }
 
@@ -181,16 +188,8 @@ func (c *Channel) Read(ctx context.Context) ([]byte, error) {
 
 func (c *Channel) Close() { c.pipe.Close() }
 
-func remoteSender(sockets []Socket, helper *string, deadline *time.Duration) (probe.Sender, error) {
-	if helper == nil {
-		return probe.NewLocal(listen(SideRemote, SideLocal, sockets)), nil
-	}
-	var connectBy *time.Time
-	if deadline != nil {
-		at := time.Now().Add(*deadline)
-		connectBy = &at
-	}
-	client, err := probe.Dial(*helper, helperPatience, connectBy)
+func connect(helper string, deadline *time.Duration) (*probe.Client, error) {
+	client, err := probe.Dial(helper, helperPatience, deadline)
 	if err != nil {
 		return nil, err
 	}

@@ -37,7 +37,7 @@ pub port Prober {
   ) -> Session fails glue.LibraryError
 
   // Counts the deadline from now, and no longer from when the session began to connect.
-  Session.set_deadline(self, deadline: Duration)
+  Session.restart_deadline(self)
 
   // Sends one datagram, and returns once that has left.
   Session.send(self, check: Check, from: Socket, to: Socket) within forever

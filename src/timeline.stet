@@ -369,14 +369,10 @@ pub fn run(session: Session, ranked: [Pair], plan: Plan) -> Ending {
 
   claim before report.start(elapsed, _, _, _) { timeline_time() == elapsed }
 
-  // The prober has the deadline before it sends anything, and doesn't start counting it too soon.
-  claim before Prober.send {
-    if plan.deadline is some(deadline) { Prober.set_deadline(_, deadline) called }
-  }
-
-  claim before Prober.set_deadline(_, deadline) {
-    plan.deadline == deadline and Clock.monotonic called
-  }
+  // The prober counts the deadline from after the timeline's clock has started, and before any
+  // check.
+  claim before Prober.send { plan.deadline is none or Prober.restart_deadline called }
+  claim before Prober.restart_deadline { plan.deadline is not none and Clock.monotonic called }
 
   // Every check that was sent is waited for, and nothing else is waited for past the deadline.
   claim if succeeds {
@@ -464,7 +460,7 @@ pub fn run(session: Session, ranked: [Pair], plan: Plan) -> Ending {
   var pace = Pacer(plan.interval)
   var latest = Map<Check, Latest>()
   began = Clock.monotonic()
-  if plan.deadline is some(deadline) { session.set_deadline(deadline) }
+  if plan.deadline is not none { session.restart_deadline() }
 
   loop {
     invariant every check: Check { checks.has_succeeded(check) == was_reported(check) }
