@@ -8,7 +8,13 @@ pub type Attempts = Int where it >= 1
 // A check of one pair, in the direction that leads away from one side.
 pub data Check { pair: Size, from: Side }
 
-type Status = waiting | in_flight | succeeded | failed
+type Status =
+  | waiting  // It has an attempt to send.
+  | in_flight
+  | succeeded
+  | failed       // Its last attempt failed.
+  | out_of_time  // It was waiting when the checks were cut short.
+
 data Direction { status: Status = :waiting, attempts: Int = 0 }
 
 data Entry {
@@ -32,21 +38,18 @@ fn Entry.has_check_in_flight(self) -> Bool {
   @from_local.status is :in_flight or @from_remote.status is :in_flight
 }
 
-// When one direction fails, the other is still tried, since that shows which way is blocked.
+fn Entry.is_out_of_time(self) -> Bool {
+  @from_local.status is :out_of_time or @from_remote.status is :out_of_time
+}
+
+// A pair holds back the lower ones until it's ruled out. That takes a failure in one direction, and
+// an end to the other, which is still tried since that shows which way is blocked.
 fn Entry.is_ruled_out(self) -> Bool {
-  @from_local.status is :succeeded | :failed
-    and @from_remote.status is :succeeded | :failed
-    and not @works()
-}
-
-fn Entry.has_failed_one_way(self) -> Bool {
-  @from_local.status is :failed or @from_remote.status is :failed
-}
-
-// Whether the pair holds back the lower ones. Once the checks are cut short, one that has failed
-// one way has nothing more to show.
-fn Entry.is_left(self, is_cut_short: Bool) -> Bool {
-  if is_cut_short { not @has_failed_one_way() } else { not @is_ruled_out() }
+  match (@from_local.status, @from_remote.status) {
+    (:waiting | :in_flight, _) | (_, :waiting | :in_flight) => false
+    (:failed, _) | (_, :failed) => true
+    else => false
+  }
 }
 
 // The sides take turns. A NAT may let a check in only after one has gone out through it, so one
@@ -60,12 +63,14 @@ fn Entry.next_sender(self) -> Side? {
   }
 }
 
-// A direction only fails when its last attempt does.
-spec fn Direction.is_within(self, max_attempts: Int) -> Bool {
+// A direction only fails when its last attempt does, and has ended once the checks are cut short.
+spec fn Direction.is_valid(self, max_attempts: Int, is_cut_short: Bool) -> Bool {
   match @status {
-    :waiting => 0 <= @attempts < max_attempts
-    :in_flight | :succeeded => 1 <= @attempts <= max_attempts
+    :waiting => 0 <= @attempts < max_attempts and not is_cut_short
+    :in_flight => 1 <= @attempts <= max_attempts and not is_cut_short
+    :succeeded => 1 <= @attempts <= max_attempts
     :failed => @attempts == max_attempts
+    :out_of_time => 0 <= @attempts < max_attempts and is_cut_short
   }
 }
 
@@ -90,10 +95,8 @@ pub type Checklist {
     and every pair, entry in @entries { entry.component == @pairs[pair].local.component }
   claim is_best_first(@order, @pairs)
   claim every entry in @entries {
-    entry.from_local.is_within(@max_attempts) and entry.from_remote.is_within(@max_attempts)
-  }
-  claim if @is_cut_short {
-    every entry in @entries { not entry.has_check_in_flight() }
+    entry.from_local.is_valid(@max_attempts, @is_cut_short)
+      and entry.from_remote.is_valid(@max_attempts, @is_cut_short)
   }
   claim every method {
     (old @pairs).is_prefix_of(@pairs)
@@ -163,12 +166,13 @@ pub spec fn Checklist.is_blocked(self, pair: Size) -> Bool {
   @is_exhausted(Check { pair, from: :local }) or @is_exhausted(Check { pair, from: :remote })
 }
 
-spec fn Checklist.is_waiting(self, check: Check) -> Bool {
+spec fn Checklist.has_attempt_left(self, check: Check) -> Bool {
   not @has_succeeded(check) and not @is_in_flight(check) and @failures(check) < @max_attempts
 }
 
-pub spec fn Checklist.has_check_waiting(self, pair: Size) -> Bool {
-  @is_waiting(Check { pair, from: :local }) or @is_waiting(Check { pair, from: :remote })
+pub spec fn Checklist.has_check_left(self, pair: Size) -> Bool {
+  @has_attempt_left(Check { pair, from: :local })
+    or @has_attempt_left(Check { pair, from: :remote })
 }
 
 // Whether the check is waiting, and no better pair of its component is known to work.
@@ -364,6 +368,11 @@ pub fn Checklist.cut_short(edit self) -> List<Size> {
   }
 
   @is_cut_short = true
+  for edit entry in @entries {
+    if entry.from_local.status is :waiting { entry.from_local.status = :out_of_time }
+    if entry.from_remote.status is :waiting { entry.from_remote.status = :out_of_time }
+  }
+
   var nominated = List<Size>()
   for at, component in undecided {
     invariant nominated.all_distinct(pair => pair)
@@ -413,15 +422,15 @@ fn Checklist.components(self) -> List<Component> {
 pub fn Checklist.is_out_of_time(self, component: Component) -> Bool {
   claim result
     == (@is_cut_short and @nominee(component) is none and any pair, known in @pairs {
-      known.local.component == component and @has_check_waiting(pair)
+      known.local.component == component and @has_check_left(pair)
     })
 
   @is_cut_short
     and @nominee(component) is none
-    and @entries.any(entry => entry.component == component and entry.next_sender() is not none)
+    and @entries.any(entry => entry.component == component and entry.is_out_of_time())
 }
 
-// A component's nominee is its best pair that's left, once that works both ways.
+// A component's nominee is its best pair that isn't ruled out, once that works both ways.
 // When pairs are being learned, it also waits for the checks in flight, which may teach a better
 // one.
 pub fn Checklist.nominee(self, component: Component) -> Size? {
@@ -466,15 +475,16 @@ pub fn Checklist.nominee(self, component: Component) -> Size? {
   if may_learn { none } else { best }
 }
 
+// Returns the component's best pair that isn't ruled out.
 fn Checklist.best_left(self, component: Component) -> Size? {
   claim every pair, entry in @entries {
-    if entry.component == component and entry.is_left(@is_cut_short) {
+    if entry.component == component and not entry.is_ruled_out() {
       result is some(best) and (best == pair or @is_above(best, pair))
     }
   }
 
   @order.first_where(
-    pair => @entries[pair].component == component and @entries[pair].is_left(@is_cut_short)
+    pair => @entries[pair].component == component and not @entries[pair].is_ruled_out()
   )
 }
 
@@ -513,7 +523,7 @@ pub proof fn ends_with_the_best(checks: Checklist) {
 pub proof fn ends_with_all_tried(checks: Checklist) {
   require checks.next_check() is none, checks.in_flight().is_empty(), not checks.is_cut_short
   claim every pair, known in checks.pairs {
-    if checks.has_check_waiting(pair) { checks.nominee(known.local.component) is not none }
+    if checks.has_check_left(pair) { checks.nominee(known.local.component) is not none }
   } by {
     // A check that's waiting but isn't due has a better pair that works.
     prove not checks.is_due(Check { pair, from: :local })
@@ -536,7 +546,7 @@ pub proof fn ends_in_time_or_says_so(checks: Checklist) {
   } by {
     // The best pair that's left has no check in flight, so it works or has one waiting.
     if checks.best_left(known.local.component) is some(best) {
-      prove checks.entries[best].works() or checks.has_check_waiting(best)
+      prove checks.entries[best].works() or checks.has_check_left(best)
     }
   }
 }

@@ -554,7 +554,7 @@ pub fn run(session: Session, ranked: [Pair], plan: Plan) -> Ending {
       }
 
       prove every index in 0..checks.pairs.size {
-        checks.has_check_waiting(index) == has_check_left(index, plan.attempts)
+        checks.has_check_left(index) == has_check_left(index, plan.attempts)
       }
 
       prove every check: Check { latest.get(check)?.verdict == last_verdict(check) }
