@@ -1,5 +1,9 @@
 // Decides which check to send next, and which pair to nominate. A pair is known here by its index,
 // which never changes. The ranking's pairs come first, and then those that were learned.
+//
+// A pair *works* once it has succeeded both ways, and is *blocked* once all its attempts in one
+// direction have failed. A blocked pair is *ruled out* when its other direction has ended too. A
+// component's *nominee* is its best pair that isn't ruled out, once that works.
 import ./candidates { Component, Side }
 import ./pairs { Pair, belongs_before, identity, ranks_above }
 
@@ -184,6 +188,11 @@ pub spec fn Checklist.is_due(self, check: Check) -> Bool {
   }
 }
 
+// Whether there's no check to send, and none to wait for.
+pub spec fn Checklist.has_ended(self) -> Bool {
+  every check: Check { not @is_due(check) and not @is_in_flight(check) }
+}
+
 // Returns the best check that's waiting. Below a pair that works, there's nothing left to learn
 // about its component.
 pub fn Checklist.next_check(self) -> Check? {
@@ -333,7 +342,7 @@ pub fn Checklist.record(edit self, check: Check, is_success: Bool) -> Size? {
 // that, in the order of their components.
 pub fn Checklist.cut_short(edit self) -> List<Size> {
   proved require every check: Check { not @is_in_flight(check) }
-  claim @pairs == old @pairs and @is_cut_short
+  claim @pairs == old @pairs and @is_cut_short and @has_ended()
   claim every check: Check {
     @has_succeeded(check) == (old self).has_succeeded(check)
       and @failures(check) == (old self).failures(check)
@@ -392,7 +401,8 @@ pub fn Checklist.cut_short(edit self) -> List<Size> {
   nominated
 }
 
-// Whether the pair ranks above its component's nominee, or there's none.
+// Whether the pair ranks above its component's nominee, or there's none, as when the component is
+// out of time.
 pub spec fn Checklist.is_passed_over(self, pair: Size) -> Bool {
   pair < @pairs.size and match @nominee(@pairs[pair].local.component) {
     some(nominee) => @is_above(pair, nominee)
@@ -430,9 +440,23 @@ pub fn Checklist.is_out_of_time(self, component: Component) -> Bool {
     and @entries.any(entry => entry.component == component and entry.is_out_of_time())
 }
 
-// A component's nominee is its best pair that isn't ruled out, once that works both ways.
-// When pairs are being learned, it also waits for the checks in flight, which may teach a better
-// one.
+// Whether a pair that works is only left with no nominee for the sake of a better one that still
+// could.
+pub spec fn Checklist.holds_back_with_cause(self) -> Bool {
+  every pair, known in @pairs {
+    if @works(pair) and @nominee(known.local.component) is none {
+      any better, other in @pairs {
+        other.local.component == known.local.component
+          and belongs_before(other, known)
+          and not @is_blocked(better)
+          and not @works(better)
+      }
+    }
+  }
+}
+
+// When pairs are being learned, a nominee also waits for its component's checks in flight, which
+// may teach a better one.
 pub fn Checklist.nominee(self, component: Component) -> Size? {
   claim if result is some(pair) {
     @has_succeeded(Check { pair, from: :local })
@@ -488,85 +512,60 @@ fn Checklist.best_left(self, component: Component) -> Size? {
   )
 }
 
-// Once there's nothing to send or to wait for, every pair has been accounted for.
-pub proof fn ends_with_the_best(checks: Checklist) {
-  require checks.next_check() is none, checks.in_flight().is_empty(), not checks.is_cut_short
+// What holds once the checks have ended, whether or not they were cut short.
+pub proof fn ending_is_fair(checks: Checklist) {
+  require checks.has_ended()
+
+  // A pair is only passed over if it's blocked, or its component is out of time.
   claim every pair, known in checks.pairs {
-    (checks.nominee(known.local.component) is some(nominee)
-        and (nominee == pair or checks.is_above(nominee, pair)))
-      or checks.is_exhausted(Check { pair, from: :local })
-      or checks.is_exhausted(Check { pair, from: :remote })
-  } by {
-    // The best pair that's left has no check due or in flight, so it works and is the nominee.
-    if checks.best_left(known.local.component) is some(best) {
-      prove not checks.is_due(Check { pair: best, from: :local })
-        and not checks.is_due(Check { pair: best, from: :remote })
-      prove not checks.is_in_flight(Check { pair: best, from: :local })
-        and not checks.is_in_flight(Check { pair: best, from: :remote })
-      prove not any better, entry in checks.entries {
-        entry.component == known.local.component and entry.works() and checks.is_above(better, best)
-      }
-
-      prove checks.entries[best].works()
-      prove every other, entry in checks.entries {
-        not checks.is_in_flight(Check { pair: other, from: :local })
-          and not checks.is_in_flight(Check { pair: other, from: :remote })
-          and not entry.has_check_in_flight()
-      }
-
-      prove checks.nominee(known.local.component) == best
+    if checks.is_passed_over(pair) {
+      checks.is_blocked(pair) or checks.is_out_of_time(known.local.component)
     }
   }
-}
 
-// Nor does a component end with no nominee while it still has a check to send.
-pub proof fn ends_with_all_tried(checks: Checklist) {
-  require checks.next_check() is none, checks.in_flight().is_empty(), not checks.is_cut_short
+  // A component that has a check left is out of time, unless it has a nominee.
   claim every pair, known in checks.pairs {
-    if checks.has_check_left(pair) { checks.nominee(known.local.component) is not none }
-  } by {
-    // A check that's waiting but isn't due has a better pair that works.
-    prove not checks.is_due(Check { pair, from: :local })
-      and not checks.is_due(Check { pair, from: :remote })
-
-    // That pair can't have been passed over for none.
-    ends_with_the_best(checks)
-  }
-}
-
-// When the checks are cut short, a pair that hasn't failed is only left behind by a better nominee.
-pub proof fn ends_in_time_or_says_so(checks: Checklist) {
-  require checks.is_cut_short
-  claim every pair, known in checks.pairs {
-    (checks.nominee(known.local.component) is some(nominee)
-        and (nominee == pair or checks.is_above(nominee, pair)))
-      or checks.is_blocked(pair)
-      or (checks.nominee(known.local.component) is none
-        and checks.is_out_of_time(known.local.component))
-  } by {
-    // The best pair that's left has no check in flight, so it works or has one waiting.
-    if checks.best_left(known.local.component) is some(best) {
-      prove checks.entries[best].works() or checks.has_check_left(best)
+    if checks.has_check_left(pair) and checks.nominee(known.local.component) is none {
+      checks.is_out_of_time(known.local.component)
     }
   }
-}
 
-// Whether each pair that works has a nominee, or else a better pair that's still open.
-pub spec fn Checklist.holds_back_with_cause(self) -> Bool {
-  every pair, known in @pairs {
-    if @works(pair) and @nominee(known.local.component) is none {
-      any better, other in @pairs {
-        other.local.component == known.local.component
-          and belongs_before(other, known)
-          and not @is_blocked(better)
-          and not @works(better)
-      }
-    }
-  }
-}
-
-// Nor does cutting them short hold back a pair for nothing.
-pub proof fn cut_holds_back_with_cause(checks: Checklist) {
-  require checks.is_cut_short
+  // No pair that works is held back for nothing.
   claim checks.holds_back_with_cause()
+
+  prove every known in checks.pairs { checks.is_decided(known.local.component) } by {
+    ending_decides(checks, known.local.component)
+  }
+}
+
+// Whether the component's best pair that isn't ruled out is its nominee, or else ran out of time.
+spec fn Checklist.is_decided(self, component: Component) -> Bool {
+  if @best_left(component) is some(best) {
+    @nominee(component) == best or (@entries[best].is_out_of_time() and @is_out_of_time(component))
+  }
+}
+
+// Every component is decided once the checks have ended.
+proof fn ending_decides(checks: Checklist, component: Component) {
+  require checks.has_ended()
+  claim checks.is_decided(component)
+
+  if checks.best_left(component) is some(best) {
+    // No better pair works, so a check of this one would be due if it were waiting.
+    prove not any better, entry in checks.entries {
+      entry.component == component and entry.works() and checks.is_above(better, best)
+    }
+
+    prove not checks.is_due(Check { pair: best, from: :local })
+      and not checks.is_due(Check { pair: best, from: :remote })
+
+    // Nothing is in flight, on this pair or on one that could teach a better one.
+    prove every pair, entry in checks.entries {
+      not checks.is_in_flight(Check { pair, from: :local })
+        and not checks.is_in_flight(Check { pair, from: :remote })
+        and not entry.has_check_in_flight()
+    }
+
+    prove checks.entries[best].works() or checks.entries[best].is_out_of_time()
+  }
 }

@@ -300,15 +300,13 @@ pub fn run(session: Session, ranked: [Pair], plan: Plan) -> Ending {
     }
   }
 
-  // A pair is only passed over, for a lower one or for none, if every attempt in one direction
-  // failed. A component that's out of time has passed over nothing, and says so.
+  // A pair is only passed over if every attempt in one direction failed, or its component is out of
+  // time.
   claim if succeeds {
     every index, pair in result.checks.pairs {
-      (result.checks.nominee(pair.local.component) is some(nominee)
-          and (nominee == index or belongs_before(result.checks.pairs[nominee], pair)))
-        or is_blocked(index, plan.attempts)
-        or (result.checks.nominee(pair.local.component) is none
-          and result.checks.is_out_of_time(pair.local.component))
+      if result.checks.is_passed_over(index) {
+        is_blocked(index, plan.attempts) or result.checks.is_out_of_time(pair.local.component)
+      }
     }
   }
 
@@ -516,10 +514,7 @@ pub fn run(session: Session, ranked: [Pair], plan: Plan) -> Ending {
     now = Clock.monotonic()
     is_sending = next is not none and not plan.is_late(now - began)
     if not is_sending and in_flight.is_empty() {
-      if next is none {
-        proof checklist.ends_with_the_best(checks)
-        proof checklist.ends_with_all_tried(checks)
-      } else {
+      if next is not none {
         spec before = checks
         nominated = checks.cut_short()
         for at, index in nominated {
@@ -537,11 +532,9 @@ pub fn run(session: Session, ranked: [Pair], plan: Plan) -> Ending {
 
           show(plan, report.nomination(now - began, checks.pairs, index))
         }
-
-        proof checklist.ends_in_time_or_says_so(checks)
-        proof checklist.cut_holds_back_with_cause(checks)
       }
 
+      proof checklist.ending_is_fair(checks)
       prove checks.holds_back_with_cause()
 
       prove every index, pair in checks.pairs {
