@@ -6,6 +6,7 @@
 // component. If the remote side is another machine, `serve` runs there as its helper.
 import addr { Endpoint }
 import cli
+import glue
 import grants
 import io
 import net
@@ -15,9 +16,9 @@ import ./checklist { Attempts }
 import ./helping
 import ./pacer { Interval }
 import ./pairs
-import ./prober { Helper, Prober, Session, Socket }
+import ./prober { Helper, Prober, Session, Socket, UnusableReply }
 import ./report
-import ./timeline { Ending, Plan, ProberError }
+import ./timeline { Ending, Plan }
 
 // No check or nomination gets round what's proved of one call of `timeline.run`.
 claim never uses Prober.send except [timeline.run]
@@ -124,15 +125,8 @@ fn check_pairs(file: cli.File, options: CheckOptions) -> u8 {
   if not options.summary { Console.print(report.ranking(ranked, options.controlling)) }
 
   helper = options.helper.map(address => "{address}")
-  session = Session.open(
-    grants.any_host(),
-    listed.map(Socket.of),
-    options.timeout,
-    helper,
-    options.deadline,
-  ) catch e {
-    fail ProberError { message: e.message }
-  }
+  sockets = listed.map(Socket.of)
+  session = Session.open(grants.any_host(), sockets, options.timeout, helper, options.deadline)
 
   if not options.summary { Console.print("\nTimeline") }
   plan = Plan {
@@ -183,7 +177,9 @@ fn main() -> u8 {
   } catch e {
     match e {
       BadInput(bad) => report_error(2, bad.message)
-      ProberError(broken) => report_error(3, broken.message)
+      // Once the prober has broken, nothing can be said about the pairs that were still open.
+      glue.LibraryError(broken) => report_error(3, broken.message)
+      UnusableReply(_) => report_error(3, "the prober gave no usable reply")
     }
   }
 }

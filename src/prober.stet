@@ -3,6 +3,7 @@ import glue
 import grants
 import ./candidates { Candidate, Side }
 import ./checklist { Check }
+import ./pairs { Pair }
 
 // A candidate as Go needs it.
 pub data Socket { side: Side, address: Text, base: Text }
@@ -53,6 +54,38 @@ pub port Prober {
   // for any more.
   Session.answered_late(self, from: Side) within forever
     -> ok(List<Check>) | failed(glue.LibraryError)
+}
+
+// The prober broke without saying why. If it does say, the failure is its own glue.LibraryError.
+pub data UnusableReply {}
+
+// These three turn a reply into a value or a failure. Each operation's reply has a type of its own,
+// so they can't share a match. What to do about a broken prober is left to main.
+
+pub fn send(session: Session, check: Check, pair: Pair) {
+  from = Socket.of(pair.candidate(check.from))
+  to = Socket.of(pair.candidate(check.from.other()))
+  match session.send(check, from, to) {
+    :ok => {}
+    :failed(e) => fail e
+    else => fail UnusableReply {}
+  }
+}
+
+pub fn receive(session: Session, in_flight: [Check], wait: Duration) -> Outcome? {
+  match session.next_outcome(in_flight, wait) {
+    :ok(outcome) => outcome
+    :failed(e) => fail e
+    else => fail UnusableReply {}
+  }
+}
+
+pub fn late_answers(session: Session, from: Side) -> List<Check> {
+  match session.answered_late(from) {
+    :ok(checks) => checks
+    :failed(e) => fail e
+    else => fail UnusableReply {}
+  }
 }
 
 // The remote side's half of a session, for when that side is another machine.

@@ -5,11 +5,8 @@ import ./candidates { Candidate, Component, Side }
 import ./checklist { Attempts, Check, Checklist, is_best_first }
 import ./pacer { Interval, Pacer }
 import ./pairs { Pair, Sighting, belongs_before, identity, is_news, is_well_formed, joins }
-import ./prober { Outcome, Prober, Session, Socket, Verdict }
+import ./prober { Outcome, Prober, Session, Socket, UnusableReply, Verdict }
 import ./report { Doubt, Latest, Reason }
-
-// The prober broke, so nothing can be said about the pairs that were still open.
-pub data ProberError { message: Text }
 
 pub data Plan {
   controlling: Side,
@@ -561,7 +558,7 @@ pub fn run(session: Session, ranked: [Pair], plan: Plan) -> Ending {
 
     // Outcomes come first, since one may make the next check needless.
     wait = if is_sending { plan.limit_wait(pace.delay(now), now - began) } else { idle_wait }
-    if receive(session, in_flight, wait) is some(outcome) {
+    if prober.receive(session, in_flight, wait) is some(outcome) {
       elapsed = Clock.monotonic() - began
       show(plan, report.outcome(elapsed, checks.pairs, outcome))
       attempt = checks.attempts(outcome.check)
@@ -577,7 +574,7 @@ pub fn run(session: Session, ranked: [Pair], plan: Plan) -> Ending {
         show(plan, report.nomination(elapsed, checks.pairs, index))
       }
     } else if next is some(check) and may_start(plan, pace, began) {
-      send(session, check, checks.pairs[check.pair])
+      prober.send(session, check, checks.pairs[check.pair])
       sent = Clock.monotonic()
       pace.count_start(sent)
       attempt = checks.start(check)
@@ -648,12 +645,7 @@ fn late_answers(
   silent = among.filter(pair => latest.get(Check { pair, from })?.verdict is some(:no_answer))
   if silent.is_empty() { return Set() }
 
-  late = match session.answered_late(from) {
-    :ok(checks) => Set.of(checks)
-    :failed(e) => fail ProberError { message: e.message }
-    :timed_out | :canceled | :malformed => fail no_reply()
-  }
-
+  late = Set.of(prober.late_answers(session, from))
   Set.of(silent.filter(pair => late.has(Check { pair, from })))
 }
 
@@ -667,30 +659,10 @@ fn sighting(outcome: Outcome) -> Sighting? {
   claim if succeeds { result == sighted(outcome) }
 
   :seen_as(text) = outcome.verdict else return none
-  source = candidates.read_address(text) else fail no_reply()
+  source = candidates.read_address(text) else fail UnusableReply {}
   Sighting { pair: outcome.check.pair, from: outcome.check.from, source }
 }
 
 fn show(plan: Plan, line: Str) {
   if not plan.summarizes { Console.print(line) }
 }
-
-fn send(session: Session, check: Check, pair: Pair) {
-  from = Socket.of(pair.candidate(check.from))
-  to = Socket.of(pair.candidate(check.from.other()))
-  match session.send(check, from, to) {
-    :ok => {}
-    :failed(e) => fail ProberError { message: e.message }
-    :timed_out | :canceled | :malformed => fail no_reply()
-  }
-}
-
-fn receive(session: Session, in_flight: [Check], wait: Duration) -> Outcome? {
-  match session.next_outcome(in_flight, wait) {
-    :ok(outcome) => outcome
-    :failed(e) => fail ProberError { message: e.message }
-    :timed_out | :canceled | :malformed => fail no_reply()
-  }
-}
-
-fn no_reply() -> ProberError { ProberError { message: "the prober gave no usable reply" } }

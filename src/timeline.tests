@@ -91,13 +91,20 @@ test "no kind of failure in one direction gets a pair nominated" {
 }
 
 test "a prober that breaks ends the run, and isn't taken for a failed check" {
-  if each(true, false) {
-    Prober.send.answer_next(each(:failed(glue.LibraryError { message: "lost" }), :malformed))
+  lost = glue.LibraryError { message: "lost" }
+  (is_send, says_why) = (each(true, false), each(true, false))
+  if is_send {
+    Prober.send.answer_next(if says_why { :failed(lost) } else { :malformed })
   } else {
-    Prober.next_outcome.answer_next(each(:failed(glue.LibraryError { message: "lost" }), :canceled))
+    Prober.next_outcome.answer_next(if says_why { :failed(lost) } else { :canceled })
   }
 
-  expect run_on(lab(), 20ms, 1) fails ProberError { .. }
+  if says_why {
+    expect run_on(lab(), 20ms, 1) fails glue.LibraryError { message: "lost" }
+  } else {
+    expect run_on(lab(), 20ms, 1) fails UnusableReply {}
+  }
+
   expect Stdout.out.is_empty()
 }
 
