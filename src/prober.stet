@@ -21,6 +21,9 @@ pub type Verdict =
 
 pub data Outcome { check: Check, verdict: Verdict }
 
+// How a check's latest attempt ended, and which attempt that was.
+pub data Latest { verdict: Verdict, attempt: Int }
+
 // While a session is open, it holds the candidates' sockets, and answers the checks that reach
 // them.
 pub foreign type Session

@@ -3,10 +3,7 @@ import unicode
 import ./candidates { Candidate, Component, Side }
 import ./checklist { Check }
 import ./pairs { Pair }
-import ./prober { Outcome, Verdict }
-
-// How a check's latest attempt ended, and which attempt that was.
-pub data Latest { verdict: Verdict, attempt: Int }
+import ./prober { Latest, Outcome, Verdict }
 
 // Why a pair that was passed over may work after all.
 pub type Reason = not_sent(Text) | answered_late

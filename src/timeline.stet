@@ -1,12 +1,17 @@
 // Runs the checks: paces them, feeds their outcomes back, and prints each event as it happens, or
 // else a summary at the end.
 import addr { Endpoint }
-import ./candidates { Candidate, Component, Side }
+import ./candidates { Component, Side }
 import ./checklist { Attempts, Check, Checklist, is_best_first }
+import ./history {
+  agrees_with_prober, has_check_left, has_reached, is_blocked, is_connected, is_every_pair,
+  is_route_of, last_verdict, reported_failures, reports_of, timeline_time, times_sent,
+  was_announced, was_reported, was_reported_both_ways, was_sent,
+}
 import ./pacer { Interval, Pacer }
 import ./pairs { Pair, Sighting, belongs_before, identity, is_news, is_well_formed, joins }
-import ./prober { Outcome, Prober, Session, Socket, UnusableReply, Verdict }
-import ./report { Doubt, Latest, Reason }
+import ./prober { Latest, Outcome, Prober, Session, UnusableReply, Verdict }
+import ./report { Doubt, Reason }
 
 pub data Plan {
   controlling: Side,
@@ -31,61 +36,6 @@ fn Plan.limit_wait(self, wait: Duration, elapsed: Duration) -> Duration {
 // With nothing to send, only an outcome matters, so this is just how often to ask again.
 const idle_wait = 1s
 
-// Whether the prober has said that this check succeeded.
-spec fn was_reported(check: Check) -> Bool {
-  any Prober.next_outcome returned reply {
-    reply is :ok(some(outcome)) and outcome.check == check and outcome.verdict is :succeeded
-  }
-}
-
-spec fn was_reported_both_ways(pair: Size) -> Bool {
-  was_reported(Check { pair, from: :local }) and was_reported(Check { pair, from: :remote })
-}
-
-// The claims have their own wording of a check's route, so that a slip in `Socket.of`,
-// `Pair.candidate` or `Side.other` can't pass.
-spec fn stands_for(socket: Socket, candidate: Candidate) -> Bool {
-  socket.side == candidate.side
-    and socket.address == "{candidate.address}"
-    and socket.base == "{candidate.base}"
-}
-
-spec fn is_route_of(check: Check, pair: Pair, from: Socket, to: Socket) -> Bool {
-  match check.from {
-    :local => stands_for(from, pair.local) and stands_for(to, pair.remote)
-    :remote => stands_for(from, pair.remote) and stands_for(to, pair.local)
-  }
-}
-
-spec fn was_sent(check: Check, pair: Pair) -> Bool {
-  any Prober.send(_, sent, from, to) returned reply {
-    reply is :ok and sent == check and is_route_of(check, pair, from, to)
-  }
-}
-
-// Whether a check was sent from one candidate to the other, and the prober said that it succeeded.
-spec fn got_through(source: Candidate, target: Candidate) -> Bool {
-  any Prober.send(_, check, from, to) returned reply {
-    reply is :ok and stands_for(from, source) and stands_for(to, target) and was_reported(check)
-  }
-}
-
-spec fn is_connected(known: [Pair], index: Size) -> Bool {
-  index < known.size
-    and got_through(known[index].local, known[index].remote)
-    and got_through(known[index].remote, known[index].local)
-}
-
-// Whether these are the ranking's pairs, and then just those that the timeline has said were
-// learned.
-spec fn is_every_pair(known: [Pair], ranked: [Pair]) -> Bool {
-  ranked.is_prefix_of(known)
-    and (every report.learning(_, index, pair) returned _ { known.get(index) == pair })
-    and every index in ranked.size..known.size {
-      any report.learning(_, shown, pair) returned _ { shown == index and pair == known[index] }
-    }
-}
-
 // Where the prober said that a check arrived from, if that's how it failed.
 spec fn sighted(outcome: Outcome) -> Sighting? {
   :seen_as(text) = outcome.verdict else return none
@@ -102,28 +52,6 @@ spec fn has_learned_all(known: [Pair]) -> Bool {
   }
 }
 
-// How many times the prober has said that this check failed.
-spec fn reported_failures(check: Check) -> Int {
-  Prober.next_outcome.calls.count(
-    call => call.result is some(:ok(some(outcome)))
-      and outcome.check == check
-      and outcome.verdict is not :succeeded
-  )
-}
-
-spec fn failed_every_time(check: Check, attempts: Int) -> Bool {
-  reported_failures(check) == attempts and not was_reported(check)
-}
-
-spec fn is_blocked(pair: Size, attempts: Int) -> Bool {
-  failed_every_time(Check { pair, from: :local }, attempts)
-    or failed_every_time(Check { pair, from: :remote }, attempts)
-}
-
-spec fn was_announced(pair: Size) -> Bool {
-  any report.nomination(_, _, announced) returned _ { announced == pair }
-}
-
 // Whether each check so far was followed by a line that says that it started.
 spec fn has_shown_each_start() -> Bool {
   after Prober.send(_, check, _, _) returned _ {
@@ -134,38 +62,6 @@ spec fn has_shown_each_start() -> Bool {
 spec fn has_shown_each_outcome() -> Bool {
   after Prober.next_outcome returned :ok(some(outcome)) {
     any report.outcome(_, _, shown) returned _ { shown == outcome }
-  }
-}
-
-// The calls in which the prober reported this check's outcomes, in order.
-spec fn reports_of(check: Check) -> [CallOf<Prober.next_outcome>] {
-  Prober.next_outcome.calls.filter(
-    call => call.result is some(:ok(some(outcome))) and outcome.check == check
-  )
-}
-
-spec fn times_sent(check: Check) -> Int {
-  Prober.send.calls.count(call => call.args.check == check)
-}
-
-spec fn agrees_with_prober(latest: Map<Check, Latest>) -> Bool {
-  every check: Check {
-    reports = reports_of(check)
-    match latest.get(check) {
-      none => reports.size == 0
-      some(ended) => ended.attempt == reports.size
-        and reports.last() is some(call)
-        and call.result is some(:ok(some(outcome)))
-        and outcome.verdict == ended.verdict
-    }
-  }
-}
-
-spec fn last_verdict(check: Check) -> Verdict? {
-  if reports_of(check).last() is some(call) and call.result is some(:ok(some(outcome))) {
-    outcome.verdict
-  } else {
-    none
   }
 }
 
@@ -198,29 +94,6 @@ spec fn noted_doubt(pair: Size, latest: Map<Check, Latest>) -> Reason? {
 
 spec fn was_asked_for_late_answers(side: Side) -> Bool {
   any Prober.answered_late(_, from) returned :ok(_) { from == side }
-}
-
-// The timeline's clock: the time from the run's first reading of the clock to its latest.
-spec fn timeline_time() -> Duration? {
-  readings = Clock.monotonic.calls
-  if readings.first()?.result is some(first) and readings.last()?.result is some(latest) {
-    latest - first
-  } else {
-    none
-  }
-}
-
-spec fn has_reached(deadline: Duration?) -> Bool {
-  deadline is some(limit) and timeline_time() is some(time) and time >= limit
-}
-
-spec fn has_attempt_left(check: Check, attempts: Int) -> Bool {
-  times_sent(check) < attempts and not was_reported(check)
-}
-
-spec fn has_check_left(pair: Size, attempts: Int) -> Bool {
-  has_attempt_left(Check { pair, from: :local }, attempts)
-    or has_attempt_left(Check { pair, from: :remote }, attempts)
 }
 
 spec fn is_in_rank_order(doubts: [Doubt], known: [Pair]) -> Bool {
