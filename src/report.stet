@@ -2,12 +2,9 @@
 import unicode
 import ./candidates { Candidate, Component, Side }
 import ./checklist { Check }
+import ./doubts { Doubt }
 import ./pairs { Pair }
 import ./prober { Latest, Outcome, Verdict }
-
-// Why a pair that was passed over may work after all.
-pub type Reason = not_sent(Text) | answered_late
-pub data Doubt { pair: Size, reason: Reason }
 
 // People count pairs from 1.
 fn label(index: Size) -> Text { "#{index + 1}" }

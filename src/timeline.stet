@@ -3,6 +3,7 @@
 import addr { Endpoint }
 import ./candidates { Component, Side }
 import ./checklist { Attempts, Check, Checklist, is_best_first }
+import ./doubts { Doubt, find_doubts, is_in_rank_order, reported_doubt, was_asked_for_late_answers }
 import ./history {
   agrees_with_prober, has_check_left, has_reached, is_blocked, is_connected, is_every_pair,
   is_route_of, last_verdict, reported_failures, reports_of, timeline_time, times_sent,
@@ -10,8 +11,8 @@ import ./history {
 }
 import ./pacer { Interval, Pacer }
 import ./pairs { Pair, Sighting, belongs_before, identity, is_news, is_well_formed, joins }
-import ./prober { Latest, Outcome, Prober, Session, UnusableReply, Verdict }
-import ./report { Doubt, Reason }
+import ./prober { Latest, Outcome, Prober, Session, UnusableReply }
+import ./report
 
 pub data Plan {
   controlling: Side,
@@ -62,43 +63,6 @@ spec fn has_shown_each_start() -> Bool {
 spec fn has_shown_each_outcome() -> Bool {
   after Prober.next_outcome returned :ok(some(outcome)) {
     any report.outcome(_, _, shown) returned _ { shown == outcome }
-  }
-}
-
-spec fn was_answered_late(check: Check) -> Bool {
-  any Prober.answered_late(_, from) returned reply {
-    from == check.from and reply is :ok(late) and late.has(check)
-  }
-}
-
-// What's in doubt about a pair whose two directions ended with these verdicts.
-spec fn doubt_after(pair: Size, outward: Verdict?, inward: Verdict?) -> Reason? {
-  match (outward, inward) {
-    (some(:not_sent(why)), _) => :not_sent(why)
-    (_, some(:not_sent(why))) => :not_sent(why)
-    (some(:no_answer), _) if was_answered_late(Check { pair, from: :local }) => :answered_late
-    (_, some(:no_answer)) if was_answered_late(Check { pair, from: :remote }) => :answered_late
-    else => none
-  }
-}
-
-spec fn reported_doubt(pair: Size) -> Reason? {
-  (outward, inward) = (Check { pair, from: :local }, Check { pair, from: :remote })
-  doubt_after(pair, last_verdict(outward), last_verdict(inward))
-}
-
-spec fn noted_doubt(pair: Size, latest: Map<Check, Latest>) -> Reason? {
-  (outward, inward) = (Check { pair, from: :local }, Check { pair, from: :remote })
-  doubt_after(pair, latest.get(outward)?.verdict, latest.get(inward)?.verdict)
-}
-
-spec fn was_asked_for_late_answers(side: Side) -> Bool {
-  any Prober.answered_late(_, from) returned :ok(_) { from == side }
-}
-
-spec fn is_in_rank_order(doubts: [Doubt], known: [Pair]) -> Bool {
-  every j in 0..doubts.size {
-    every i in 0..j { belongs_before(known[doubts[i].pair], known[doubts[j].pair]) }
   }
 }
 
@@ -454,72 +418,6 @@ pub fn run(session: Session, ranked: [Pair], plan: Plan) -> Ending {
       show(plan, report.start(sent - began, checks.pairs, check, attempt))
     }
   }
-}
-
-// Returns the doubts about the pairs that were passed over, best first.
-fn find_doubts(session: Session, checks: Checklist, latest: Map<Check, Latest>) -> List<Doubt> {
-  claim if succeeds {
-    every doubt in result {
-      checks.is_passed_over(doubt.pair) and noted_doubt(doubt.pair, latest) == doubt.reason
-    }
-  }
-
-  claim if succeeds {
-    every pair: Size {
-      if checks.is_passed_over(pair) and noted_doubt(pair, latest) is not none {
-        any doubt in result { doubt.pair == pair }
-      }
-    }
-  }
-
-  claim if succeeds { is_in_rank_order(result, checks.pairs) }
-  claim if succeeds {
-    every check: Check {
-      if checks.is_passed_over(check.pair) and latest.get(check)?.verdict is some(:no_answer) {
-        was_asked_for_late_answers(check.from)
-      }
-    }
-  }
-
-  among = checks.passed_over()
-  outward = late_answers(session, :local, among, latest)
-  inward = late_answers(session, :remote, among, latest)
-  prove every pair in among {
-    reason_to_doubt(pair, latest, outward.has(pair) or inward.has(pair))
-      == noted_doubt(pair, latest)
-  }
-
-  among.filter_map(pair => {
-    is_late = outward.has(pair) or inward.has(pair)
-    Doubt { pair, reason: try reason_to_doubt(pair, latest, is_late) }
-  })
-}
-
-fn reason_to_doubt(pair: Size, latest: Map<Check, Latest>, is_late: Bool) -> Reason? {
-  if latest.get(Check { pair, from: :local })?.verdict is some(:not_sent(why)) {
-    :not_sent(why)
-  } else if latest.get(Check { pair, from: :remote })?.verdict is some(:not_sent(why)) {
-    :not_sent(why)
-  } else if is_late {
-    :answered_late
-  } else {
-    none
-  }
-}
-
-// Returns those of the pairs on which this side's checks ended with no answer, but did get a late
-// one. The side is only asked if there could be any, so that a run needn't wait on its helper.
-fn late_answers(
-  session: Session,
-  from: Side,
-  among: [Size],
-  latest: Map<Check, Latest>,
-) -> Set<Size> {
-  silent = among.filter(pair => latest.get(Check { pair, from })?.verdict is some(:no_answer))
-  if silent.is_empty() { return Set() }
-
-  late = Set.of(prober.late_answers(session, from))
-  Set.of(silent.filter(pair => late.has(Check { pair, from })))
 }
 
 // This reads the clock afresh, since the wait for an outcome may have run past the deadline.
