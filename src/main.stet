@@ -16,9 +16,10 @@ import ./checklist { Attempts }
 import ./helping
 import ./pacer { Interval }
 import ./pairs
+import ./plan { Plan }
 import ./prober { Helper, Prober, Session, Socket, UnusableReply }
 import ./report
-import ./timeline { Ending, Plan }
+import ./timeline { Ending }
 
 // No check or nomination gets round what's proved of one call of `timeline.run`.
 claim never uses Prober.send except [timeline.run]

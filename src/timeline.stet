@@ -1,38 +1,21 @@
 // Runs the checks: paces them, feeds their outcomes back, and prints each event as it happens, or
 // else a summary at the end.
 import addr { Endpoint }
-import ./candidates { Component, Side }
-import ./checklist { Attempts, Check, Checklist, is_best_first }
+import ./candidates { Component }
+import ./checklist { Check, Checklist, is_best_first }
 import ./doubts { Doubt, find_doubts, is_in_rank_order, reported_doubt, was_asked_for_late_answers }
 import ./history {
   agrees_with_prober, has_check_left, has_reached, is_blocked, is_connected, is_every_pair,
   is_route_of, last_verdict, reported_failures, reports_of, timeline_time, times_sent,
   was_announced, was_reported, was_reported_both_ways, was_sent,
 }
-import ./pacer { Interval, Pacer }
+import ./pacer { Pacer }
 import ./pairs { Pair, Sighting, belongs_before, identity, is_news, is_well_formed, joins }
+import ./plan { Plan }
 import ./prober { Latest, Outcome, Prober, Session, UnusableReply }
 import ./report
 
-pub data Plan {
-  controlling: Side,
-  interval: Interval,
-  attempts: Attempts,
-  learns: Bool = false,
-  summarizes: Bool = false,  // Whether a summary is printed in place of the timeline.
-  deadline: Interval? = none,
-}
-
 pub data Ending { checks: Checklist, doubts: List<Doubt> }
-
-fn Plan.is_late(self, elapsed: Duration) -> Bool {
-  @deadline is some(deadline) and elapsed >= deadline
-}
-
-// Shortens a wait so that it ends by the deadline.
-fn Plan.limit_wait(self, wait: Duration, elapsed: Duration) -> Duration {
-  if @deadline is some(deadline) { min(wait, deadline - elapsed) } else { wait }
-}
 
 // With nothing to send, only an outcome matters, so this is just how often to ask again.
 const idle_wait = 1s
@@ -364,7 +347,7 @@ pub fn run(session: Session, ranked: [Pair], plan: Plan) -> Ending {
 
           invariant every pair in nominated[..at] { was_announced(pair) }
 
-          show(plan, report.nomination(now - began, checks.pairs, index))
+          plan.show(report.nomination(now - began, checks.pairs, index))
         }
       }
 
@@ -397,25 +380,25 @@ pub fn run(session: Session, ranked: [Pair], plan: Plan) -> Ending {
     wait = if is_sending { plan.limit_wait(pace.delay(now), now - began) } else { idle_wait }
     if prober.receive(session, in_flight, wait) is some(outcome) {
       elapsed = Clock.monotonic() - began
-      show(plan, report.outcome(elapsed, checks.pairs, outcome))
+      plan.show(report.outcome(elapsed, checks.pairs, outcome))
       attempt = checks.attempts(outcome.check)
       latest[outcome.check] = Latest { verdict: outcome.verdict, attempt }
       if plan.learns
           and sighting(outcome) is some(seen)
           and pairs.learn(checks.pairs, seen, plan.controlling) is some(pair) {
         index = checks.add(pair)
-        show(plan, report.learning(elapsed, index, pair))
+        plan.show(report.learning(elapsed, index, pair))
       }
 
       if checks.record(outcome.check, outcome.verdict is :succeeded) is some(index) {
-        show(plan, report.nomination(elapsed, checks.pairs, index))
+        plan.show(report.nomination(elapsed, checks.pairs, index))
       }
     } else if next is some(check) and may_start(plan, pace, began) {
       prober.send(session, check, checks.pairs[check.pair])
       sent = Clock.monotonic()
       pace.count_start(sent)
       attempt = checks.start(check)
-      show(plan, report.start(sent - began, checks.pairs, check, attempt))
+      plan.show(report.start(sent - began, checks.pairs, check, attempt))
     }
   }
 }
@@ -432,8 +415,4 @@ fn sighting(outcome: Outcome) -> Sighting? {
   :seen_as(text) = outcome.verdict else return none
   source = candidates.read_address(text) else fail UnusableReply {}
   Sighting { pair: outcome.check.pair, from: outcome.check.from, source }
-}
-
-fn show(plan: Plan, line: Str) {
-  if not plan.summarizes { Console.print(line) }
 }

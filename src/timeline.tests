@@ -3,7 +3,9 @@ import grants
 import sim
 import system { FakeStdout }
 import ./candidates { Side }
+import ./checklist { Attempts }
 import ./fake_prober { FakeProber, Link }
+import ./pacer { Interval }
 import ./pairs
 import ./prober { Verdict }
 
