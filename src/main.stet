@@ -18,13 +18,21 @@ import ./pacer { Interval }
 import ./pairs
 import ./plan { Plan }
 import ./prober { Helper, Prober, Session, Socket, UnusableReply }
+import ./probing
 import ./report
 import ./timeline { Ending }
 
-// No check or nomination gets round what's proved of one call of `timeline.run`.
-claim never uses Prober.send except [timeline.run]
+// No check or nomination gets round what's proved of one call of `timeline.run`, and of its one
+// call of `probing.probe`.
+claim never uses Prober.send except [probing.probe]
+claim never uses Prober.next_outcome except [probing.probe]
+claim never uses Prober.restart_deadline except [probing.probe]
+claim never uses pairs.learn except [probing.probe]
+claim never uses report.start except [probing.probe]
+claim never uses report.outcome except [probing.probe]
+claim never uses report.learning except [probing.probe]
+claim never uses probing.probe except [timeline.run]
 claim never uses report.nomination except [timeline.run]
-claim never uses report.learning except [timeline.run]
 claim never uses report.summary except [timeline.run]
 claim before timeline.run { not timeline.run called }
 

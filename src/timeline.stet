@@ -1,108 +1,37 @@
-// Runs the checks: paces them, feeds their outcomes back, and prints each event as it happens, or
-// else a summary at the end.
-import addr { Endpoint }
+// A whole run: the checks, and then what comes of them, up to the Result.
 import ./candidates { Component }
 import ./checklist { Check, Checklist, is_best_first }
 import ./doubts { Doubt, find_doubts, is_in_rank_order, reported_doubt, was_asked_for_late_answers }
 import ./history {
   agrees_with_prober, has_check_left, has_reached, is_blocked, is_connected, is_every_pair,
-  is_route_of, last_verdict, reported_failures, reports_of, timeline_time, times_sent,
-  was_announced, was_reported, was_reported_both_ways, was_sent,
+  last_verdict, reports_of, times_sent, was_announced, was_reported_both_ways,
 }
-import ./pacer { Pacer }
-import ./pairs { Pair, Sighting, belongs_before, identity, is_news, is_well_formed, joins }
+import ./pairs { Pair, belongs_before, identity, is_well_formed }
 import ./plan { Plan }
-import ./prober { Latest, Outcome, Prober, Session, UnusableReply }
+import ./prober { Prober, Session }
+import ./probing { Probed, probe }
 import ./report
 
 pub data Ending { checks: Checklist, doubts: List<Doubt> }
 
-// With nothing to send, only an outcome matters, so this is just how often to ask again.
-const idle_wait = 1s
-
-// Where the prober said that a check arrived from, if that's how it failed.
-spec fn sighted(outcome: Outcome) -> Sighting? {
-  :seen_as(text) = outcome.verdict else return none
-  written = try addr.parse_endpoint(text)
-  source = Endpoint { address: written.address.unmapped(), port: written.port }
-  Sighting { pair: outcome.check.pair, from: outcome.check.from, source }
-}
-
-spec fn has_learned_all(known: [Pair]) -> Bool {
-  every Prober.next_outcome returned reply {
-    if reply is :ok(some(outcome)) and sighted(outcome) is some(seen) {
-      seen.pair < known.size and not is_news(seen, known)
-    }
-  }
-}
-
-// Whether each check so far was followed by a line that says that it started.
-spec fn has_shown_each_start() -> Bool {
-  after Prober.send(_, check, _, _) returned _ {
-    any report.start(_, _, shown, _) returned _ { shown == check }
-  }
-}
-
-spec fn has_shown_each_outcome() -> Bool {
-  after Prober.next_outcome returned :ok(some(outcome)) {
-    any report.outcome(_, _, shown) returned _ { shown == outcome }
-  }
-}
-
-// Returns when no check is in flight, and either none is left to send or the deadline has come.
+// The rules for sending checks, for learning pairs and for the timeline's lines are claims of
+// `probe`.
 pub fn run(session: Session, ranked: [Pair], plan: Plan) -> Ending {
   proved require ranked.strictly_sorted(belongs_before) and ranked.all_distinct(identity)
   proved require every pair in ranked {
     is_well_formed(pair, plan.controlling) and pair.learned_from is none
   }
 
-  // Every check goes between the two addresses of the pair that it names, in the direction it
-  // names.
-  claim before Prober.send(_, check, from, to) {
-    (ranked.get(check.pair) is some(pair) and is_route_of(check, pair, from, to))
-      or any report.learning(_, index, pair) returned _ {
-        index == check.pair and is_route_of(check, pair, from, to)
-      }
+  // It probes once, as it was asked to.
+  claim before probe(_, given, its_plan) {
+    given == ranked and its_plan == plan and not probe called
   }
 
-  // A pair is only learned from a check on one of the ranking's that has just been reported as
-  // arriving from its address.
-  claim before report.learning(_, _, pair) {
-    plan.learns
-      and is_well_formed(pair, plan.controlling)
-      and last Prober.next_outcome returned :ok(some(outcome))
-      and sighted(outcome) is some(seen)
-      and ranked.get(seen.pair) is some(teacher)
-      and joins(pair, seen, teacher)
-  }
-
-  // Its candidate is the one that `pairs.learn` promises, given all the pairs so far.
-  claim before pairs.learn(known, seen, _) {
-    is_every_pair(known, ranked)
-      and last Prober.next_outcome returned :ok(some(outcome))
-      and sighted(outcome) == seen
-  }
-
-  claim before report.learning(_, _, pair) { last pairs.learn returned taught and taught == pair }
-
-  // No check that has something to teach is ignored.
-  claim if succeeds and plan.learns { has_learned_all(result.checks.pairs) }
-
-  // It takes the next unused number, and no pair is listed twice.
-  claim before report.learning(_, index, pair) {
-    index == ranked.size + report.learning.calls.size
-      and (every other in ranked { identity(other) != identity(pair) })
-      and every report.learning(_, _, other) returned _ { identity(other) != identity(pair) }
+  claim if succeeds {
+    last probe returned probed and probed.checks.pairs == result.checks.pairs
   }
 
   claim if succeeds { is_every_pair(result.checks.pairs, ranked) }
-
-  // The prober's outcomes are held to a list of checks that have all really been sent.
-  claim before Prober.next_outcome(_, in_flight, _) {
-    every check in in_flight {
-      any Prober.send(_, sent, _, _) returned :ok { sent == check }
-    }
-  }
 
   // A pair is only nominated after the prober has reported success in both directions.
   claim before report.nomination(_, shown, pair) {
@@ -142,6 +71,52 @@ pub fn run(session: Session, ranked: [Pair], plan: Plan) -> Ending {
     }
   }
 
+  // The timeline announces just the nominations that are returned.
+  claim if succeeds {
+    every index, pair in result.checks.pairs {
+      (result.checks.nominee(pair.local.component) == index) == was_announced(index)
+    }
+  }
+
+  // When pairs are being learned, a nomination waits for the outcome of every check in its
+  // component.
+  claim before report.nomination(_, shown, pair) {
+    every check: Check {
+      if plan.learns and shown.get(check.pair)?.local.component == shown[pair].local.component {
+        times_sent(check) == reports_of(check).size
+      }
+    }
+  }
+
+  // No component has a second nomination.
+  claim before report.nomination(_, shown, pair) {
+    every report.nomination(_, _, earlier) returned _ {
+      shown[earlier].local.component != shown[pair].local.component
+    }
+  }
+
+  // A component is out of time just if the deadline left it with no nominee and a check to send.
+  claim if succeeds {
+    every component: Component {
+      if result.checks.is_out_of_time(component) {
+        has_reached(plan.deadline)
+          and result.checks.nominee(component) is none
+          and any index, pair in result.checks.pairs {
+            pair.local.component == component and has_check_left(index, plan.attempts)
+          }
+      }
+    }
+  }
+
+  claim if succeeds {
+    every index, pair in result.checks.pairs {
+      if result.checks.nominee(pair.local.component) is none
+          and has_check_left(index, plan.attempts) {
+        result.checks.is_out_of_time(pair.local.component)
+      }
+    }
+  }
+
   // A pair is listed as in doubt exactly when it was passed over and is in doubt, with its reason.
   claim if succeeds {
     every doubt in result.doubts {
@@ -172,247 +147,52 @@ pub fn run(session: Session, ranked: [Pair], plan: Plan) -> Ending {
   // They're listed best first, and so once each.
   claim if succeeds { is_in_rank_order(result.doubts, result.checks.pairs) }
 
-  // Before a check is sent, the timeline's clock is short of the deadline, and has been read since
-  // the last wait.
-  claim before Prober.send {
-    if plan.deadline is some(deadline) { timeline_time() is some(time) and time < deadline }
-  }
-
-  claim before Prober.send {
-    after Prober.next_outcome returned _ { Clock.monotonic called }
-  }
-
-  claim before report.start(elapsed, _, _, _) { timeline_time() == elapsed }
-
-  // The prober counts the deadline from after the timeline's clock has started, and before any
-  // check.
-  claim before Prober.send { plan.deadline is none or Prober.restart_deadline called }
-  claim before Prober.restart_deadline { plan.deadline is not none and Clock.monotonic called }
-
-  // Every check that was sent is waited for, and nothing else is waited for past the deadline.
-  claim if succeeds {
-    every check: Check { times_sent(check) == reports_of(check).size }
-  }
-
-  claim before Prober.next_outcome(_, in_flight, wait) {
-    if in_flight.is_empty() and plan.deadline is some(deadline) {
-      timeline_time() is some(time) and time < deadline and time + wait <= deadline
-    }
-  }
-
-  // A component is out of time just if the deadline left it with no nominee and a check to send.
-  claim if succeeds {
-    every component: Component {
-      if result.checks.is_out_of_time(component) {
-        has_reached(plan.deadline)
-          and result.checks.nominee(component) is none
-          and any index, pair in result.checks.pairs {
-            pair.local.component == component and has_check_left(index, plan.attempts)
-          }
-      }
-    }
-  }
-
-  claim if succeeds {
-    every index, pair in result.checks.pairs {
-      if result.checks.nominee(pair.local.component) is none
-          and has_check_left(index, plan.attempts) {
-        result.checks.is_out_of_time(pair.local.component)
-      }
-    }
-  }
-
-  // The timeline announces just the nominations that are returned.
-  claim if succeeds {
-    every index, pair in result.checks.pairs {
-      (result.checks.nominee(pair.local.component) == index) == was_announced(index)
-    }
-  }
-
-  // The timeline shows each check before the next is sent, and each outcome as it was reported.
-  claim before Prober.send { has_shown_each_start() }
-  claim if succeeds { has_shown_each_start() and has_shown_each_outcome() }
-  claim before report.start(_, shown, check, _) {
-    is_every_pair(shown, ranked) and last Prober.send(_, sent, _, _) returned :ok and sent == check
-  }
-
   // The summary has every pair, best first, with each check's last outcome, and that attempt's
   // number in the timeline. It comes last, so a run that stops with an error has none.
   claim before report.summary(shown, order, latest) {
     is_every_pair(shown, ranked) and is_best_first(order, shown) and agrees_with_prober(latest)
   }
 
-  claim before report.start(_, _, check, attempt) { attempt == reports_of(check).size + 1 }
   claim before report.outcome { not report.summary called }
   claim report.summary.calls.size == if succeeds and plan.summarizes { 1 } else { 0 }
 
-  // When pairs are being learned, a nomination waits for the outcome of every check in its
-  // component.
-  claim before report.nomination(_, shown, pair) {
-    every check: Check {
-      if plan.learns and shown.get(check.pair)?.local.component == shown[pair].local.component {
-        times_sent(check) == reports_of(check).size
-      }
-    }
+  Probed { checks: probed, latest, stopped_at } = probe(session, ranked, plan)
+  var checks = probed
+  if stopped_at is some(elapsed) { cut_short(edit checks, plan, elapsed) }
+
+  proof checklist.ending_is_fair(checks)
+  prove checks.holds_back_with_cause()
+
+  prove every index, pair in checks.pairs {
+    (checks.nominee(pair.local.component) == index) == was_announced(index)
   }
 
-  // No component has a second nomination.
-  claim before report.nomination(_, shown, pair) {
-    every report.nomination(_, _, earlier) returned _ {
-      shown[earlier].local.component != shown[pair].local.component
-    }
+  prove every index in 0..checks.pairs.size {
+    checks.is_blocked(index) == is_blocked(index, plan.attempts)
+      and checks.works(index) == was_reported_both_ways(index)
   }
 
-  // Before a check is sent, the clock has shown a whole interval since each earlier one had left.
-  claim before Prober.send {
-    last Clock.monotonic returned now
-      and after Prober.send returned _ {
-        any Clock.monotonic returned sent { now - sent >= plan.interval }
-      }
+  prove every index in 0..checks.pairs.size {
+    checks.has_check_left(index) == has_check_left(index, plan.attempts)
   }
 
-  var checks = Checklist(ranked, plan.attempts, plan.learns)
-  var pace = Pacer(plan.interval)
-  var latest = Map<Check, Latest>()
-  began = Clock.monotonic()
-  if plan.deadline is not none { session.restart_deadline() }
-
-  loop {
-    invariant every check: Check { checks.has_succeeded(check) == was_reported(check) }
-
-    invariant checks.max_attempts == plan.attempts and checks.is_learning == plan.learns
-    invariant every check: Check { checks.failures(check) == reported_failures(check) }
-
-    invariant every check: Check {
-      if checks.is_in_flight(check) or checks.has_succeeded(check) {
-        was_sent(check, checks.pairs[check.pair])
-      }
-    }
-
-    invariant is_every_pair(checks.pairs, ranked)
-    invariant checks.pairs.size == ranked.size + report.learning.calls.size
-    invariant every index, pair in checks.pairs {
-      is_well_formed(pair, plan.controlling)
-        and (pair.learned_from is none) == (index < ranked.size)
-    }
-
-    invariant if plan.learns { has_learned_all(checks.pairs) }
-    invariant every report.nomination(_, _, pair) returned _ {
-      pair < checks.pairs.size and checks.nominee(checks.pairs[pair].component()) == pair
-    }
-
-    invariant every component: Component {
-      if checks.nominee(component) is some(pair) { was_announced(pair) }
-    }
-
-    invariant has_shown_each_start() and has_shown_each_outcome()
-    invariant every check: Check {
-      reports_of(check).size
-        == checks.failures(check) + if checks.has_succeeded(check) { 1 } else { 0 }
-    }
-
-    invariant every check: Check {
-      times_sent(check) == reports_of(check).size + if checks.is_in_flight(check) { 1 } else { 0 }
-    }
-
-    invariant agrees_with_prober(latest)
-
-    invariant not checks.is_cut_short
-    invariant not Prober.answered_late called
-    invariant Clock.monotonic.calls.first()?.result == began
-
-    invariant pace.interval() == plan.interval
-    invariant after Prober.send returned _ {
-      any Clock.monotonic returned sent { pace.last_start == sent }
-    }
-
-    next = checks.next_check()
-    in_flight = checks.in_flight()
-    now = Clock.monotonic()
-    is_sending = next is not none and not plan.is_late(now - began)
-    if not is_sending and in_flight.is_empty() {
-      if next is not none {
-        spec before = checks
-        nominated = checks.cut_short()
-        for at, index in nominated {
-          invariant every report.nomination(_, _, pair) returned _ {
-            pair < checks.pairs.size
-              and (before.nominee(checks.pairs[pair].component()) == pair
-                or nominated[..at].has(pair))
-          }
-
-          invariant every component: Component {
-            if before.nominee(component) is some(pair) { was_announced(pair) }
-          }
-
-          invariant every pair in nominated[..at] { was_announced(pair) }
-
-          plan.show(report.nomination(now - began, checks.pairs, index))
-        }
-      }
-
-      proof checklist.ending_is_fair(checks)
-      prove checks.holds_back_with_cause()
-
-      prove every index, pair in checks.pairs {
-        (checks.nominee(pair.local.component) == index) == was_announced(index)
-      }
-
-      prove every index in 0..checks.pairs.size {
-        checks.is_blocked(index) == is_blocked(index, plan.attempts)
-          and checks.works(index) == was_reported_both_ways(index)
-      }
-
-      prove every index in 0..checks.pairs.size {
-        checks.has_check_left(index) == has_check_left(index, plan.attempts)
-      }
-
-      prove every check: Check { latest.get(check)?.verdict == last_verdict(check) }
-      doubts = find_doubts(session, checks, latest)
-      if plan.summarizes {
-        Console.print(report.summary(checks.pairs, checks.order, latest))
-      }
-
-      return Ending { checks, doubts }
-    }
-
-    // Outcomes come first, since one may make the next check needless.
-    wait = if is_sending { plan.limit_wait(pace.delay(now), now - began) } else { idle_wait }
-    if prober.receive(session, in_flight, wait) is some(outcome) {
-      elapsed = Clock.monotonic() - began
-      plan.show(report.outcome(elapsed, checks.pairs, outcome))
-      attempt = checks.attempts(outcome.check)
-      latest[outcome.check] = Latest { verdict: outcome.verdict, attempt }
-      if plan.learns
-          and sighting(outcome) is some(seen)
-          and pairs.learn(checks.pairs, seen, plan.controlling) is some(pair) {
-        index = checks.add(pair)
-        plan.show(report.learning(elapsed, index, pair))
-      }
-
-      if checks.record(outcome.check, outcome.verdict is :succeeded) is some(index) {
-        plan.show(report.nomination(elapsed, checks.pairs, index))
-      }
-    } else if next is some(check) and may_start(plan, pace, began) {
-      prober.send(session, check, checks.pairs[check.pair])
-      sent = Clock.monotonic()
-      pace.count_start(sent)
-      attempt = checks.start(check)
-      plan.show(report.start(sent - began, checks.pairs, check, attempt))
-    }
+  prove every check: Check { latest.get(check)?.verdict == last_verdict(check) }
+  doubts = find_doubts(session, checks, latest)
+  if plan.summarizes {
+    Console.print(report.summary(checks.pairs, checks.order, latest))
   }
+
+  Ending { checks, doubts }
 }
 
-// This reads the clock afresh, since the wait for an outcome may have run past the deadline.
-fn may_start(plan: Plan, pace: Pacer, began: MonotonicTime) -> Bool {
-  now = Clock.monotonic()
-  pace.is_ready(now) and not plan.is_late(now - began)
-}
+// Gives up on the checks that the deadline stopped, and announces the pairs that were waiting for
+// them.
+fn cut_short(edit checks: Checklist, plan: Plan, elapsed: Duration) {
+  nominated = checks.cut_short()
+  for at, index in nominated {
+    invariant every report.nomination(_, _, pair) returned _ { nominated[..at].has(pair) }
+    invariant every pair in nominated[..at] { was_announced(pair) }
 
-fn sighting(outcome: Outcome) -> Sighting? {
-  claim if succeeds { result == sighted(outcome) }
-
-  :seen_as(text) = outcome.verdict else return none
-  source = candidates.read_address(text) else fail UnusableReply {}
-  Sighting { pair: outcome.check.pair, from: outcome.check.from, source }
+    plan.show(report.nomination(elapsed, checks.pairs, index))
+  }
 }

@@ -7,7 +7,7 @@ import ./checklist { Attempts }
 import ./fake_prober { FakeProber, Link }
 import ./pacer { Interval }
 import ./pairs
-import ./prober { Verdict }
+import ./prober { UnusableReply, Verdict }
 
 with Prober = FakeProber {}, Stdout, Console = FakeStdout.new()
 
