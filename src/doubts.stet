@@ -75,6 +75,29 @@ fn pairs_answered_late(
   Set.of(silent.filter(pair => late.has(Check { pair, from })))
 }
 
+// Whether these are just the pairs that were passed over and are in doubt, with their reasons.
+// They're best first, and so once each.
+pub spec fn lists_each_doubt(doubts: [Doubt], checks: Checklist) -> Bool {
+  (every doubt in doubts {
+    checks.is_passed_over(doubt.pair) and reported_doubt(doubt.pair) == doubt.reason
+  })
+    and (every pair: Size {
+      if checks.is_passed_over(pair) and reported_doubt(pair) is not none {
+        any doubt in doubts { doubt.pair == pair }
+      }
+    })
+    and is_in_rank_order(doubts, checks.pairs)
+}
+
+// Whether the prober has been asked for each late answer that could matter.
+pub spec fn has_asked_for_late_answers(checks: Checklist) -> Bool {
+  every check: Check {
+    if checks.is_passed_over(check.pair) and last_verdict(check) is some(:no_answer) {
+      was_asked_for_late_answers(check.from)
+    }
+  }
+}
+
 spec fn was_answered_late(check: Check) -> Bool {
   any Prober.answered_late(_, from) returned reply {
     from == check.from and reply is :ok(late) and late.has(check)
@@ -93,7 +116,7 @@ spec fn doubt_after(pair: Size, outward: Verdict?, inward: Verdict?) -> Reason? 
 }
 
 // What's in doubt about a pair, going by the prober's own reports.
-pub spec fn reported_doubt(pair: Size) -> Reason? {
+spec fn reported_doubt(pair: Size) -> Reason? {
   (outward, inward) = (Check { pair, from: :local }, Check { pair, from: :remote })
   doubt_after(pair, last_verdict(outward), last_verdict(inward))
 }
@@ -104,11 +127,11 @@ spec fn noted_doubt(pair: Size, latest: Map<Check, Latest>) -> Reason? {
   doubt_after(pair, latest.get(outward)?.verdict, latest.get(inward)?.verdict)
 }
 
-pub spec fn was_asked_for_late_answers(side: Side) -> Bool {
+spec fn was_asked_for_late_answers(side: Side) -> Bool {
   any Prober.answered_late(_, from) returned :ok(_) { from == side }
 }
 
-pub spec fn is_in_rank_order(doubts: [Doubt], known: [Pair]) -> Bool {
+spec fn is_in_rank_order(doubts: [Doubt], known: [Pair]) -> Bool {
   every j in 0..doubts.size {
     every i in 0..j { belongs_before(known[doubts[i].pair], known[doubts[j].pair]) }
   }

@@ -129,6 +129,15 @@ pub spec fn identity(pair: Pair) -> (Component, Endpoint, Endpoint) {
   (pair.local.component, pair.local.address, pair.remote.address)
 }
 
+// Whether these could be a file's pairs, as `rank` returns them.
+pub spec fn is_ranking(ranked: [Pair], controlling: Side) -> Bool {
+  ranked.strictly_sorted(belongs_before)
+    and ranked.all_distinct(identity)
+    and every pair in ranked {
+      is_well_formed(pair, controlling) and pair.learned_from is none
+    }
+}
+
 // Returns every compatible pair once, best first.
 pub fn rank(candidates: [Candidate], controlling: Side) -> List<Pair> {
   proved require has_no_repeats(candidates)

@@ -1,12 +1,12 @@
 // A whole run: the checks, and then what comes of them, up to the Result.
 import ./candidates { Component }
 import ./checklist { Check, Checklist, is_best_first }
-import ./doubts { Doubt, find_doubts, is_in_rank_order, reported_doubt, was_asked_for_late_answers }
+import ./doubts { Doubt, find_doubts, has_asked_for_late_answers, lists_each_doubt }
 import ./history {
   agrees_with_prober, has_check_left, has_reached, is_blocked, is_connected, is_every_pair,
   last_verdict, reports_of, times_sent, was_announced, was_reported_both_ways,
 }
-import ./pairs { Pair, belongs_before, identity, is_well_formed }
+import ./pairs { Pair, is_ranking }
 import ./plan { Plan }
 import ./prober { Prober, Session }
 import ./probing { Probed, probe }
@@ -17,12 +17,9 @@ pub data Ending { checks: Checklist, doubts: List<Doubt> }
 // The rules for sending checks, for learning pairs and for the timeline's lines are claims of
 // `probe`.
 pub fn run(session: Session, ranked: [Pair], plan: Plan) -> Ending {
-  proved require ranked.strictly_sorted(belongs_before) and ranked.all_distinct(identity)
-  proved require every pair in ranked {
-    is_well_formed(pair, plan.controlling) and pair.learned_from is none
-  }
+  proved require is_ranking(ranked, plan.controlling)
 
-  // It probes once, as it was asked to.
+  // It probes once, as it was asked to, and ends with the pairs that were probed.
   claim before probe(_, given, its_plan) {
     given == ranked and its_plan == plan and not probe called
   }
@@ -33,119 +30,22 @@ pub fn run(session: Session, ranked: [Pair], plan: Plan) -> Ending {
 
   claim if succeeds { is_every_pair(result.checks.pairs, ranked) }
 
-  // A pair is only nominated after the prober has reported success in both directions.
+  // A component's one nomination goes to its best pair that works, unless it's out of time.
   claim before report.nomination(_, shown, pair) {
-    is_every_pair(shown, ranked) and was_reported_both_ways(pair) and is_connected(shown, pair)
+    is_every_pair(shown, ranked) and may_nominate(shown, pair, plan.learns)
   }
 
-  claim if succeeds {
-    every component: Component {
-      if result.checks.nominee(component) is some(pair) {
-        was_reported_both_ways(pair) and is_connected(result.checks.pairs, pair)
-      }
-    }
-  }
+  claim if succeeds { has_announced_just_the_nominees(result.checks) }
+  claim if succeeds { passes_over_only_the_blocked(result.checks, plan.attempts) }
+  claim if succeeds { follows_the_reports(result.checks, plan.attempts) }
+  claim if succeeds { result.checks.holds_back_with_cause() }
+  claim if succeeds { says_what_is_out_of_time(result.checks, plan) }
 
-  // A pair is only passed over if every attempt in one direction failed, or its component is out of
-  // time.
-  claim if succeeds {
-    every index, pair in result.checks.pairs {
-      if result.checks.is_passed_over(index) {
-        is_blocked(index, plan.attempts) or result.checks.is_out_of_time(pair.local.component)
-      }
-    }
-  }
-
-  // A pair that works is only left with no nomination for the sake of a better one that still
-  // could.
-  claim if succeeds {
-    every index, pair in result.checks.pairs {
-      if was_reported_both_ways(index) and result.checks.nominee(pair.local.component) is none {
-        any better, other in result.checks.pairs {
-          other.local.component == pair.local.component
-            and belongs_before(other, pair)
-            and not is_blocked(better, plan.attempts)
-            and not was_reported_both_ways(better)
-        }
-      }
-    }
-  }
-
-  // The timeline announces just the nominations that are returned.
-  claim if succeeds {
-    every index, pair in result.checks.pairs {
-      (result.checks.nominee(pair.local.component) == index) == was_announced(index)
-    }
-  }
-
-  // When pairs are being learned, a nomination waits for the outcome of every check in its
-  // component.
-  claim before report.nomination(_, shown, pair) {
-    every check: Check {
-      if plan.learns and shown.get(check.pair)?.local.component == shown[pair].local.component {
-        times_sent(check) == reports_of(check).size
-      }
-    }
-  }
-
-  // No component has a second nomination.
-  claim before report.nomination(_, shown, pair) {
-    every report.nomination(_, _, earlier) returned _ {
-      shown[earlier].local.component != shown[pair].local.component
-    }
-  }
-
-  // A component is out of time just if the deadline left it with no nominee and a check to send.
-  claim if succeeds {
-    every component: Component {
-      if result.checks.is_out_of_time(component) {
-        has_reached(plan.deadline)
-          and result.checks.nominee(component) is none
-          and any index, pair in result.checks.pairs {
-            pair.local.component == component and has_check_left(index, plan.attempts)
-          }
-      }
-    }
-  }
-
-  claim if succeeds {
-    every index, pair in result.checks.pairs {
-      if result.checks.nominee(pair.local.component) is none
-          and has_check_left(index, plan.attempts) {
-        result.checks.is_out_of_time(pair.local.component)
-      }
-    }
-  }
-
-  // A pair is listed as in doubt exactly when it was passed over and is in doubt, with its reason.
-  claim if succeeds {
-    every doubt in result.doubts {
-      result.checks.is_passed_over(doubt.pair) and reported_doubt(doubt.pair) == doubt.reason
-    }
-  }
-
-  claim if succeeds {
-    every pair: Size {
-      if result.checks.is_passed_over(pair) and reported_doubt(pair) is not none {
-        any doubt in result.doubts { doubt.pair == pair }
-      }
-    }
-  }
-
-  // A late answer that could matter is asked for, and only once all the checks have ended.
-  claim if succeeds {
-    every check: Check {
-      if result.checks.is_passed_over(check.pair) and last_verdict(check) is some(:no_answer) {
-        was_asked_for_late_answers(check.from)
-      }
-    }
-  }
-
+  // The doubts follow the prober's reports, and late answers are only asked for after the checks.
+  claim if succeeds { lists_each_doubt(result.doubts, result.checks) }
+  claim if succeeds { has_asked_for_late_answers(result.checks) }
   claim before Prober.next_outcome { not Prober.answered_late called }
   claim before Prober.send { not Prober.answered_late called }
-
-  // They're listed best first, and so once each.
-  claim if succeeds { is_in_rank_order(result.doubts, result.checks.pairs) }
 
   // The summary has every pair, best first, with each check's last outcome, and that attempt's
   // number in the timeline. It comes last, so a run that stops with an error has none.
@@ -156,8 +56,8 @@ pub fn run(session: Session, ranked: [Pair], plan: Plan) -> Ending {
   claim before report.outcome { not report.summary called }
   claim report.summary.calls.size == if succeeds and plan.summarizes { 1 } else { 0 }
 
-  Probed { checks: probed, latest, stopped_at } = probe(session, ranked, plan)
-  var checks = probed
+  Probed { checks: as_probed, latest, stopped_at } = probe(session, ranked, plan)
+  var checks = as_probed
   if stopped_at is some(elapsed) { cut_short(edit checks, plan, elapsed) }
 
   proof checklist.ending_is_fair(checks)
@@ -167,11 +67,7 @@ pub fn run(session: Session, ranked: [Pair], plan: Plan) -> Ending {
     (checks.nominee(pair.local.component) == index) == was_announced(index)
   }
 
-  prove every index in 0..checks.pairs.size {
-    checks.is_blocked(index) == is_blocked(index, plan.attempts)
-      and checks.works(index) == was_reported_both_ways(index)
-  }
-
+  prove follows_the_reports(checks, plan.attempts)
   prove every index in 0..checks.pairs.size {
     checks.has_check_left(index) == has_check_left(index, plan.attempts)
   }
@@ -188,6 +84,8 @@ pub fn run(session: Session, ranked: [Pair], plan: Plan) -> Ending {
 // Gives up on the checks that the deadline stopped, and announces the pairs that were waiting for
 // them.
 fn cut_short(edit checks: Checklist, plan: Plan, elapsed: Duration) {
+  proved require every check: Check { not checks.is_in_flight(check) }
+
   nominated = checks.cut_short()
   for at, index in nominated {
     invariant every report.nomination(_, _, pair) returned _ { nominated[..at].has(pair) }
@@ -195,4 +93,69 @@ fn cut_short(edit checks: Checklist, plan: Plan, elapsed: Duration) {
 
     plan.show(report.nomination(elapsed, checks.pairs, index))
   }
+}
+
+// Whether the pair has succeeded both ways between its own addresses, and is its component's first
+// nomination. When pairs are being learned, all of that component's checks must have their
+// outcomes.
+spec fn may_nominate(known: [Pair], pair: Size, learns: Bool) -> Bool {
+  was_reported_both_ways(pair)
+    and is_connected(known, pair)
+    and (every report.nomination(_, _, earlier) returned _ {
+      known[earlier].local.component != known[pair].local.component
+    })
+    and every check: Check {
+      if learns and known.get(check.pair)?.local.component == known[pair].local.component {
+        times_sent(check) == reports_of(check).size
+      }
+    }
+}
+
+// Whether the nominees are the pairs that the timeline announced, and have succeeded both ways.
+spec fn has_announced_just_the_nominees(checks: Checklist) -> Bool {
+  (every index, pair in checks.pairs {
+    (checks.nominee(pair.local.component) == index) == was_announced(index)
+  })
+    and every component: Component {
+      if checks.nominee(component) is some(pair) {
+        was_reported_both_ways(pair) and is_connected(checks.pairs, pair)
+      }
+    }
+}
+
+// Whether each pair that's passed over failed every attempt in one direction, unless its component
+// is out of time.
+spec fn passes_over_only_the_blocked(checks: Checklist, attempts: Int) -> Bool {
+  every index, pair in checks.pairs {
+    if checks.is_passed_over(index) {
+      is_blocked(index, attempts) or checks.is_out_of_time(pair.local.component)
+    }
+  }
+}
+
+// Whether the checklist takes a pair to work, or to be blocked, just when the prober has said so.
+spec fn follows_the_reports(checks: Checklist, attempts: Int) -> Bool {
+  every index in 0..checks.pairs.size {
+    checks.is_blocked(index) == is_blocked(index, attempts)
+      and checks.works(index) == was_reported_both_ways(index)
+  }
+}
+
+// Whether a component is out of time just if the deadline left it with no nominee and a check to
+// send.
+spec fn says_what_is_out_of_time(checks: Checklist, plan: Plan) -> Bool {
+  (every component: Component {
+    if checks.is_out_of_time(component) {
+      has_reached(plan.deadline)
+        and checks.nominee(component) is none
+        and any index, pair in checks.pairs {
+          pair.local.component == component and has_check_left(index, plan.attempts)
+        }
+    }
+  })
+    and every index, pair in checks.pairs {
+      if checks.nominee(pair.local.component) is none and has_check_left(index, plan.attempts) {
+        checks.is_out_of_time(pair.local.component)
+      }
+    }
 }
