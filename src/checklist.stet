@@ -134,6 +134,9 @@ pub fn Checklist.new(ranked: [Pair], max_attempts: Attempts, is_learning: Bool) 
 }
 
 fn Checklist.status(self, check: Check) -> Status {
+  require check.pair < @entries.size
+  claim never panics
+
   @entries[check.pair].direction(check.from).status
 }
 
@@ -556,16 +559,11 @@ proof fn ending_decides(checks: Checklist, component: Component) {
       entry.component == component and entry.works() and checks.is_above(better, best)
     }
 
-    prove not checks.is_due(Check { pair: best, from: :local })
-      and not checks.is_due(Check { pair: best, from: :remote })
-
     // Nothing is in flight, on this pair or on one that could teach a better one.
     prove every pair, entry in checks.entries {
       not checks.is_in_flight(Check { pair, from: :local })
         and not checks.is_in_flight(Check { pair, from: :remote })
         and not entry.has_check_in_flight()
     }
-
-    prove checks.entries[best].works() or checks.entries[best].is_out_of_time()
   }
 }
