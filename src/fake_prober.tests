@@ -1,4 +1,5 @@
 // A prober for a made-up network, in simulated time.
+import grants
 import tasks
 import ./candidates { Side }
 import ./checklist { Check }
@@ -18,8 +19,10 @@ pub data Sent { check: Check, from: Text, to: Text, time: MonotonicTime }
 
 pub data FakeProber {
   links: List<Link> = [],
-  timeout: Duration = 500ms,
   send_delays: List<Duration> = [],  // How long each of the first sends takes.
+
+  // The rest is about the latest session.
+  timeout: Duration = 0s,
   sent: List<Sent> = [],
   coming: List<(MonotonicTime, Outcome)> = [],
   // The answers that miss their timeout, and when they come.
@@ -27,7 +30,20 @@ pub data FakeProber {
 }
 
 pub FakeProber is Prober {
-  forward open, restart_deadline
+  forward restart_deadline
+
+  // Each session starts afresh, on the same network.
+  fn open(
+    edit self,
+    network: grants.Network,
+    sockets: [Socket],
+    timeout: Duration,
+    helper: Text?,
+    deadline: Duration?,
+  ) -> Session {
+    self = FakeProber { links: @links, send_delays: @send_delays, timeout }
+    Session.open(network, sockets, timeout, helper, deadline)
+  }
 
   fn send(edit self, _session: Session, check: Check, from: Socket, to: Socket) -> Prober.send {
     if @send_delays.get(@sent.size) is some(delay) { _ = tasks.sleep(delay) }

@@ -98,6 +98,7 @@ test "an option that's out of range is refused" {
 test "a deadline takes the same times as a timeout, and refuses a bad one in the same words" {
   (time, exit_code) =
     each(("8784h", 0), ("90.5s", 0), ("8785h", 2), ("0s", 2), ("-1s", 2), ("5", 2), ("soon", 2))
+  Prober.links = loopback(lab)  // Every check is answered, so no timeout has to be waited out.
   expect run_command("check lab --controlling local --timeout {time}") == exit_code
   expected = Log.lines.map(line => line.replace("--timeout", "--deadline"))
   Log.lines = []
@@ -603,7 +604,6 @@ test "a check that fails after the deadline isn't retried" {
 
     """
   Prober.links = loopback(text)
-  Prober.timeout = 2500ms
   options = "--controlling remote --interval 500ms --timeout 2500ms --attempts 3"
   expect run_command("check lab {options} --deadline 1250ms --summary", text) == 1
   expect Stdout.out.utf8() == expected
@@ -625,7 +625,6 @@ test "a component whose last check ends after the deadline isn't out of time" {
 
     """
   Prober.links = loopback(text)
-  Prober.timeout = 1500ms
   options = "--controlling local --interval 100ms --timeout 1500ms --attempts 1"
   expect run_command("check lab {options} --deadline 800ms --summary", text) == 1
   expect Stdout.out.utf8() == expected
@@ -651,7 +650,6 @@ test "a pair that waits for a better one's check past the deadline is nominated"
 
     """
   Prober.links = loopback(text)
-  Prober.timeout = 2s
   options = "--controlling local --interval 100ms --timeout 2s --attempts 1"
   expect run_command("check lab {options} --deadline 1s --summary", text) == 0
   expect Stdout.out.utf8() == expected
@@ -755,7 +753,6 @@ test "a better pair with attempts left both ways holds back one that works" {
 
     """
   Prober.links = loopback(text)
-  Prober.timeout = 3s
   options = "--controlling local --interval 100ms --timeout 3s --attempts 2"
   expect run_command("check lab {options} --deadline 2s --summary", text) == 1
   expect Stdout.out.utf8() == expected
@@ -788,7 +785,6 @@ test "better pairs that use up their attempts after the deadline hold nothing ba
 
     """
   Prober.links = loopback(text)
-  Prober.timeout = 3s
   options = "--controlling local --interval 100ms --timeout 3s --attempts 1"
   expect run_command("check lab {options} --deadline 2s --summary", text) == 0
   expect Stdout.out.utf8() == expected
@@ -814,7 +810,6 @@ test "a better pair that has used up one direction holds nothing back" {
 
     """
   Prober.links = loopback(text)
-  Prober.timeout = 2s
   options = "--controlling local --interval 100ms --timeout 2s --attempts 2"
   expect run_command("check lab {options} --deadline 1200ms --summary", text) == 0
   expect Stdout.out.utf8() == expected
@@ -853,7 +848,6 @@ test "a component that's held back doesn't hold back another" {
 
     """
   Prober.links = loopback(text)
-  Prober.timeout = 3s
   options = "--controlling remote --interval 100ms --timeout 3s --attempts 2"
   expect run_command("check lab {options} --deadline 2200ms --summary", text) == 1
   expect Stdout.out.utf8() == expected
@@ -972,7 +966,6 @@ test "a pair above a learned nominee is in doubt" {
 
     """
   Prober.links = loopback(text)
-  Prober.timeout = 1s
   options = "--controlling local --interval 100ms --timeout 1s --attempts 1"
   expect run_command("check lab {options} --learn --summary", text) == 0
   expect Stdout.out.utf8() == expected
@@ -1045,8 +1038,6 @@ test "the Result lists a passed-over pair as in doubt exactly when it is, on any
   var outputs = List<Text>()
   for option in ["", "--summary"] {
     Prober.links = fated_links(fates)
-    Prober.sent = []
-    Prober.late = []
     Stdout.out = []
     arguments = "check lab --controlling local --attempts 2 {learning} {deadline} {option}"
     expect run_command(arguments, crossed) <= 1
@@ -1074,13 +1065,11 @@ test "the Result lists a passed-over pair as in doubt exactly when it is, on any
 test "a late answer changes nothing but the doubts, and isn't waited for" (fates: [Fate?; 64]) {
   sim.set_max_delay(0ms)  // Both runs have to see the same times.
   slow = fated_links(fates)
-  lossy = slow.filter(link => link.latency <= Prober.timeout)
+  lossy = slow.filter(link => link.latency <= 500ms)
   option = each("", "--summary")
   var runs = List<(u8, List<Text>, Duration)>()
   for links in [slow, lossy] {
     Prober.links = links
-    Prober.sent = []
-    Prober.late = []
     Stdout.out = []
     began = Clock.monotonic()
     exit_code = run_command("check lab --controlling local --attempts 2 --learn {option}", crossed)

@@ -11,9 +11,20 @@ import ./prober { UnusableReply, Verdict }
 
 with Prober = FakeProber {}, Stdout, Console = FakeStdout.new()
 
+fn run_plan(ranked: [Pair], plan: Plan) -> Checklist {
+  run(Session.open(grants.any_host(), [], 500ms, none, none), ranked, plan).checks
+}
+
 fn run_on(ranked: [Pair], interval: Interval, attempts: Attempts) -> Checklist {
-  session = Session.open(grants.any_host(), [], 1s, none, none)
-  run(session, ranked, Plan { controlling: :local, interval, attempts }).checks
+  run_plan(ranked, Plan { controlling: :local, interval, attempts })
+}
+
+// Makes one of a test's several runs. Returns its output, its checklist and how long it took.
+fn timed_run(ranked: [Pair], plan: Plan) -> (Text, Checklist, Duration) {
+  var output = FakeStdout.new()
+  began = Clock.monotonic()
+  checks = with Stdout, Console = edit output { run_plan(ranked, plan) }
+  (output.out.utf8_lossy(), checks, Clock.monotonic() - began)
 }
 
 // Two components, with four pairs in the first and two in the second.
@@ -153,9 +164,7 @@ test "what's learned and nominated follows from the outcomes, on any network" (
   Prober.links = network(fates)
   ranked = learning_lab()
   interval = Int(interval_ms) * 1ms + 500us
-  session = Session.open(grants.any_host(), [], 1s, none, none)
-  plan = Plan { controlling: :local, interval, attempts: 2, learns: true }
-  checks = run(session, ranked, plan).checks
+  checks = run_plan(ranked, Plan { controlling: :local, interval, attempts: 2, learns: true })
 
   sent = Prober.sent
   for i in 1..sent.size { expect sent[i].time - sent[i - 1].time >= interval }
@@ -203,21 +212,15 @@ test "the summary says what the timeline does, of the same checks" (
   learns: Bool,
 ) {
   sim.set_max_delay(0ms)  // Both runs have to see the same times.
-  var outputs = List<Text>(), sends = List<List<Check>>(), nominees = List<Size?>()
-  for summarizes in [false, true] {
-    Prober.links = network(fates)
-    Prober.sent = []
-    Stdout.out = []
-    session = Session.open(grants.any_host(), [], 1s, none, none)
-    plan = Plan { controlling: :local, interval: 50ms, attempts: 2, learns, summarizes }
-    nominees.push(run(session, learning_lab(), plan).checks.nominee(1))
-    outputs.push(Stdout.out.utf8_lossy())
-    sends.push(Prober.sent.map(sent => sent.check))
-  }
+  Prober.links = network(fates)
+  plan = Plan { controlling: :local, interval: 50ms, attempts: 2, learns }
+  (timeline, checks, _) = timed_run(learning_lab(), plan)
+  sends = Prober.sent.map(sent => sent.check)
+  (summary, summarized, _) = timed_run(learning_lab(), Plan { ..plan, summarizes: true })
+  expect Prober.sent.map(sent => sent.check) == sends and summarized.nominee(1) == checks.nominee(1)
 
-  expect sends[0] == sends[1] and nominees[0] == nominees[1]
-  events = outputs[0].lines().map(line => line.cut_text(" ms  ").1 else panic("expected a time"))
-  lines = outputs[1].lines()
+  events = timeline.lines().map(line => line.cut_text(" ms  ").1 else panic("expected a time"))
+  lines = summary.lines()
   expect lines[0] == "Pairs"
   expect lines.size == 1 + 3 * (6 + events.count(event => event.contains("learned from")))
 
@@ -238,17 +241,6 @@ test "the summary says what the timeline does, of the same checks" (
   }
 }
 
-// Makes a run with a prober of its own. Returns its output, its checklist and how long it took.
-fn timed_run(take fake: FakeProber, ranked: [Pair], plan: Plan) -> (Text, Checklist, Duration) {
-  var output = FakeStdout.new()
-  began = Clock.monotonic()
-  checks = with Prober = take fake, Stdout, Console = edit output {
-    run(Session.open(grants.any_host(), [], 1s, none, none), ranked, plan).checks
-  }
-
-  (output.out.utf8_lossy(), checks, Clock.monotonic() - began)
-}
-
 // When a line of the timeline says that its event happened.
 fn time_of(line: Str) -> Duration {
   (line.cut_text(" ms").0.trim().replace(".", "").to_int() else panic("expected a time")) * 1us
@@ -256,11 +248,10 @@ fn time_of(line: Str) -> Duration {
 
 test "a deadline that's never reached changes nothing" (fates: [Fate; 50], learns: Bool) {
   sim.set_max_delay(0ms)  // Both runs have to see the same times.
-  fake = FakeProber { links: network(fates) }
+  Prober.links = network(fates)
   plan = Plan { controlling: :local, interval: 50ms, attempts: 2, learns }
-  (expected, _, duration) = timed_run(fake, learning_lab(), plan)
-  (printed, checks, taken) =
-    timed_run(fake, learning_lab(), Plan { ..plan, deadline: duration + 1us })
+  (expected, _, duration) = timed_run(learning_lab(), plan)
+  (printed, checks, taken) = timed_run(learning_lab(), Plan { ..plan, deadline: duration + 1us })
   expect printed == expected and taken == duration and not checks.is_out_of_time(1)
 }
 
@@ -272,11 +263,11 @@ test "a deadline only stops checks from starting, and never changes a nominee" (
   percent: Percent,
 ) {
   sim.set_max_delay(0ms)  // Both runs have to see the same times.
-  fake = FakeProber { links: network(fates) }
+  Prober.links = network(fates)
   plan = Plan { controlling: :local, interval: 50ms, attempts: 2, learns }
-  (whole, unhurried, duration) = timed_run(fake, lab(), plan)
+  (whole, unhurried, duration) = timed_run(lab(), plan)
   deadline = max(duration * percent / 100, 1us)
-  (printed, checks, taken) = timed_run(fake, lab(), Plan { ..plan, deadline })
+  (printed, checks, taken) = timed_run(lab(), Plan { ..plan, deadline })
 
   // Up to the deadline, it's the same run. From then on, it only waits for the checks in flight.
   lines = printed.lines()
@@ -324,18 +315,15 @@ test "no check begins after the deadline, however slow the prober is" (
   deadline_ms: u8,
 ) {
   sim.set_max_delay(0ms)  // The only delays are then the ones that the test knows of.
-  fake = FakeProber {
-    links: network(fates),
-    send_delays: send_delays_ms.map(delay => Int(delay) * 1ms),
-  }
-
+  Prober.links = network(fates)
+  Prober.send_delays = send_delays_ms.map(delay => Int(delay) * 1ms)
   deadline = Int(deadline_ms) * 4ms + 500us
   plan = Plan { controlling: :local, interval: 1ms, attempts: 2, learns: true, deadline }
-  (printed, _, _) = timed_run(fake, lab(), plan)
+  (printed, _, _) = timed_run(lab(), plan)
 
   // A line has the time at which its check had left, which may be after the deadline.
   for at, line in printed.lines().filter(line => line.contains("started")) {
-    expect time_of(line) - (fake.send_delays.get(at) else 0s) < deadline
+    expect time_of(line) - (Prober.send_delays.get(at) else 0s) < deadline
   }
 
   expect printed.count("started") == printed.count("succeeded") + printed.count("failed")
