@@ -24,6 +24,15 @@ fn run_command(arguments: Str, text: Str = lab) -> u8 {
   main()
 }
 
+// Runs `check --summary` on the file, over a network like loopback.
+fn expect_summary(options: Str, file: Str, exit_code: u8, output: Str) {
+  with Prober = FakeProber { links: loopback(file) } {
+    expect run_command("check lab {options} --summary", file) == exit_code
+  }
+
+  expect Stdout.out.utf8() == output
+}
+
 // The local side is behind a NAT, which drops the first check on its way in.
 fn behind_nat() -> FakeProber {
   remote = "198.51.100.2:6000"
@@ -249,227 +258,227 @@ fn loopback(text: Str) -> List<Link> {
 }
 
 test "a summary gives the last attempt of a pair that never works" {
-  text = """
-    local 1 host 127.0.0.1:21000 2130706431
-    remote 1 srflx 127.0.0.1:21002 1694498815 127.0.0.1:21001
-    """
-  expected = """
-    Pairs
-    #1  component 1, priority 7277816997797167103, host 127.0.0.1:21000 <-> srflx 127.0.0.1:21002
-      --> failed: no answer (attempt 2)
-      <-- failed: it arrived from 127.0.0.1:21001 (attempt 2)
+  expect_summary(
+    options: "--interval 100ms --controlling local --attempts 2",
+    file: """
+      local 1 host 127.0.0.1:21000 2130706431
+      remote 1 srflx 127.0.0.1:21002 1694498815 127.0.0.1:21001
+      """,
+    exit_code: 1,
+    output: """
+      Pairs
+      #1  component 1, priority 7277816997797167103, host 127.0.0.1:21000 <-> srflx 127.0.0.1:21002
+        --> failed: no answer (attempt 2)
+        <-- failed: it arrived from 127.0.0.1:21001 (attempt 2)
 
-    Result
-    component 1: no pair succeeded in both directions
+      Result
+      component 1: no pair succeeded in both directions
 
-    """
-  Prober.links = loopback(text)
-  options = "--controlling local --attempts 2 --summary"
-  expect run_command("check lab --interval 100ms {options}", text) == 1
-  expect Stdout.out.utf8() == expected
+      """,
+  )
 }
 
 test "a learned pair that ranks first ends the retries of the pair that taught it" {
-  text = """
-    local 1 host 127.0.0.1:21010 2130706431
-    remote 1 srflx 127.0.0.1:21012 1694498815 127.0.0.1:21011
-    """
-  expected = """
-    Pairs
-    #2  component 1, priority 7998392938176446463, host 127.0.0.1:21010 <-> prflx 127.0.0.1:21011, learned from #1
-      --> succeeded (attempt 1)
-      <-- succeeded (attempt 1)
-    #1  component 1, priority 7277816997797167103, host 127.0.0.1:21010 <-> srflx 127.0.0.1:21012
-      --> failed: no answer (attempt 1)
-      <-- failed: it arrived from 127.0.0.1:21011 (attempt 1)
+  expect_summary(
+    options: "--interval 100ms --controlling local --attempts 3 --learn",
+    file: """
+      local 1 host 127.0.0.1:21010 2130706431
+      remote 1 srflx 127.0.0.1:21012 1694498815 127.0.0.1:21011
+      """,
+    exit_code: 0,
+    output: """
+      Pairs
+      #2  component 1, priority 7998392938176446463, host 127.0.0.1:21010 <-> prflx 127.0.0.1:21011, learned from #1
+        --> succeeded (attempt 1)
+        <-- succeeded (attempt 1)
+      #1  component 1, priority 7277816997797167103, host 127.0.0.1:21010 <-> srflx 127.0.0.1:21012
+        --> failed: no answer (attempt 1)
+        <-- failed: it arrived from 127.0.0.1:21011 (attempt 1)
 
-    Result
-    component 1: nominated #2, host 127.0.0.1:21010 <-> prflx 127.0.0.1:21011
+      Result
+      component 1: nominated #2, host 127.0.0.1:21010 <-> prflx 127.0.0.1:21011
 
-    """
-  Prober.links = loopback(text)
-  options = "--controlling local --attempts 3 --learn --summary"
-  expect run_command("check lab --interval 100ms {options}", text) == 0
-  expect Stdout.out.utf8() == expected
+      """,
+  )
 }
 
 test "a learned pair is nominated in place of the relay" {
-  text = """
-    local 1 host 127.0.0.1:21020 2130706431
-    remote 1 srflx 127.0.0.1:21022 1694498815 127.0.0.1:21021
-    remote 1 relay 127.0.0.1:21023 16777215
-    """
-  expected = """
-    Pairs
-    #3  component 1, priority 7998392938176446462, host 127.0.0.1:21020 <-> prflx 127.0.0.1:21021, learned from #1
-      --> succeeded (attempt 1)
-      <-- succeeded (attempt 1)
-    #1  component 1, priority 7277816997797167102, host 127.0.0.1:21020 <-> srflx 127.0.0.1:21022
-      --> failed: no answer (attempt 1)
-      <-- failed: it arrived from 127.0.0.1:21021 (attempt 1)
-    #2  component 1, priority 72057594004373502, host 127.0.0.1:21020 <-> relay 127.0.0.1:21023
-      --> not tried
-      <-- not tried
+  expect_summary(
+    options: "--interval 100ms --controlling remote --attempts 1 --learn",
+    file: """
+      local 1 host 127.0.0.1:21020 2130706431
+      remote 1 srflx 127.0.0.1:21022 1694498815 127.0.0.1:21021
+      remote 1 relay 127.0.0.1:21023 16777215
+      """,
+    exit_code: 0,
+    output: """
+      Pairs
+      #3  component 1, priority 7998392938176446462, host 127.0.0.1:21020 <-> prflx 127.0.0.1:21021, learned from #1
+        --> succeeded (attempt 1)
+        <-- succeeded (attempt 1)
+      #1  component 1, priority 7277816997797167102, host 127.0.0.1:21020 <-> srflx 127.0.0.1:21022
+        --> failed: no answer (attempt 1)
+        <-- failed: it arrived from 127.0.0.1:21021 (attempt 1)
+      #2  component 1, priority 72057594004373502, host 127.0.0.1:21020 <-> relay 127.0.0.1:21023
+        --> not tried
+        <-- not tried
 
-    Result
-    component 1: nominated #3, host 127.0.0.1:21020 <-> prflx 127.0.0.1:21021
+      Result
+      component 1: nominated #3, host 127.0.0.1:21020 <-> prflx 127.0.0.1:21021
 
-    """
-  Prober.links = loopback(text)
-  options = "--controlling remote --attempts 1 --learn --summary"
-  expect run_command("check lab --interval 100ms {options}", text) == 0
-  expect Stdout.out.utf8() == expected
+      """,
+  )
 }
 
 test "an address that the file lists isn't learned" {
-  text = """
-    local 1 host 127.0.0.1:21030 2130706431
-    remote 1 srflx 127.0.0.1:21032 2130706431 127.0.0.1:21031
-    remote 1 host 127.0.0.1:21031 1694498815
-    """
-  expected = """
-    Pairs
-    #1  component 1, priority 9151314442783293438, host 127.0.0.1:21030 <-> srflx 127.0.0.1:21032
-      --> failed: no answer (attempt 1)
-      <-- failed: it arrived from 127.0.0.1:21031 (attempt 1)
-    #2  component 1, priority 7277816997797167103, host 127.0.0.1:21030 <-> host 127.0.0.1:21031
-      --> succeeded (attempt 1)
-      <-- succeeded (attempt 1)
+  expect_summary(
+    options: "--interval 100ms --controlling local --attempts 1 --learn",
+    file: """
+      local 1 host 127.0.0.1:21030 2130706431
+      remote 1 srflx 127.0.0.1:21032 2130706431 127.0.0.1:21031
+      remote 1 host 127.0.0.1:21031 1694498815
+      """,
+    exit_code: 0,
+    output: """
+      Pairs
+      #1  component 1, priority 9151314442783293438, host 127.0.0.1:21030 <-> srflx 127.0.0.1:21032
+        --> failed: no answer (attempt 1)
+        <-- failed: it arrived from 127.0.0.1:21031 (attempt 1)
+      #2  component 1, priority 7277816997797167103, host 127.0.0.1:21030 <-> host 127.0.0.1:21031
+        --> succeeded (attempt 1)
+        <-- succeeded (attempt 1)
 
-    Result
-    component 1: nominated #2, host 127.0.0.1:21030 <-> host 127.0.0.1:21031
+      Result
+      component 1: nominated #2, host 127.0.0.1:21030 <-> host 127.0.0.1:21031
 
-    """
-  Prober.links = loopback(text)
-  options = "--controlling local --attempts 1 --learn --summary"
-  expect run_command("check lab --interval 100ms {options}", text) == 0
-  expect Stdout.out.utf8() == expected
+      """,
+  )
 }
 
 test "a learned pair below one that works isn't tried" {
-  text = """
-    local 1 host 127.0.0.1:21040 2130706431
-    remote 1 srflx 127.0.0.1:21042 2130706431 127.0.0.1:21041
-    remote 1 host 127.0.0.1:21043 2000000000
-    """
-  expected = """
-    Pairs
-    #1  component 1, priority 9151314442783293438, host 127.0.0.1:21040 <-> srflx 127.0.0.1:21042
-      --> failed: no answer (attempt 1)
-      <-- failed: it arrived from 127.0.0.1:21041 (attempt 1)
-    #2  component 1, priority 8589934596261412863, host 127.0.0.1:21040 <-> host 127.0.0.1:21043
-      --> succeeded (attempt 1)
-      <-- succeeded (attempt 1)
-    #3  component 1, priority 7998392938176446463, host 127.0.0.1:21040 <-> prflx 127.0.0.1:21041, learned from #1
-      --> not tried
-      <-- not tried
+  expect_summary(
+    options: "--interval 100ms --controlling local --attempts 1 --learn",
+    file: """
+      local 1 host 127.0.0.1:21040 2130706431
+      remote 1 srflx 127.0.0.1:21042 2130706431 127.0.0.1:21041
+      remote 1 host 127.0.0.1:21043 2000000000
+      """,
+    exit_code: 0,
+    output: """
+      Pairs
+      #1  component 1, priority 9151314442783293438, host 127.0.0.1:21040 <-> srflx 127.0.0.1:21042
+        --> failed: no answer (attempt 1)
+        <-- failed: it arrived from 127.0.0.1:21041 (attempt 1)
+      #2  component 1, priority 8589934596261412863, host 127.0.0.1:21040 <-> host 127.0.0.1:21043
+        --> succeeded (attempt 1)
+        <-- succeeded (attempt 1)
+      #3  component 1, priority 7998392938176446463, host 127.0.0.1:21040 <-> prflx 127.0.0.1:21041, learned from #1
+        --> not tried
+        <-- not tried
 
-    Result
-    component 1: nominated #2, host 127.0.0.1:21040 <-> host 127.0.0.1:21043
+      Result
+      component 1: nominated #2, host 127.0.0.1:21040 <-> host 127.0.0.1:21043
 
-    """
-  Prober.links = loopback(text)
-  options = "--controlling local --attempts 1 --learn --summary"
-  expect run_command("check lab --interval 100ms {options}", text) == 0
-  expect Stdout.out.utf8() == expected
+      """,
+  )
 }
 
 test "an address that's seen again keeps its priority, and is paired with each receiver once" {
-  text = """
-    local 1 host 127.0.0.1:21051 2130706431 127.0.0.1:21050
-    local 1 host 127.0.0.1:21052 2130706175 127.0.0.1:21050
-    remote 1 host 127.0.0.1:21053 2130706431
-    remote 1 host 127.0.0.1:21054 2130705919
-    """
-  expected = """
-    Pairs
-    #1  component 1, priority 9151314442783293438, host 127.0.0.1:21051 <-> host 127.0.0.1:21053
-      --> failed: it arrived from 127.0.0.1:21050 (attempt 1)
-      <-- failed: no answer (attempt 1)
-    #2  component 1, priority 9151313343271665663, host 127.0.0.1:21052 <-> host 127.0.0.1:21053
-      --> failed: it arrived from 127.0.0.1:21050 (attempt 1)
-      <-- failed: no answer (attempt 1)
-    #3  component 1, priority 9151312243760037886, host 127.0.0.1:21051 <-> host 127.0.0.1:21054
-      --> failed: it arrived from 127.0.0.1:21050 (attempt 1)
-      <-- failed: no answer (attempt 1)
-    #4  component 1, priority 9151312243760037374, host 127.0.0.1:21052 <-> host 127.0.0.1:21054
-      --> failed: it arrived from 127.0.0.1:21050 (attempt 1)
-      <-- failed: no answer (attempt 1)
-    #5  component 1, priority 7998392938176446463, prflx 127.0.0.1:21050 <-> host 127.0.0.1:21053, learned from #1
-      --> succeeded (attempt 1)
-      <-- succeeded (attempt 1)
-    #6  component 1, priority 7998392938176445439, prflx 127.0.0.1:21050 <-> host 127.0.0.1:21054, learned from #3
-      --> not tried
-      <-- not tried
+  expect_summary(
+    options: "--interval 100ms --controlling remote --attempts 1 --learn",
+    file: """
+      local 1 host 127.0.0.1:21051 2130706431 127.0.0.1:21050
+      local 1 host 127.0.0.1:21052 2130706175 127.0.0.1:21050
+      remote 1 host 127.0.0.1:21053 2130706431
+      remote 1 host 127.0.0.1:21054 2130705919
+      """,
+    exit_code: 0,
+    output: """
+      Pairs
+      #1  component 1, priority 9151314442783293438, host 127.0.0.1:21051 <-> host 127.0.0.1:21053
+        --> failed: it arrived from 127.0.0.1:21050 (attempt 1)
+        <-- failed: no answer (attempt 1)
+      #2  component 1, priority 9151313343271665663, host 127.0.0.1:21052 <-> host 127.0.0.1:21053
+        --> failed: it arrived from 127.0.0.1:21050 (attempt 1)
+        <-- failed: no answer (attempt 1)
+      #3  component 1, priority 9151312243760037886, host 127.0.0.1:21051 <-> host 127.0.0.1:21054
+        --> failed: it arrived from 127.0.0.1:21050 (attempt 1)
+        <-- failed: no answer (attempt 1)
+      #4  component 1, priority 9151312243760037374, host 127.0.0.1:21052 <-> host 127.0.0.1:21054
+        --> failed: it arrived from 127.0.0.1:21050 (attempt 1)
+        <-- failed: no answer (attempt 1)
+      #5  component 1, priority 7998392938176446463, prflx 127.0.0.1:21050 <-> host 127.0.0.1:21053, learned from #1
+        --> succeeded (attempt 1)
+        <-- succeeded (attempt 1)
+      #6  component 1, priority 7998392938176445439, prflx 127.0.0.1:21050 <-> host 127.0.0.1:21054, learned from #3
+        --> not tried
+        <-- not tried
 
-    Result
-    component 1: nominated #5, prflx 127.0.0.1:21050 <-> host 127.0.0.1:21053
+      Result
+      component 1: nominated #5, prflx 127.0.0.1:21050 <-> host 127.0.0.1:21053
 
-    """
-  Prober.links = loopback(text)
-  options = "--controlling remote --attempts 1 --learn --summary"
-  expect run_command("check lab --interval 100ms {options}", text) == 0
-  expect Stdout.out.utf8() == expected
+      """,
+  )
 }
 
 test "a learned pair that ties goes by the usual tiebreak" {
-  text = """
-    local 1 host 127.0.0.1:21060 2130706431
-    remote 1 srflx 127.0.0.1:21063 2130706431 127.0.0.1:21061
-    remote 1 prflx 127.0.0.1:21062 1862270975
-    """
-  expected = """
-    Pairs
-    #1  component 1, priority 9151314442783293438, host 127.0.0.1:21060 <-> srflx 127.0.0.1:21063
-      --> failed: no answer (attempt 1)
-      <-- failed: it arrived from 127.0.0.1:21061 (attempt 1)
-    #3  component 1, priority 7998392938176446463, host 127.0.0.1:21060 <-> prflx 127.0.0.1:21061, learned from #1
-      --> succeeded (attempt 1)
-      <-- succeeded (attempt 1)
-    #2  component 1, priority 7998392938176446463, host 127.0.0.1:21060 <-> prflx 127.0.0.1:21062
-      --> not tried
-      <-- not tried
+  expect_summary(
+    options: "--interval 100ms --controlling local --attempts 1 --learn",
+    file: """
+      local 1 host 127.0.0.1:21060 2130706431
+      remote 1 srflx 127.0.0.1:21063 2130706431 127.0.0.1:21061
+      remote 1 prflx 127.0.0.1:21062 1862270975
+      """,
+    exit_code: 0,
+    output: """
+      Pairs
+      #1  component 1, priority 9151314442783293438, host 127.0.0.1:21060 <-> srflx 127.0.0.1:21063
+        --> failed: no answer (attempt 1)
+        <-- failed: it arrived from 127.0.0.1:21061 (attempt 1)
+      #3  component 1, priority 7998392938176446463, host 127.0.0.1:21060 <-> prflx 127.0.0.1:21061, learned from #1
+        --> succeeded (attempt 1)
+        <-- succeeded (attempt 1)
+      #2  component 1, priority 7998392938176446463, host 127.0.0.1:21060 <-> prflx 127.0.0.1:21062
+        --> not tried
+        <-- not tried
 
-    Result
-    component 1: nominated #3, host 127.0.0.1:21060 <-> prflx 127.0.0.1:21061
+      Result
+      component 1: nominated #3, host 127.0.0.1:21060 <-> prflx 127.0.0.1:21061
 
-    """
-  Prober.links = loopback(text)
-  options = "--controlling local --attempts 1 --learn --summary"
-  expect run_command("check lab --interval 100ms {options}", text) == 0
-  expect Stdout.out.utf8() == expected
+      """,
+  )
 }
 
 test "each component learns for itself, and the summary ranks them together" {
-  text = """
-    local 1 srflx 127.0.0.1:21071 1694498815 127.0.0.1:21070
-    remote 1 srflx 127.0.0.1:21073 1694498815 127.0.0.1:21072
-    local 2 srflx 127.0.0.1:21075 1694498814 127.0.0.1:21074
-    remote 2 host 127.0.0.1:21076 2130706430
-    local 3 host 127.0.0.1:21077 2130706429
-    """
-  expected = """
-    Pairs
-    #3  component 2, priority 7998392933881479164, prflx 127.0.0.1:21074 <-> host 127.0.0.1:21076, learned from #2
-      --> succeeded (attempt 1)
-      <-- succeeded (attempt 1)
-    #1  component 1, priority 7277816996924751870, srflx 127.0.0.1:21071 <-> srflx 127.0.0.1:21073
-      --> failed: no answer (attempt 1)
-      <-- failed: no answer (attempt 1)
-    #2  component 2, priority 7277816993502199804, srflx 127.0.0.1:21075 <-> host 127.0.0.1:21076
-      --> failed: it arrived from 127.0.0.1:21074 (attempt 1)
-      <-- not tried
+  expect_summary(
+    options: "--interval 100ms --controlling local --attempts 1 --learn",
+    file: """
+      local 1 srflx 127.0.0.1:21071 1694498815 127.0.0.1:21070
+      remote 1 srflx 127.0.0.1:21073 1694498815 127.0.0.1:21072
+      local 2 srflx 127.0.0.1:21075 1694498814 127.0.0.1:21074
+      remote 2 host 127.0.0.1:21076 2130706430
+      local 3 host 127.0.0.1:21077 2130706429
+      """,
+    exit_code: 1,
+    output: """
+      Pairs
+      #3  component 2, priority 7998392933881479164, prflx 127.0.0.1:21074 <-> host 127.0.0.1:21076, learned from #2
+        --> succeeded (attempt 1)
+        <-- succeeded (attempt 1)
+      #1  component 1, priority 7277816996924751870, srflx 127.0.0.1:21071 <-> srflx 127.0.0.1:21073
+        --> failed: no answer (attempt 1)
+        <-- failed: no answer (attempt 1)
+      #2  component 2, priority 7277816993502199804, srflx 127.0.0.1:21075 <-> host 127.0.0.1:21076
+        --> failed: it arrived from 127.0.0.1:21074 (attempt 1)
+        <-- not tried
 
-    Result
-    component 1: no pair succeeded in both directions
-    component 2: nominated #3, prflx 127.0.0.1:21074 <-> host 127.0.0.1:21076
-    component 3: no compatible pair
+      Result
+      component 1: no pair succeeded in both directions
+      component 2: nominated #3, prflx 127.0.0.1:21074 <-> host 127.0.0.1:21076
+      component 3: no compatible pair
 
-    """
-  Prober.links = loopback(text)
-  options = "--controlling local --attempts 1 --learn --summary"
-  expect run_command("check lab --interval 100ms {options}", text) == 1
-  expect Stdout.out.utf8() == expected
+      """,
+  )
 }
 
 test "after the deadline, outcomes are still shown, and then a pair may still be nominated" {
@@ -538,174 +547,175 @@ test "a prober that breaks after the deadline is still an error" {
 }
 
 test "a run that finishes before its deadline doesn't wait for it" {
-  text = """
-    local 1 host 127.0.0.1:21100 2130706431
-    remote 1 host 127.0.0.1:21101 2130706431
-    remote 1 relay 127.0.0.1:21102 16777215
-    """
-  expected = """
-    Pairs
-    #1  component 1, priority 9151314442783293438, host 127.0.0.1:21100 <-> host 127.0.0.1:21101
-      --> succeeded (attempt 1)
-      <-- succeeded (attempt 1)
-    #2  component 1, priority 72057594004373503, host 127.0.0.1:21100 <-> relay 127.0.0.1:21102
-      --> not tried
-      <-- not tried
-
-    Result
-    component 1: nominated #1, host 127.0.0.1:21100 <-> host 127.0.0.1:21101
-
-    """
-  Prober.links = loopback(text)
   began = Clock.monotonic()
-  options = "--controlling local --interval 100ms --timeout 500ms --attempts 3"
-  expect run_command("check lab {options} --deadline 60s --summary", text) == 0
-  expect Stdout.out.utf8() == expected and Clock.monotonic() - began < 1s
+  expect_summary(
+    options: "--controlling local --interval 100ms --timeout 500ms --attempts 3 --deadline 60s",
+    file: """
+      local 1 host 127.0.0.1:21100 2130706431
+      remote 1 host 127.0.0.1:21101 2130706431
+      remote 1 relay 127.0.0.1:21102 16777215
+      """,
+    exit_code: 0,
+    output: """
+      Pairs
+      #1  component 1, priority 9151314442783293438, host 127.0.0.1:21100 <-> host 127.0.0.1:21101
+        --> succeeded (attempt 1)
+        <-- succeeded (attempt 1)
+      #2  component 1, priority 72057594004373503, host 127.0.0.1:21100 <-> relay 127.0.0.1:21102
+        --> not tried
+        <-- not tried
+
+      Result
+      component 1: nominated #1, host 127.0.0.1:21100 <-> host 127.0.0.1:21101
+
+      """,
+  )
+  expect Clock.monotonic() - began < 1s
 }
 
 test "a pair that has only been tried one way is out of time" {
-  text = """
-    local 1 host 127.0.0.1:21110 2130706431
-    remote 1 host 127.0.0.1:21111 2130706431
-    """
-  expected = """
-    Pairs
-    #1  component 1, priority 9151314442783293438, host 127.0.0.1:21110 <-> host 127.0.0.1:21111
-      --> succeeded (attempt 1)
-      <-- not tried
+  expect_summary(
+    options: "--controlling local --interval 60s --timeout 500ms --attempts 3 --deadline 500ms",
+    file: """
+      local 1 host 127.0.0.1:21110 2130706431
+      remote 1 host 127.0.0.1:21111 2130706431
+      """,
+    exit_code: 1,
+    output: """
+      Pairs
+      #1  component 1, priority 9151314442783293438, host 127.0.0.1:21110 <-> host 127.0.0.1:21111
+        --> succeeded (attempt 1)
+        <-- not tried
 
-    Result
-    component 1: out of time
+      Result
+      component 1: out of time
 
-    """
-  Prober.links = loopback(text)
-  options = "--controlling local --interval 60s --timeout 500ms --attempts 3"
-  expect run_command("check lab {options} --deadline 500ms --summary", text) == 1
-  expect Stdout.out.utf8() == expected
+      """,
+  )
 }
 
 test "a check that fails after the deadline isn't retried" {
-  text = """
-    local 1 host 127.0.0.1:21120 2130706431
-    remote 1 srflx 127.0.0.1:21122 1694498815 127.0.0.1:21121
-    remote 1 relay 127.0.0.1:21123 16777215
-    """
-  expected = """
-    Pairs
-    #1  component 1, priority 7277816997797167102, host 127.0.0.1:21120 <-> srflx 127.0.0.1:21122
-      --> failed: no answer (attempt 1)
-      <-- failed: it arrived from 127.0.0.1:21121 (attempt 2)
-    #2  component 1, priority 72057594004373502, host 127.0.0.1:21120 <-> relay 127.0.0.1:21123
-      --> not tried
-      <-- not tried
+  expect_summary(
+    options: "--controlling remote --interval 500ms --timeout 2500ms --attempts 3 --deadline 1250ms",
+    file: """
+      local 1 host 127.0.0.1:21120 2130706431
+      remote 1 srflx 127.0.0.1:21122 1694498815 127.0.0.1:21121
+      remote 1 relay 127.0.0.1:21123 16777215
+      """,
+    exit_code: 1,
+    output: """
+      Pairs
+      #1  component 1, priority 7277816997797167102, host 127.0.0.1:21120 <-> srflx 127.0.0.1:21122
+        --> failed: no answer (attempt 1)
+        <-- failed: it arrived from 127.0.0.1:21121 (attempt 2)
+      #2  component 1, priority 72057594004373502, host 127.0.0.1:21120 <-> relay 127.0.0.1:21123
+        --> not tried
+        <-- not tried
 
-    Result
-    component 1: out of time
+      Result
+      component 1: out of time
 
-    """
-  Prober.links = loopback(text)
-  options = "--controlling remote --interval 500ms --timeout 2500ms --attempts 3"
-  expect run_command("check lab {options} --deadline 1250ms --summary", text) == 1
-  expect Stdout.out.utf8() == expected
+      """,
+  )
 }
 
 test "a component whose last check ends after the deadline isn't out of time" {
-  text = """
-    local 1 host 127.0.0.1:21130 2130706431
-    remote 1 srflx 127.0.0.1:21132 1694498815 127.0.0.1:21131
-    """
-  expected = """
-    Pairs
-    #1  component 1, priority 7277816997797167103, host 127.0.0.1:21130 <-> srflx 127.0.0.1:21132
-      --> failed: no answer (attempt 1)
-      <-- failed: it arrived from 127.0.0.1:21131 (attempt 1)
+  expect_summary(
+    options: "--controlling local --interval 100ms --timeout 1500ms --attempts 1 --deadline 800ms",
+    file: """
+      local 1 host 127.0.0.1:21130 2130706431
+      remote 1 srflx 127.0.0.1:21132 1694498815 127.0.0.1:21131
+      """,
+    exit_code: 1,
+    output: """
+      Pairs
+      #1  component 1, priority 7277816997797167103, host 127.0.0.1:21130 <-> srflx 127.0.0.1:21132
+        --> failed: no answer (attempt 1)
+        <-- failed: it arrived from 127.0.0.1:21131 (attempt 1)
 
-    Result
-    component 1: no pair succeeded in both directions
+      Result
+      component 1: no pair succeeded in both directions
 
-    """
-  Prober.links = loopback(text)
-  options = "--controlling local --interval 100ms --timeout 1500ms --attempts 1"
-  expect run_command("check lab {options} --deadline 800ms --summary", text) == 1
-  expect Stdout.out.utf8() == expected
+      """,
+  )
 }
 
 test "a pair that waits for a better one's check past the deadline is nominated" {
-  text = """
-    local 1 host 127.0.0.1:21140 2130706431
-    remote 1 srflx 127.0.0.1:21142 1694498815 127.0.0.1:21141
-    remote 1 relay 127.0.0.1:21143 16777215
-    """
-  expected = """
-    Pairs
-    #1  component 1, priority 7277816997797167103, host 127.0.0.1:21140 <-> srflx 127.0.0.1:21142
-      --> failed: no answer (attempt 1)
-      <-- failed: it arrived from 127.0.0.1:21141 (attempt 1)
-    #2  component 1, priority 72057594004373503, host 127.0.0.1:21140 <-> relay 127.0.0.1:21143
-      --> succeeded (attempt 1)
-      <-- succeeded (attempt 1)
+  expect_summary(
+    options: "--controlling local --interval 100ms --timeout 2s --attempts 1 --deadline 1s",
+    file: """
+      local 1 host 127.0.0.1:21140 2130706431
+      remote 1 srflx 127.0.0.1:21142 1694498815 127.0.0.1:21141
+      remote 1 relay 127.0.0.1:21143 16777215
+      """,
+    exit_code: 0,
+    output: """
+      Pairs
+      #1  component 1, priority 7277816997797167103, host 127.0.0.1:21140 <-> srflx 127.0.0.1:21142
+        --> failed: no answer (attempt 1)
+        <-- failed: it arrived from 127.0.0.1:21141 (attempt 1)
+      #2  component 1, priority 72057594004373503, host 127.0.0.1:21140 <-> relay 127.0.0.1:21143
+        --> succeeded (attempt 1)
+        <-- succeeded (attempt 1)
 
-    Result
-    component 1: nominated #2, host 127.0.0.1:21140 <-> relay 127.0.0.1:21143
+      Result
+      component 1: nominated #2, host 127.0.0.1:21140 <-> relay 127.0.0.1:21143
 
-    """
-  Prober.links = loopback(text)
-  options = "--controlling local --interval 100ms --timeout 2s --attempts 1"
-  expect run_command("check lab {options} --deadline 1s --summary", text) == 0
-  expect Stdout.out.utf8() == expected
+      """,
+  )
 }
 
 test "only a component with a check still to send is out of time" {
-  text = """
-    local 1 host 127.0.0.1:21150 2130706431
-    remote 1 host 127.0.0.1:21151 2130706431
-    local 2 host 127.0.0.1:21152 2130706430
-    remote 2 host 127.0.0.1:21153 2130706430
-    local 3 host 127.0.0.1:21154 2130706429
-    """
-  expected = """
-    Pairs
-    #1  component 1, priority 9151314442783293438, host 127.0.0.1:21150 <-> host 127.0.0.1:21151
-      --> succeeded (attempt 1)
-      <-- succeeded (attempt 1)
-    #2  component 2, priority 9151314438488326140, host 127.0.0.1:21152 <-> host 127.0.0.1:21153
-      --> not tried
-      <-- not tried
+  expect_summary(
+    options: "--controlling remote --interval 600ms --timeout 500ms --attempts 3 --deadline 900ms",
+    file: """
+      local 1 host 127.0.0.1:21150 2130706431
+      remote 1 host 127.0.0.1:21151 2130706431
+      local 2 host 127.0.0.1:21152 2130706430
+      remote 2 host 127.0.0.1:21153 2130706430
+      local 3 host 127.0.0.1:21154 2130706429
+      """,
+    exit_code: 1,
+    output: """
+      Pairs
+      #1  component 1, priority 9151314442783293438, host 127.0.0.1:21150 <-> host 127.0.0.1:21151
+        --> succeeded (attempt 1)
+        <-- succeeded (attempt 1)
+      #2  component 2, priority 9151314438488326140, host 127.0.0.1:21152 <-> host 127.0.0.1:21153
+        --> not tried
+        <-- not tried
 
-    Result
-    component 1: nominated #1, host 127.0.0.1:21150 <-> host 127.0.0.1:21151
-    component 2: out of time
-    component 3: no compatible pair
+      Result
+      component 1: nominated #1, host 127.0.0.1:21150 <-> host 127.0.0.1:21151
+      component 2: out of time
+      component 3: no compatible pair
 
-    """
-  Prober.links = loopback(text)
-  options = "--controlling remote --interval 600ms --timeout 500ms --attempts 3"
-  expect run_command("check lab {options} --deadline 900ms --summary", text) == 1
-  expect Stdout.out.utf8() == expected
+      """,
+  )
 }
 
 test "a learned pair that's never tried is out of time" {
-  text = """
-    local 1 srflx 127.0.0.1:21161 1694498815 127.0.0.1:21160
-    remote 1 host 127.0.0.1:21162 2130706431
-    """
-  expected = """
-    Pairs
-    #2  component 1, priority 7998392938176446462, prflx 127.0.0.1:21160 <-> host 127.0.0.1:21162, learned from #1
-      --> not tried
-      <-- not tried
-    #1  component 1, priority 7277816997797167102, srflx 127.0.0.1:21161 <-> host 127.0.0.1:21162
-      --> failed: it arrived from 127.0.0.1:21160 (attempt 1)
-      <-- not tried
+  expect_summary(
+    options: "--controlling local --interval 2s --timeout 500ms --attempts 1 --deadline 500ms --learn",
+    file: """
+      local 1 srflx 127.0.0.1:21161 1694498815 127.0.0.1:21160
+      remote 1 host 127.0.0.1:21162 2130706431
+      """,
+    exit_code: 1,
+    output: """
+      Pairs
+      #2  component 1, priority 7998392938176446462, prflx 127.0.0.1:21160 <-> host 127.0.0.1:21162, learned from #1
+        --> not tried
+        <-- not tried
+      #1  component 1, priority 7277816997797167102, srflx 127.0.0.1:21161 <-> host 127.0.0.1:21162
+        --> failed: it arrived from 127.0.0.1:21160 (attempt 1)
+        <-- not tried
 
-    Result
-    component 1: out of time
+      Result
+      component 1: out of time
 
-    """
-  Prober.links = loopback(text)
-  options = "--controlling local --interval 2s --timeout 500ms --attempts 1"
-  expect run_command("check lab {options} --deadline 500ms --learn --summary", text) == 1
-  expect Stdout.out.utf8() == expected
+      """,
+  )
 }
 
 test "a deadline of zero is refused" {
@@ -727,248 +737,248 @@ test "a deadline that stops the direct pair's retry doesn't get the relay nomina
 }
 
 test "a better pair with attempts left both ways holds back one that works" {
-  text = """
-    local 1 srflx 127.0.0.1:21201 1694498815 127.0.0.1:21200
-    local 1 relay 127.0.0.1:21202 16777215
-    remote 1 srflx 127.0.0.1:21204 1694498815 127.0.0.1:21203
-    remote 1 relay 127.0.0.1:21205 16777215
-    """
-  expected = """
-    Pairs
-    #1  component 1, priority 7277816996924751870, srflx 127.0.0.1:21201 <-> srflx 127.0.0.1:21204
-      --> failed: no answer (attempt 1)
-      <-- failed: no answer (attempt 1)
-    #2  component 1, priority 72057593131958271, srflx 127.0.0.1:21201 <-> relay 127.0.0.1:21205
-      --> failed: it arrived from 127.0.0.1:21200 (attempt 2)
-      <-- failed: no answer (attempt 1)
-    #3  component 1, priority 72057593131958270, relay 127.0.0.1:21202 <-> srflx 127.0.0.1:21204
-      --> failed: no answer (attempt 1)
-      <-- failed: it arrived from 127.0.0.1:21203 (attempt 2)
-    #4  component 1, priority 72057589776515070, relay 127.0.0.1:21202 <-> relay 127.0.0.1:21205
-      --> succeeded (attempt 1)
-      <-- succeeded (attempt 1)
+  expect_summary(
+    options: "--controlling local --interval 100ms --timeout 3s --attempts 2 --deadline 2s",
+    file: """
+      local 1 srflx 127.0.0.1:21201 1694498815 127.0.0.1:21200
+      local 1 relay 127.0.0.1:21202 16777215
+      remote 1 srflx 127.0.0.1:21204 1694498815 127.0.0.1:21203
+      remote 1 relay 127.0.0.1:21205 16777215
+      """,
+    exit_code: 1,
+    output: """
+      Pairs
+      #1  component 1, priority 7277816996924751870, srflx 127.0.0.1:21201 <-> srflx 127.0.0.1:21204
+        --> failed: no answer (attempt 1)
+        <-- failed: no answer (attempt 1)
+      #2  component 1, priority 72057593131958271, srflx 127.0.0.1:21201 <-> relay 127.0.0.1:21205
+        --> failed: it arrived from 127.0.0.1:21200 (attempt 2)
+        <-- failed: no answer (attempt 1)
+      #3  component 1, priority 72057593131958270, relay 127.0.0.1:21202 <-> srflx 127.0.0.1:21204
+        --> failed: no answer (attempt 1)
+        <-- failed: it arrived from 127.0.0.1:21203 (attempt 2)
+      #4  component 1, priority 72057589776515070, relay 127.0.0.1:21202 <-> relay 127.0.0.1:21205
+        --> succeeded (attempt 1)
+        <-- succeeded (attempt 1)
 
-    Result
-    component 1: out of time
+      Result
+      component 1: out of time
 
-    """
-  Prober.links = loopback(text)
-  options = "--controlling local --interval 100ms --timeout 3s --attempts 2"
-  expect run_command("check lab {options} --deadline 2s --summary", text) == 1
-  expect Stdout.out.utf8() == expected
+      """,
+  )
 }
 
 test "better pairs that use up their attempts after the deadline hold nothing back" {
-  text = """
-    local 1 srflx 127.0.0.1:21211 1694498815 127.0.0.1:21210
-    local 1 relay 127.0.0.1:21212 16777215
-    remote 1 srflx 127.0.0.1:21214 1694498815 127.0.0.1:21213
-    remote 1 relay 127.0.0.1:21215 16777215
-    """
-  expected = """
-    Pairs
-    #1  component 1, priority 7277816996924751870, srflx 127.0.0.1:21211 <-> srflx 127.0.0.1:21214
-      --> failed: no answer (attempt 1)
-      <-- failed: no answer (attempt 1)
-    #2  component 1, priority 72057593131958271, srflx 127.0.0.1:21211 <-> relay 127.0.0.1:21215
-      --> failed: it arrived from 127.0.0.1:21210 (attempt 1)
-      <-- failed: no answer (attempt 1)
-    #3  component 1, priority 72057593131958270, relay 127.0.0.1:21212 <-> srflx 127.0.0.1:21214
-      --> failed: no answer (attempt 1)
-      <-- failed: it arrived from 127.0.0.1:21213 (attempt 1)
-    #4  component 1, priority 72057589776515070, relay 127.0.0.1:21212 <-> relay 127.0.0.1:21215
-      --> succeeded (attempt 1)
-      <-- succeeded (attempt 1)
+  expect_summary(
+    options: "--controlling local --interval 100ms --timeout 3s --attempts 1 --deadline 2s",
+    file: """
+      local 1 srflx 127.0.0.1:21211 1694498815 127.0.0.1:21210
+      local 1 relay 127.0.0.1:21212 16777215
+      remote 1 srflx 127.0.0.1:21214 1694498815 127.0.0.1:21213
+      remote 1 relay 127.0.0.1:21215 16777215
+      """,
+    exit_code: 0,
+    output: """
+      Pairs
+      #1  component 1, priority 7277816996924751870, srflx 127.0.0.1:21211 <-> srflx 127.0.0.1:21214
+        --> failed: no answer (attempt 1)
+        <-- failed: no answer (attempt 1)
+      #2  component 1, priority 72057593131958271, srflx 127.0.0.1:21211 <-> relay 127.0.0.1:21215
+        --> failed: it arrived from 127.0.0.1:21210 (attempt 1)
+        <-- failed: no answer (attempt 1)
+      #3  component 1, priority 72057593131958270, relay 127.0.0.1:21212 <-> srflx 127.0.0.1:21214
+        --> failed: no answer (attempt 1)
+        <-- failed: it arrived from 127.0.0.1:21213 (attempt 1)
+      #4  component 1, priority 72057589776515070, relay 127.0.0.1:21212 <-> relay 127.0.0.1:21215
+        --> succeeded (attempt 1)
+        <-- succeeded (attempt 1)
 
-    Result
-    component 1: nominated #4, relay 127.0.0.1:21212 <-> relay 127.0.0.1:21215
+      Result
+      component 1: nominated #4, relay 127.0.0.1:21212 <-> relay 127.0.0.1:21215
 
-    """
-  Prober.links = loopback(text)
-  options = "--controlling local --interval 100ms --timeout 3s --attempts 1"
-  expect run_command("check lab {options} --deadline 2s --summary", text) == 0
-  expect Stdout.out.utf8() == expected
+      """,
+  )
 }
 
 test "a better pair that has used up one direction holds nothing back" {
-  text = """
-    local 1 host 127.0.0.1:21220 2130706431
-    remote 1 srflx 127.0.0.1:21222 1694498815 127.0.0.1:21221
-    remote 1 relay 127.0.0.1:21223 16777215
-    """
-  expected = """
-    Pairs
-    #1  component 1, priority 7277816997797167103, host 127.0.0.1:21220 <-> srflx 127.0.0.1:21222
-      --> failed: no answer (attempt 1)
-      <-- failed: it arrived from 127.0.0.1:21221 (attempt 2)
-    #2  component 1, priority 72057594004373503, host 127.0.0.1:21220 <-> relay 127.0.0.1:21223
-      --> succeeded (attempt 1)
-      <-- succeeded (attempt 1)
+  expect_summary(
+    options: "--controlling local --interval 100ms --timeout 2s --attempts 2 --deadline 1200ms",
+    file: """
+      local 1 host 127.0.0.1:21220 2130706431
+      remote 1 srflx 127.0.0.1:21222 1694498815 127.0.0.1:21221
+      remote 1 relay 127.0.0.1:21223 16777215
+      """,
+    exit_code: 0,
+    output: """
+      Pairs
+      #1  component 1, priority 7277816997797167103, host 127.0.0.1:21220 <-> srflx 127.0.0.1:21222
+        --> failed: no answer (attempt 1)
+        <-- failed: it arrived from 127.0.0.1:21221 (attempt 2)
+      #2  component 1, priority 72057594004373503, host 127.0.0.1:21220 <-> relay 127.0.0.1:21223
+        --> succeeded (attempt 1)
+        <-- succeeded (attempt 1)
 
-    Result
-    component 1: nominated #2, host 127.0.0.1:21220 <-> relay 127.0.0.1:21223
+      Result
+      component 1: nominated #2, host 127.0.0.1:21220 <-> relay 127.0.0.1:21223
 
-    """
-  Prober.links = loopback(text)
-  options = "--controlling local --interval 100ms --timeout 2s --attempts 2"
-  expect run_command("check lab {options} --deadline 1200ms --summary", text) == 0
-  expect Stdout.out.utf8() == expected
+      """,
+  )
 }
 
 test "a component that's held back doesn't hold back another" {
-  text = """
-    local 1 srflx 127.0.0.1:21231 1694498815 127.0.0.1:21230
-    local 1 relay 127.0.0.1:21232 16777215
-    remote 1 srflx 127.0.0.1:21234 1694498815 127.0.0.1:21233
-    remote 1 relay 127.0.0.1:21235 16777215
-    local 2 host 127.0.0.1:21236 2130706431
-    remote 2 host 127.0.0.1:21237 2130706431
-    """
-  expected = """
-    Pairs
-    #1  component 2, priority 9151314442783293438, host 127.0.0.1:21236 <-> host 127.0.0.1:21237
-      --> succeeded (attempt 1)
-      <-- succeeded (attempt 1)
-    #2  component 1, priority 7277816996924751870, srflx 127.0.0.1:21231 <-> srflx 127.0.0.1:21234
-      --> failed: no answer (attempt 1)
-      <-- failed: no answer (attempt 1)
-    #3  component 1, priority 72057593131958271, relay 127.0.0.1:21232 <-> srflx 127.0.0.1:21234
-      --> failed: no answer (attempt 1)
-      <-- failed: it arrived from 127.0.0.1:21233 (attempt 2)
-    #4  component 1, priority 72057593131958270, srflx 127.0.0.1:21231 <-> relay 127.0.0.1:21235
-      --> failed: it arrived from 127.0.0.1:21230 (attempt 2)
-      <-- failed: no answer (attempt 1)
-    #5  component 1, priority 72057589776515070, relay 127.0.0.1:21232 <-> relay 127.0.0.1:21235
-      --> succeeded (attempt 1)
-      <-- succeeded (attempt 1)
+  expect_summary(
+    options: "--controlling remote --interval 100ms --timeout 3s --attempts 2 --deadline 2200ms",
+    file: """
+      local 1 srflx 127.0.0.1:21231 1694498815 127.0.0.1:21230
+      local 1 relay 127.0.0.1:21232 16777215
+      remote 1 srflx 127.0.0.1:21234 1694498815 127.0.0.1:21233
+      remote 1 relay 127.0.0.1:21235 16777215
+      local 2 host 127.0.0.1:21236 2130706431
+      remote 2 host 127.0.0.1:21237 2130706431
+      """,
+    exit_code: 1,
+    output: """
+      Pairs
+      #1  component 2, priority 9151314442783293438, host 127.0.0.1:21236 <-> host 127.0.0.1:21237
+        --> succeeded (attempt 1)
+        <-- succeeded (attempt 1)
+      #2  component 1, priority 7277816996924751870, srflx 127.0.0.1:21231 <-> srflx 127.0.0.1:21234
+        --> failed: no answer (attempt 1)
+        <-- failed: no answer (attempt 1)
+      #3  component 1, priority 72057593131958271, relay 127.0.0.1:21232 <-> srflx 127.0.0.1:21234
+        --> failed: no answer (attempt 1)
+        <-- failed: it arrived from 127.0.0.1:21233 (attempt 2)
+      #4  component 1, priority 72057593131958270, srflx 127.0.0.1:21231 <-> relay 127.0.0.1:21235
+        --> failed: it arrived from 127.0.0.1:21230 (attempt 2)
+        <-- failed: no answer (attempt 1)
+      #5  component 1, priority 72057589776515070, relay 127.0.0.1:21232 <-> relay 127.0.0.1:21235
+        --> succeeded (attempt 1)
+        <-- succeeded (attempt 1)
 
-    Result
-    component 1: out of time
-    component 2: nominated #1, host 127.0.0.1:21236 <-> host 127.0.0.1:21237
+      Result
+      component 1: out of time
+      component 2: nominated #1, host 127.0.0.1:21236 <-> host 127.0.0.1:21237
 
-    """
-  Prober.links = loopback(text)
-  options = "--controlling remote --interval 100ms --timeout 3s --attempts 2"
-  expect run_command("check lab {options} --deadline 2200ms --summary", text) == 1
-  expect Stdout.out.utf8() == expected
+      """,
+  )
 }
 
 test "a pair whose check couldn't be sent is in doubt" {
-  text = """
-    local 1 host 127.0.0.1:21240 2130706431
-    remote 1 srflx 127.0.0.1:21241 1694498815 192.0.2.1:21241
-    remote 1 relay 127.0.0.1:21242 16777215
-    """
-  expected = """
-    Pairs
-    #1  component 1, priority 7277816997797167103, host 127.0.0.1:21240 <-> srflx 127.0.0.1:21241
-      --> failed: no answer (attempt 2)
-      <-- failed: not sent: bind: cannot assign requested address (attempt 2)
-    #2  component 1, priority 72057594004373503, host 127.0.0.1:21240 <-> relay 127.0.0.1:21242
-      --> succeeded (attempt 1)
-      <-- succeeded (attempt 1)
+  expect_summary(
+    options: "--controlling local --interval 100ms --timeout 500ms --attempts 2",
+    file: """
+      local 1 host 127.0.0.1:21240 2130706431
+      remote 1 srflx 127.0.0.1:21241 1694498815 192.0.2.1:21241
+      remote 1 relay 127.0.0.1:21242 16777215
+      """,
+    exit_code: 0,
+    output: """
+      Pairs
+      #1  component 1, priority 7277816997797167103, host 127.0.0.1:21240 <-> srflx 127.0.0.1:21241
+        --> failed: no answer (attempt 2)
+        <-- failed: not sent: bind: cannot assign requested address (attempt 2)
+      #2  component 1, priority 72057594004373503, host 127.0.0.1:21240 <-> relay 127.0.0.1:21242
+        --> succeeded (attempt 1)
+        <-- succeeded (attempt 1)
 
-    Result
-    component 1: nominated #2, host 127.0.0.1:21240 <-> relay 127.0.0.1:21242
-      #1 is in doubt: not sent: bind: cannot assign requested address
+      Result
+      component 1: nominated #2, host 127.0.0.1:21240 <-> relay 127.0.0.1:21242
+        #1 is in doubt: not sent: bind: cannot assign requested address
 
-    """
-  Prober.links = loopback(text)
-  options = "--controlling local --interval 100ms --timeout 500ms --attempts 2"
-  expect run_command("check lab {options} --summary", text) == 0
-  expect Stdout.out.utf8() == expected
+      """,
+  )
 }
 
 test "a pair below the nominee isn't in doubt" {
-  text = """
-    local 1 host 127.0.0.1:21250 2130706431
-    remote 1 host 127.0.0.1:21251 2130706431 192.0.2.1:21251
-    remote 1 host 127.0.0.1:21252 2130706175
-    remote 1 relay 127.0.0.1:21253 16777215 192.0.2.1:21253
-    """
-  expected = """
-    Pairs
-    #1  component 1, priority 9151314442783293438, host 127.0.0.1:21250 <-> host 127.0.0.1:21251
-      --> failed: no answer (attempt 1)
-      <-- failed: not sent: bind: cannot assign requested address (attempt 1)
-    #2  component 1, priority 9151313343271665663, host 127.0.0.1:21250 <-> host 127.0.0.1:21252
-      --> succeeded (attempt 1)
-      <-- succeeded (attempt 1)
-    #3  component 1, priority 72057594004373503, host 127.0.0.1:21250 <-> relay 127.0.0.1:21253
-      --> not tried
-      <-- not tried
+  expect_summary(
+    options: "--controlling local --interval 200ms --timeout 500ms --attempts 1",
+    file: """
+      local 1 host 127.0.0.1:21250 2130706431
+      remote 1 host 127.0.0.1:21251 2130706431 192.0.2.1:21251
+      remote 1 host 127.0.0.1:21252 2130706175
+      remote 1 relay 127.0.0.1:21253 16777215 192.0.2.1:21253
+      """,
+    exit_code: 0,
+    output: """
+      Pairs
+      #1  component 1, priority 9151314442783293438, host 127.0.0.1:21250 <-> host 127.0.0.1:21251
+        --> failed: no answer (attempt 1)
+        <-- failed: not sent: bind: cannot assign requested address (attempt 1)
+      #2  component 1, priority 9151313343271665663, host 127.0.0.1:21250 <-> host 127.0.0.1:21252
+        --> succeeded (attempt 1)
+        <-- succeeded (attempt 1)
+      #3  component 1, priority 72057594004373503, host 127.0.0.1:21250 <-> relay 127.0.0.1:21253
+        --> not tried
+        <-- not tried
 
-    Result
-    component 1: nominated #2, host 127.0.0.1:21250 <-> host 127.0.0.1:21252
-      #1 is in doubt: not sent: bind: cannot assign requested address
+      Result
+      component 1: nominated #2, host 127.0.0.1:21250 <-> host 127.0.0.1:21252
+        #1 is in doubt: not sent: bind: cannot assign requested address
 
-    """
-  Prober.links = loopback(text)
-  options = "--controlling local --interval 200ms --timeout 500ms --attempts 1"
-  expect run_command("check lab {options} --summary", text) == 0
-  expect Stdout.out.utf8() == expected
+      """,
+  )
 }
 
 test "with no nominee, each of the component's pairs in doubt is listed once" {
-  text = """
-    local 1 host 127.0.0.1:21260 2130706431 192.0.2.1:21260
-    remote 1 host 127.0.0.1:21261 2130706431 192.0.2.1:21261
-    remote 1 relay 127.0.0.1:21262 16777215
-    local 2 host 127.0.0.1:21263 2130706430
-    remote 2 host 127.0.0.1:21264 2130706430
-    """
-  expected = """
-    Pairs
-    #1  component 1, priority 9151314442783293438, host 127.0.0.1:21260 <-> host 127.0.0.1:21261
-      --> failed: not sent: bind: cannot assign requested address (attempt 1)
-      <-- failed: not sent: bind: cannot assign requested address (attempt 1)
-    #2  component 2, priority 9151314438488326140, host 127.0.0.1:21263 <-> host 127.0.0.1:21264
-      --> succeeded (attempt 1)
-      <-- succeeded (attempt 1)
-    #3  component 1, priority 72057594004373502, host 127.0.0.1:21260 <-> relay 127.0.0.1:21262
-      --> failed: not sent: bind: cannot assign requested address (attempt 1)
-      <-- failed: no answer (attempt 1)
+  expect_summary(
+    options: "--controlling remote --interval 100ms --timeout 500ms --attempts 1",
+    file: """
+      local 1 host 127.0.0.1:21260 2130706431 192.0.2.1:21260
+      remote 1 host 127.0.0.1:21261 2130706431 192.0.2.1:21261
+      remote 1 relay 127.0.0.1:21262 16777215
+      local 2 host 127.0.0.1:21263 2130706430
+      remote 2 host 127.0.0.1:21264 2130706430
+      """,
+    exit_code: 1,
+    output: """
+      Pairs
+      #1  component 1, priority 9151314442783293438, host 127.0.0.1:21260 <-> host 127.0.0.1:21261
+        --> failed: not sent: bind: cannot assign requested address (attempt 1)
+        <-- failed: not sent: bind: cannot assign requested address (attempt 1)
+      #2  component 2, priority 9151314438488326140, host 127.0.0.1:21263 <-> host 127.0.0.1:21264
+        --> succeeded (attempt 1)
+        <-- succeeded (attempt 1)
+      #3  component 1, priority 72057594004373502, host 127.0.0.1:21260 <-> relay 127.0.0.1:21262
+        --> failed: not sent: bind: cannot assign requested address (attempt 1)
+        <-- failed: no answer (attempt 1)
 
-    Result
-    component 1: no pair succeeded in both directions
-      #1 is in doubt: not sent: bind: cannot assign requested address
-      #3 is in doubt: not sent: bind: cannot assign requested address
-    component 2: nominated #2, host 127.0.0.1:21263 <-> host 127.0.0.1:21264
+      Result
+      component 1: no pair succeeded in both directions
+        #1 is in doubt: not sent: bind: cannot assign requested address
+        #3 is in doubt: not sent: bind: cannot assign requested address
+      component 2: nominated #2, host 127.0.0.1:21263 <-> host 127.0.0.1:21264
 
-    """
-  Prober.links = loopback(text)
-  options = "--controlling remote --interval 100ms --timeout 500ms --attempts 1"
-  expect run_command("check lab {options} --summary", text) == 1
-  expect Stdout.out.utf8() == expected
+      """,
+  )
 }
 
 test "a pair above a learned nominee is in doubt" {
-  text = """
-    local 1 host 127.0.0.1:21270 2130706431
-    remote 1 host 127.0.0.1:21271 2130706431 192.0.2.1:21271
-    remote 1 srflx 127.0.0.1:21273 1694498815 127.0.0.1:21272
-    """
-  expected = """
-    Pairs
-    #1  component 1, priority 9151314442783293438, host 127.0.0.1:21270 <-> host 127.0.0.1:21271
-      --> failed: no answer (attempt 1)
-      <-- failed: not sent: bind: cannot assign requested address (attempt 1)
-    #3  component 1, priority 7998392938176446463, host 127.0.0.1:21270 <-> prflx 127.0.0.1:21272, learned from #2
-      --> succeeded (attempt 1)
-      <-- succeeded (attempt 1)
-    #2  component 1, priority 7277816997797167103, host 127.0.0.1:21270 <-> srflx 127.0.0.1:21273
-      --> failed: no answer (attempt 1)
-      <-- failed: it arrived from 127.0.0.1:21272 (attempt 1)
+  expect_summary(
+    options: "--controlling local --interval 100ms --timeout 1s --attempts 1 --learn",
+    file: """
+      local 1 host 127.0.0.1:21270 2130706431
+      remote 1 host 127.0.0.1:21271 2130706431 192.0.2.1:21271
+      remote 1 srflx 127.0.0.1:21273 1694498815 127.0.0.1:21272
+      """,
+    exit_code: 0,
+    output: """
+      Pairs
+      #1  component 1, priority 9151314442783293438, host 127.0.0.1:21270 <-> host 127.0.0.1:21271
+        --> failed: no answer (attempt 1)
+        <-- failed: not sent: bind: cannot assign requested address (attempt 1)
+      #3  component 1, priority 7998392938176446463, host 127.0.0.1:21270 <-> prflx 127.0.0.1:21272, learned from #2
+        --> succeeded (attempt 1)
+        <-- succeeded (attempt 1)
+      #2  component 1, priority 7277816997797167103, host 127.0.0.1:21270 <-> srflx 127.0.0.1:21273
+        --> failed: no answer (attempt 1)
+        <-- failed: it arrived from 127.0.0.1:21272 (attempt 1)
 
-    Result
-    component 1: nominated #3, host 127.0.0.1:21270 <-> prflx 127.0.0.1:21272
-      #1 is in doubt: not sent: bind: cannot assign requested address
+      Result
+      component 1: nominated #3, host 127.0.0.1:21270 <-> prflx 127.0.0.1:21272
+        #1 is in doubt: not sent: bind: cannot assign requested address
 
-    """
-  Prober.links = loopback(text)
-  options = "--controlling local --interval 100ms --timeout 1s --attempts 1"
-  expect run_command("check lab {options} --learn --summary", text) == 0
-  expect Stdout.out.utf8() == expected
+      """,
+  )
 }
 
 // What becomes of one check.
