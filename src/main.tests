@@ -11,26 +11,34 @@ const lab = """
   remote 1 host 198.51.100.2:6000 2130706431
   """
 
-with Env = FakeEnv.new(),
-  Fs, Disk = FakeDisk.new(),
-  Log = FakeLog.new(),
-  Stdout, Console = FakeStdout.new(),
-  Prober = behind_nat()
+with Prober = behind_nat()
 
-// Runs the command, with `text` in the file named lab, and returns its exit code.
-fn run_command(arguments: Str, text: Str = lab) -> u8 {
-  Fs.files["lab"] = copy text.bytes
-  Env.arguments = arguments.words().map(word => "{word}")
-  main()
+pub data Finished { exit_code: u8, output: Text, errors: List<Text>, duration: Duration }
+
+// Runs the command on a machine of its own, with `text` in the file named lab.
+pub fn run_command(arguments: Str, text: Str = lab) -> Finished {
+  var env = FakeEnv.new(), disk = FakeDisk.new(), log = FakeLog.new(), stdout = FakeStdout.new()
+  env.arguments = arguments.words().map(word => "{word}")
+  disk.files["lab"] = copy text.bytes
+  began = Clock.monotonic()
+  exit_code = with Env = take env,
+      Fs, Disk = take disk,
+      Log = edit log,
+      Stdout, Console = edit stdout {
+    main()
+  }
+
+  output = stdout.out.utf8_lossy()
+  Finished { exit_code, output, errors: log.lines, duration: Clock.monotonic() - began }
 }
 
 // Runs `check --summary` on the file, over a network like loopback.
-fn expect_summary(options: Str, file: Str, exit_code: u8, output: Str) {
-  with Prober = FakeProber { links: loopback(file) } {
-    expect run_command("check lab {options} --summary", file) == exit_code
+pub fn expect_summary(options: Str, file: Str, exit_code: u8, output: Str) {
+  run = with Prober = FakeProber { links: loopback(file) } {
+    run_command("check lab {options} --summary", file)
   }
 
-  expect Stdout.out.utf8() == output
+  expect run.output == output and run.exit_code == exit_code
 }
 
 // The local side is behind a NAT, which drops the first check on its way in.
@@ -74,8 +82,8 @@ test "the ranking, the timeline and the result" {
     component 1: nominated #2, srflx 203.0.113.7:61000 <-> host 198.51.100.2:6000
 
     """
-  expect run_command("check lab --controlling remote --interval 60ms --attempts 2") == 0
-  expect Stdout.out.utf8() == expected and Log.lines.is_empty()
+  run = run_command("check lab --controlling remote --interval 60ms --attempts 2")
+  expect run.exit_code == 0 and run.output == expected and run.errors.is_empty()
 }
 
 test "the exit code is 1 if any component has no nomination" {
@@ -86,59 +94,60 @@ test "the exit code is 1 if any component has no nomination" {
     component 3: no compatible pair
 
     """
-  expect run_command("check lab --controlling local", "{lab}\n{more}") == 1
-  expect Stdout.out.ends_with(expected)
+  run = run_command("check lab --controlling local", "{lab}\n{more}")
+  expect run.exit_code == 1 and run.output.ends_with(expected)
 }
 
 test "by default, checks are 50ms apart, wait 500ms and are tried three times" {
   sim.set_max_delay(0ms)
   Prober.links = []
-  expect run_command("check lab --controlling local") == 1
+  expect run_command("check lab --controlling local").exit_code == 1
   expect Prober.open.calls[0].args.timeout == 500ms
   expect Prober.sent.size == 2 * 2 * 3 and Prober.sent[1].time - Prober.sent[0].time == 50ms
 }
 
 test "an option that's out of range is refused" {
   (name, value) = each(("--interval", "0s"), ("--timeout", "9000h"), ("--attempts", "0"))
-  expect run_command("check lab --controlling local {name} {value}") == 2
-  expect Log.lines[0].contains(name)
+  run = run_command("check lab --controlling local {name} {value}")
+  expect run.exit_code == 2 and run.errors[0].contains(name)
 }
 
 test "a deadline takes the same times as a timeout, and refuses a bad one in the same words" {
   (time, exit_code) =
     each(("8784h", 0), ("90.5s", 0), ("8785h", 2), ("0s", 2), ("-1s", 2), ("5", 2), ("soon", 2))
   Prober.links = loopback(lab)  // Every check is answered, so no timeout has to be waited out.
-  expect run_command("check lab --controlling local --timeout {time}") == exit_code
-  expected = Log.lines.map(line => line.replace("--timeout", "--deadline"))
-  Log.lines = []
-  expect run_command("check lab --controlling local --deadline {time}") == exit_code
-  expect Log.lines == expected
+  timeout = run_command("check lab --controlling local --timeout {time}")
+  deadline = run_command("check lab --controlling local --deadline {time}")
+  expect timeout.exit_code == exit_code and deadline.exit_code == exit_code
+  expect deadline.errors == timeout.errors.map(line => line.replace("--timeout", "--deadline"))
 }
 
 test "a file that's missing or has a bad line is refused" {
-  expect run_command("check x --controlling local") == 2
-  expect run_command("check lab --controlling local", "{lab}\nremote 1 host 10.0.0.2:1 4294967295")
-    == 2
-  expect Log.lines == [
-    "nominator: \"x\": no such file or folder",
-    "nominator: line 4: the priority must be a whole number from 1 to 2147483647",
-  ]
-  expect Stdout.out.is_empty()
+  (name, problem) = each(
+    ("x", "\"x\": no such file or folder"),
+    ("lab", "line 4: the priority must be a whole number from 1 to 2147483647"),
+  )
+  run = run_command(
+    "check {name} --controlling local",
+    "{lab}\nremote 1 host 10.0.0.2:1 4294967295",
+  )
+  expect run.exit_code == 2 and run.errors == ["nominator: {problem}"] and run.output.is_empty()
 }
 
 test "each side needs a candidate" {
-  expect run_command("check lab --controlling local", "local 1 host 10.0.0.1:5000 1") == 2
-  expect Log.lines == ["nominator: the remote side has no candidates"]
+  run = run_command("check lab --controlling local", "local 1 host 10.0.0.1:5000 1")
+  expect run.exit_code == 2 and run.errors == ["nominator: the remote side has no candidates"]
 }
 
 test "the controlling side has to be given" {
-  expect run_command("check lab") == 2 and Log.lines[0].contains("--controlling")
+  run = run_command("check lab")
+  expect run.exit_code == 2 and run.errors[0].contains("--controlling")
 }
 
 test "the exit code is 3 if the prober breaks" {
   Prober.send.answer_next(:malformed)
-  expect run_command("check lab --controlling local") == 3
-  expect Log.lines == ["nominator: the prober gave no usable reply"]
+  run = run_command("check lab --controlling local")
+  expect run.exit_code == 3 and run.errors == ["nominator: the prober gave no usable reply"]
 }
 
 test "the summary has each direction's last outcome, in place of the ranking and the timeline" {
@@ -160,21 +169,21 @@ test "the summary has each direction's last outcome, in place of the ranking and
 
     """
   arguments = "check lab --controlling remote --interval 1s --attempts 2 --summary"
-  expect run_command(arguments, "{lab}\n{more}") == 0
-  expect Stdout.out.utf8() == expected and Log.lines.is_empty()
+  run = run_command(arguments, "{lab}\n{more}")
+  expect run.exit_code == 0 and run.output == expected and run.errors.is_empty()
 }
 
 test "with no pairs, the summary is just its heading" {
   text = "local 1 host 10.0.0.1:1 1\nremote 1 host [fd00::1]:1 1"
-  expect run_command("check lab --controlling local --summary", text) == 1
-  expect Stdout.out.utf8() == "Pairs\n\nResult\ncomponent 1: no compatible pair\n"
+  run = run_command("check lab --controlling local --summary", text)
+  expect run.exit_code == 1 and run.output == "Pairs\n\nResult\ncomponent 1: no compatible pair\n"
 }
 
 test "a run that stops with an error prints no summary" {
   Prober.next_outcome.answer_next(:ok(none))
   Prober.next_outcome.answer_next(:malformed)
-  expect run_command("check lab --controlling local --summary") == 3
-  expect Prober.sent.size == 1 and Stdout.out.is_empty()
+  run = run_command("check lab --controlling local --summary")
+  expect run.exit_code == 3 and Prober.sent.size == 1 and run.output.is_empty()
 }
 
 // The file doesn't have the address that the local side's NAT gives it.
@@ -205,8 +214,8 @@ test "a learned pair is announced after the outcome that taught it, and can be n
     component 1: nominated #2, prflx 203.0.113.7:61000 <-> host 198.51.100.2:6000
 
     """
-  expect run_command("check lab --controlling local --attempts 1 --learn", symmetric) == 0
-  expect Stdout.out.utf8() == expected and Log.lines.is_empty()
+  run = run_command("check lab --controlling local --attempts 1 --learn", symmetric)
+  expect run.exit_code == 0 and run.output == expected and run.errors.is_empty()
   expect Prober.send.calls[2].args.from.base == "10.0.0.1:5000"
 }
 
@@ -217,20 +226,20 @@ test "nothing is learned without the option, or from any other failure" {
       each(:no_answer, :answered_from("203.0.113.7:61000"), :not_sent("203.0.113.7:61000"))
   }
 
-  expect run_command("check lab --controlling local {option}", symmetric) == 1
-  expect not Stdout.out.contains("#2")
+  run = run_command("check lab --controlling local {option}", symmetric)
+  expect run.exit_code == 1 and not run.output.contains("#2")
 }
 
 test "an IPv4-mapped address is learned as the IPv4 one" {
   Prober.links[0].verdict = :seen_as("[::ffff:203.0.113.7]:61000")
-  expect run_command("check lab --controlling local --learn", symmetric) == 0
-  expect Stdout.out.contains("nominated #2, prflx 203.0.113.7:61000 <->")
+  run = run_command("check lab --controlling local --learn", symmetric)
+  expect run.exit_code == 0 and run.output.contains("nominated #2, prflx 203.0.113.7:61000 <->")
 }
 
 test "an address that can't be read is the prober's error" {
   Prober.links[0].verdict = :seen_as("nowhere")
-  expect run_command("check lab --controlling local --learn", symmetric) == 3
-  expect Log.lines == ["nominator: the prober gave no usable reply"]
+  run = run_command("check lab --controlling local --learn", symmetric)
+  expect run.exit_code == 3 and run.errors == ["nominator: the prober gave no usable reply"]
 }
 
 // A network like loopback, where only bases can be reached, and every check arrives from its own.
@@ -502,22 +511,23 @@ test "after the deadline, outcomes are still shown, and then a pair may still be
     component 1: nominated #2, srflx 203.0.113.7:61000 <-> host 198.51.100.2:6000
 
     """
-  expect run_command("check lab --controlling local --attempts 2 --deadline 205ms") == 0
-  expect Stdout.out.ends_with(expected) and Log.lines.is_empty()
+  run = run_command("check lab --controlling local --attempts 2 --deadline 205ms")
+  expect run.exit_code == 0 and run.output.ends_with(expected) and run.errors.is_empty()
 }
 
 test "a check whose turn comes exactly at the deadline doesn't start" {
   sim.set_max_delay(0ms)
   (deadline, sends) = each(("100ms", 2), ("100001us", 3))
-  expect run_command("check lab --controlling local --deadline {deadline}") == 1
-  expect Prober.sent.size == sends and Stdout.out.ends_with("component 1: out of time\n")
+  run = run_command("check lab --controlling local --deadline {deadline}")
+  expect run.exit_code == 1
+    and Prober.sent.size == sends
+    and run.output.ends_with("component 1: out of time\n")
 }
 
 test "with nothing in flight, a run ends at the deadline, however long the interval is" {
   sim.set_max_delay(0ms)
-  began = Clock.monotonic()
-  expect run_command("check lab --controlling local --interval 8784h --deadline 2500ms") == 1
-  expect Clock.monotonic() - began == 2500ms
+  run = run_command("check lab --controlling local --interval 8784h --deadline 2500ms")
+  expect run.exit_code == 1 and run.duration == 2500ms
 }
 
 test "a check that's in flight at the deadline is waited for without spinning, and may teach a pair" {
@@ -533,8 +543,8 @@ test "a check that's in flight at the deadline is waited for without spinning, a
     component 1: out of time
 
     """
-  expect run_command("check lab --controlling local --learn --deadline 20ms", symmetric) == 1
-  expect Stdout.out.ends_with(expected)
+  run = run_command("check lab --controlling local --learn --deadline 20ms", symmetric)
+  expect run.exit_code == 1 and run.output.ends_with(expected)
   expect Prober.next_outcome.calls.map(call => call.args.wait) == [0s, 20ms, 1s]
 }
 
@@ -542,8 +552,8 @@ test "a prober that breaks after the deadline is still an error" {
   Prober.send_delays = [1s]
   Prober.next_outcome.answer_next(:ok(none))
   Prober.next_outcome.answer_next(:malformed)
-  expect run_command("check lab --controlling local --summary --deadline 500ms") == 3
-  expect Prober.sent.size == 1 and Stdout.out.is_empty()
+  run = run_command("check lab --controlling local --summary --deadline 500ms")
+  expect run.exit_code == 3 and Prober.sent.size == 1 and run.output.is_empty()
 }
 
 test "a run that finishes before its deadline doesn't wait for it" {
@@ -720,8 +730,8 @@ test "a learned pair that's never tried is out of time" {
 
 test "a deadline of zero is refused" {
   text = "local 1 host 127.0.0.1:21110 2130706431\nremote 1 host 127.0.0.1:21111 2130706431"
-  expect run_command("check lab --controlling local --deadline 0s", text) == 2
-  expect Stdout.out.is_empty() and Log.lines[0].contains("deadline")
+  run = run_command("check lab --controlling local --deadline 0s", text)
+  expect run.exit_code == 2 and run.output.is_empty() and run.errors[0].contains("deadline")
 }
 
 test "a deadline that stops the direct pair's retry doesn't get the relay nominated" {
@@ -732,8 +742,8 @@ test "a deadline that stops the direct pair's retry doesn't get the relay nomina
   )
   Prober.links = loopback(text)
   Prober.links[0].losses = 1
-  expect run_command("check lab --controlling local {option}", text) == exit_code
-  expect Stdout.out.ends_with("Result\ncomponent 1: {conclusion}\n")
+  run = run_command("check lab --controlling local {option}", text)
+  expect run.exit_code == exit_code and run.output.ends_with("Result\ncomponent 1: {conclusion}\n")
 }
 
 test "a better pair with attempts left both ways holds back one that works" {
@@ -1045,17 +1055,15 @@ test "the Result lists a passed-over pair as in doubt exactly when it is, on any
   sim.set_max_delay(0ms)  // Both runs have to see the same times.
   learning = if learns { "--learn" } else { "" }
   deadline = deadline_steps.map(steps => "--deadline {Int(steps) * 10 + 1}ms") else ""
-  var outputs = List<Text>()
-  for option in ["", "--summary"] {
-    Prober.links = fated_links(fates)
-    Stdout.out = []
-    arguments = "check lab --controlling local --attempts 2 {learning} {deadline} {option}"
-    expect run_command(arguments, crossed) <= 1
-    outputs.push(Stdout.out.utf8_lossy())
-  }
+  Prober.links = fated_links(fates)
+  arguments = "check lab --controlling local --attempts 2 {learning} {deadline}"
+  timeline = run_command(arguments, crossed)
+  summarized = run_command("{arguments} --summary", crossed)
+  expect timeline.exit_code <= 1 and summarized.exit_code <= 1
 
-  (summary, some(printed)) = outputs[1].cut_text("\n\nResult\n") else panic("expected a Result")
-  expect outputs[0].ends_with("\nResult\n{printed}")
+  (summary, some(printed)) =
+    summarized.output.cut_text("\n\nResult\n") else panic("expected a Result")
+  expect timeline.output.ends_with("\nResult\n{printed}")
 
   var expected = List<Text>()
   for conclusion in printed.lines().filter(line => line.starts_with("component")) {
@@ -1074,29 +1082,25 @@ test "the Result lists a passed-over pair as in doubt exactly when it is, on any
 
 test "a late answer changes nothing but the doubts, and isn't waited for" (fates: [Fate?; 64]) {
   sim.set_max_delay(0ms)  // Both runs have to see the same times.
-  slow = fated_links(fates)
-  lossy = slow.filter(link => link.latency <= 500ms)
   option = each("", "--summary")
-  var runs = List<(u8, List<Text>, Duration)>()
-  for links in [slow, lossy] {
-    Prober.links = links
-    Stdout.out = []
-    began = Clock.monotonic()
-    exit_code = run_command("check lab --controlling local --attempts 2 --learn {option}", crossed)
-    printed = Stdout.out.utf8_lossy()
-    lines = printed.lines().filter(line => not line.ends_with("came after the timeout"))
-    runs.push((exit_code, lines.map(line => "{line}"), Clock.monotonic() - began))
-  }
+  arguments = "check lab --controlling local --attempts 2 --learn {option}"
+  Prober.links = fated_links(fates)
+  slow = run_command(arguments, crossed)
+  Prober.links = Prober.links.filter(link => link.latency <= Prober.timeout)
+  lossy = run_command(arguments, crossed)
 
-  expect runs[0] == runs[1]
+  expect slow.exit_code == lossy.exit_code and slow.duration == lossy.duration
+  expect slow.output.lines().filter(line => not line.ends_with("came after the timeout"))
+    == lossy.output.lines()
 }
 
 test "a helper that's lost before it has told of its late answers leaves no Result" {
   Prober.answered_late.answer_next(each(:failed(glue.LibraryError { message: "lost" }), :malformed))
-  expect run_command("check lab --controlling local --summary") == 3 and Stdout.out.is_empty()
+  run = run_command("check lab --controlling local --summary")
+  expect run.exit_code == 3 and run.output.is_empty()
 }
 
 test "a side is only asked for late answers if they could leave a pair in doubt" {
-  expect run_command("check lab --controlling local") == 0
+  expect run_command("check lab --controlling local").exit_code == 0
   expect Prober.answered_late.calls.map(call => call.args.from) == [:remote]
 }
