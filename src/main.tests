@@ -2,14 +2,8 @@
 import glue
 import sim
 import system { FakeDisk, FakeEnv, FakeLog, FakeStdout }
-import ./fake_prober { FakeProber, Link }
-import ./prober { Verdict }
-
-const lab = """
-  local 1 host 10.0.0.1:5000 2130706431
-  local 1 srflx 203.0.113.7:61000 1694498815 10.0.0.1:5000
-  remote 1 host 198.51.100.2:6000 2130706431
-  """
+import ./fake_prober { FakeProber }
+import ./networks { Fates, behind_nat, lab, loopback, network, symmetric }
 
 with Prober = behind_nat()
 
@@ -39,18 +33,6 @@ pub fn expect_summary(options: Str, file: Str, exit_code: u8, output: Str) {
   }
 
   expect run.output == output and run.exit_code == exit_code
-}
-
-// The local side is behind a NAT, which drops the first check on its way in.
-fn behind_nat() -> FakeProber {
-  remote = "198.51.100.2:6000"
-  FakeProber {
-    links: [
-      Link { from: "10.0.0.1:5000", to: remote, verdict: :seen_as("203.0.113.7:61000") },
-      Link { from: "203.0.113.7:61000", to: remote },
-      Link { from: remote, to: "203.0.113.7:61000", losses: 1 },
-    ],
-  }
 }
 
 test "the ranking, the timeline and the result" {
@@ -186,10 +168,6 @@ test "a run that stops with an error prints no summary" {
   expect run.exit_code == 3 and Prober.sent.size == 1 and run.output.is_empty()
 }
 
-// The file doesn't have the address that the local side's NAT gives it.
-const symmetric =
-  "local 1 host 10.0.0.1:5000 2130706431\nremote 1 host 198.51.100.2:6000 2130706431"
-
 test "a learned pair is announced after the outcome that taught it, and can be nominated" {
   sim.set_max_delay(0ms)
   Prober.links[2].losses = 0
@@ -240,30 +218,6 @@ test "an address that can't be read is the prober's error" {
   Prober.links[0].verdict = :seen_as("nowhere")
   run = run_command("check lab --controlling local --learn", symmetric)
   expect run.exit_code == 3 and run.errors == ["nominator: the prober gave no usable reply"]
-}
-
-// A network like loopback, where only bases can be reached, and every check arrives from its own.
-// A base at 192.0.2.1 is another machine's, and can't be bound.
-fn loopback(text: Str) -> List<Link> {
-  listed = candidates.parse(text)
-  var links = List<Link>()
-  for sender in listed {
-    for receiver in listed.filter(other => other.side != sender.side) {
-      (base, to) = ("{sender.base}", "{receiver.base}")
-      if base.starts_with("192.0.2.1:") {
-        verdict = Verdict.not_sent("bind: cannot assign requested address")
-        links.push(Link { from: "{sender.address}", to: "{receiver.address}", verdict })
-        continue
-      }
-
-      links.push(Link { from: base, to })
-      if sender.address != sender.base {
-        links.push(Link { from: "{sender.address}", to, verdict: :seen_as(base) })
-      }
-    }
-  }
-
-  links
 }
 
 test "a summary gives the last attempt of a pair that never works" {
@@ -991,32 +945,6 @@ test "a pair above a learned nominee is in doubt" {
   )
 }
 
-// What becomes of one check.
-type Fate = answered | lost | translated | answered_by_stranger | refused | late(u8)
-
-// Gives a fate to both attempts on each route of `crossed`, and on those that it can learn.
-fn fated_links(fates: [Fate?]) -> List<Link> {
-  var links = List<Link>()
-  for (near, far) in [("10.0.0.1", "10.0.0.2"), ("10.0.0.2", "10.0.0.1")] {
-    for route in 0..16 {
-      (from, to) = ("{near}:{route / 4 + 1}", "{far}:{route % 4 + 1}")
-      for attempt in 1..=2 {
-        link = Link { from, to, attempt }
-        links.push(match fates[links.size] {
-          none | some(:answered) => link
-          some(:lost) => Link { ..link, losses: 2 }
-          some(:translated) => Link { ..link, verdict: :seen_as("{near}:4") }
-          some(:answered_by_stranger) => Link { ..link, verdict: :answered_from("10.9.9.9:9") }
-          some(:refused) => Link { ..link, verdict: :not_sent("refusal {links.size}") }
-          some(:late(steps)) => Link { ..link, latency: 501ms + Int(steps) * 10ms }
-        })
-      }
-    }
-  }
-
-  links
-}
-
 // The two components' pairs are mixed in the ranking, and learned ones fall among them.
 const crossed = """
   local 1 host 10.0.0.1:1 2130706431
@@ -1028,7 +956,9 @@ const crossed = """
   remote 2 srflx 10.0.0.2:2 1694498814
   """
 
-// The ticket's rule, on a pair's three lines in the summary of a run that has just ended.
+// Why a pair is in doubt, going by its three lines in the summary of a run that has just ended. It
+// is if a direction's last check wasn't sent, or else if a direction that ended with no answer had
+// a late one.
 fn doubt_in(pair: [Str]) -> Text? {
   for way in pair[1..] {
     if way.cut_text(" (attempt").0.cut_text("failed: not sent: ").1 is some(reason) {
@@ -1048,14 +978,14 @@ fn doubt_in(pair: [Str]) -> Text? {
 }
 
 test "the Result lists a passed-over pair as in doubt exactly when it is, on any network" (
-  fates: [Fate?; 64],
+  fates: Fates,
   learns: Bool,
   deadline_steps: u8?,
 ) {
   sim.set_max_delay(0ms)  // Both runs have to see the same times.
   learning = if learns { "--learn" } else { "" }
   deadline = deadline_steps.map(steps => "--deadline {Int(steps) * 10 + 1}ms") else ""
-  Prober.links = fated_links(fates)
+  Prober.links = network(fates)
   arguments = "check lab --controlling local --attempts 2 {learning} {deadline}"
   timeline = run_command(arguments, crossed)
   summarized = run_command("{arguments} --summary", crossed)
@@ -1080,11 +1010,11 @@ test "the Result lists a passed-over pair as in doubt exactly when it is, on any
   expect printed == "{expected.join("\n")}\n"
 }
 
-test "a late answer changes nothing but the doubts, and isn't waited for" (fates: [Fate?; 64]) {
+test "a late answer changes nothing but the doubts, and isn't waited for" (fates: Fates) {
   sim.set_max_delay(0ms)  // Both runs have to see the same times.
   option = each("", "--summary")
   arguments = "check lab --controlling local --attempts 2 --learn {option}"
-  Prober.links = fated_links(fates)
+  Prober.links = network(fates)
   slow = run_command(arguments, crossed)
   Prober.links = Prober.links.filter(link => link.latency <= Prober.timeout)
   lossy = run_command(arguments, crossed)

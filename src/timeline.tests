@@ -5,6 +5,7 @@ import system { FakeStdout }
 import ./candidates { Side }
 import ./checklist { Attempts }
 import ./fake_prober { FakeProber, Link }
+import ./networks { Fates, network }
 import ./pacer { Interval }
 import ./pairs
 import ./prober { UnusableReply, Verdict }
@@ -121,30 +122,6 @@ test "a prober that breaks ends the run, and isn't taken for a failed check" {
   expect Stdout.out.is_empty()
 }
 
-// A check may arrive from the address 10.0.0.1:N or 10.0.0.2:N of its own side. The lab lists some.
-type Port = Int where 1 <= it <= 5
-data Fate { losses: Losses, latency_ms: u8, seen_at: Port? }
-
-// Gives every route between those addresses a fate. With so few, the same one is often learned
-// twice.
-fn network(fates: [Fate]) -> List<Link> {
-  var links = List<Link>()
-  for (near, far) in [("10.0.0.1", "10.0.0.2"), ("10.0.0.2", "10.0.0.1")] {
-    for route in 0..25 {
-      fate = fates[links.size]
-      links.push(Link {
-        from: "{near}:{route / 5 + 1}",
-        to: "{far}:{route % 5 + 1}",
-        losses: fate.losses,
-        latency: Int(fate.latency_ms) * 1ms,
-        verdict: fate.seen_at.map(port => Verdict.seen_as("{near}:{port}")) else :succeeded,
-      })
-    }
-  }
-
-  links
-}
-
 // Six pairs, with priorities among which learned ones can fall anywhere, or tie.
 fn learning_lab() -> List<Pair> {
   text = """
@@ -157,8 +134,18 @@ fn learning_lab() -> List<Pair> {
   pairs.rank(candidates.parse(text), :local)
 }
 
+fn lets_a_check_through(links: [Link], from: Str, to: Str) -> Bool {
+  links.any(link => {
+    link.from == from
+      and link.to == to
+      and link.losses == 0
+      and link.latency <= 500ms
+      and link.verdict is :succeeded
+  })
+}
+
 test "what's learned and nominated follows from the outcomes, on any network" (
-  fates: [Fate; 50],
+  fates: Fates,
   interval_ms: u8,
 ) {
   Prober.links = network(fates)
@@ -170,7 +157,9 @@ test "what's learned and nominated follows from the outcomes, on any network" (
   for i in 1..sent.size { expect sent[i].time - sent[i - 1].time >= interval }
   expect Prober.coming.is_empty()
 
-  // This is the ticket's rule, on the addresses as text.
+  // A check on a ranked pair that arrives from an unlisted address teaches that address's pair with
+  // the receiver, once. The address keeps its first priority. This models that on the addresses as
+  // text.
   var routes = ranked.map(pair => ("{pair.local.address}", "{pair.remote.address}"))
   listed = routes.flat_map(route => [route.0, route.1])
   var priorities = Map<Text, Int>()
@@ -194,11 +183,8 @@ test "what's learned and nominated follows from the outcomes, on any network" (
 
   working = List.filled_by(routes.size, index => index).filter(index => {
     (here, there) = routes[index]
-    Prober.links.count(link => {
-      ((link.from, link.to) == (here, there) or (link.from, link.to) == (there, here))
-        and link.losses < 2
-        and link.verdict is :succeeded
-    }) == 2
+    lets_a_check_through(Prober.links, here, there)
+      and lets_a_check_through(Prober.links, there, here)
   })
 
   // These addresses differ only in a digit, so as text they're in the tiebreak's order.
@@ -207,10 +193,7 @@ test "what's learned and nominated follows from the outcomes, on any network" (
   expect Stdout.out.utf8_lossy().count("nominated") == min(working.size, 1)
 }
 
-test "the summary says what the timeline does, of the same checks" (
-  fates: [Fate; 50],
-  learns: Bool,
-) {
+test "the summary says what the timeline does, of the same checks" (fates: Fates, learns: Bool) {
   sim.set_max_delay(0ms)  // Both runs have to see the same times.
   Prober.links = network(fates)
   plan = Plan { controlling: :local, interval: 50ms, attempts: 2, learns }
@@ -246,7 +229,7 @@ fn time_of(line: Str) -> Duration {
   (line.cut_text(" ms").0.trim().replace(".", "").to_int() else panic("expected a time")) * 1us
 }
 
-test "a deadline that's never reached changes nothing" (fates: [Fate; 50], learns: Bool) {
+test "a deadline that's never reached changes nothing" (fates: Fates, learns: Bool) {
   sim.set_max_delay(0ms)  // Both runs have to see the same times.
   Prober.links = network(fates)
   plan = Plan { controlling: :local, interval: 50ms, attempts: 2, learns }
@@ -258,7 +241,7 @@ test "a deadline that's never reached changes nothing" (fates: [Fate; 50], learn
 type Percent = Int where 0 <= it <= 100
 
 test "a deadline only stops checks from starting, and never changes a nominee" (
-  fates: [Fate; 50],
+  fates: Fates,
   learns: Bool,
   percent: Percent,
 ) {
@@ -281,7 +264,8 @@ test "a deadline only stops checks from starting, and never changes a nominee" (
   last_outcome = outcomes.last() else panic("expected an outcome")
   expect taken == max(deadline.round_up(1ms), time_of(last_outcome))
 
-  // This is the ticket's rule, on the printed outcomes of each pair's two directions.
+  // The nominee is the best pair that hasn't failed both attempts in one direction, if that has
+  // succeeded both ways. This models that on the printed outcomes of each pair's two directions.
   ways = List.filled_by(checks.pairs.size, index => {
     ["-->", "<--"].map(arrow => {
       outcomes.filter(line => line.contains("#{index + 1} ") and line.contains(arrow))
@@ -310,7 +294,7 @@ test "a deadline only stops checks from starting, and never changes a nominee" (
 fn has_success(outcomes: [Str]) -> Bool { outcomes.any(line => line.ends_with("succeeded")) }
 
 test "no check begins after the deadline, however slow the prober is" (
-  fates: [Fate; 50],
+  fates: Fates,
   send_delays_ms: [u8; 8],
   deadline_ms: u8,
 ) {
