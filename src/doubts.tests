@@ -96,6 +96,32 @@ test "with no nominee, each of the component's pairs in doubt is listed once" {
   )
 }
 
+test "a component that's out of time lists its doubts too" {
+  expect_summary(
+    options: "--controlling local --interval 2s --deadline 500ms",
+    file: """
+      local 1 host 127.0.0.1:21330 2130706431 192.0.2.1:21330
+      local 1 relay 127.0.0.1:21331 16777215
+      remote 1 host 127.0.0.1:21332 2130706431
+      """,
+    exit_code: 1,
+    output: """
+      Pairs
+      #1  component 1, priority 9151314442783293438, host 127.0.0.1:21330 <-> host 127.0.0.1:21332
+        --> failed: not sent: bind: cannot assign requested address (attempt 1)
+        <-- not tried
+      #2  component 1, priority 72057594004373502, relay 127.0.0.1:21331 <-> host 127.0.0.1:21332
+        --> not tried
+        <-- not tried
+
+      Result
+      component 1: out of time
+        #1 is in doubt: not sent: bind: cannot assign requested address
+
+      """,
+  )
+}
+
 test "a pair above a learned nominee is in doubt" {
   expect_summary(
     options: "--controlling local --interval 100ms --timeout 1s --attempts 1 --learn",

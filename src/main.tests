@@ -80,6 +80,27 @@ test "the exit code is 1 if any component has no nomination" {
   expect run.exit_code == 1 and run.output.ends_with(expected)
 }
 
+test "with no pairs, the ranking and the timeline are just their headings" {
+  text = """
+    local 1 host 127.0.0.1:21310 2130706431
+    remote 1 host [::1]:21311 2130706431
+    remote 2 host 127.0.0.1:21312 2130706431
+    """
+  expected = """
+    Ranking, with the local side controlling
+    pair  component  priority  local  remote
+
+    Timeline
+
+    Result
+    component 1: no compatible pair
+    component 2: no compatible pair
+
+    """
+  run = run_command("check lab --controlling local", text)
+  expect run.exit_code == 1 and run.output == expected
+}
+
 test "by default, checks are 50ms apart, wait 500ms and are tried three times" {
   sim.set_max_delay(0ms)
   Prober.links = []
@@ -106,9 +127,37 @@ test "a file that's missing or has a bad line is refused" {
   expect run.exit_code == 2 and run.errors == ["nominator: {problem}"] and run.output.is_empty()
 }
 
+test "a blank line counts toward a bad line's number" {
+  text = """
+    local 1 host 127.0.0.1:21340 1
+
+    remote 1 host 127.0.0.1:21341 2147483648
+    """
+  run = run_command("check lab --controlling local", text)
+  expect run.exit_code == 2 and run.output.is_empty() and run.errors[0].contains("line 3")
+}
+
+test "an address that's repeated in its IPv4-mapped form is refused" {
+  text = """
+    local 1 host 127.0.0.1:21350 9
+    remote 1 host 127.0.0.1:21351 9
+    local 1 srflx [::ffff:127.0.0.1]:21350 8
+    """
+  run = run_command("check lab --controlling local", text)
+  expect run.exit_code == 2 and run.output.is_empty() and run.errors[0].contains("already")
+}
+
 test "each side needs a candidate" {
   run = run_command("check lab --controlling local", "local 1 host 10.0.0.1:5000 1")
   expect run.exit_code == 2 and run.errors == ["nominator: the remote side has no candidates"]
+}
+
+test "a helper's file needs both sides too" {
+  text = """
+    remote 1 host 127.0.0.1:21360 9
+    """
+  run = run_command("serve lab --listen 127.0.0.1:21361", text)
+  expect run.exit_code == 2 and run.output.is_empty() and run.errors[0].contains("local")
 }
 
 test "the controlling side has to be given" {
@@ -120,6 +169,32 @@ test "the exit code is 3 if the prober breaks" {
   Prober.send.answer_next(:malformed)
   run = run_command("check lab --controlling local")
   expect run.exit_code == 3 and run.errors == ["nominator: the prober gave no usable reply"]
+}
+
+test "a helper that can't be reached ends the run after its ranking, which is in the tiebreak's order" {
+  text = """
+    remote 2 host 127.0.0.1:21306 7
+    local 2 host 127.0.0.1:21305 7
+    local 1 host [::1]:21300 7
+    remote 1 host [::1]:21301 7
+    remote 1 relay 127.0.0.1:21304 7
+    remote 1 host 127.0.0.1:21303 7
+    local 1 srflx 127.0.0.1:21302 7 127.0.0.1:21307
+    local 1 host 127.0.0.1:21308 2147483647
+    """
+  expected = """
+    Ranking, with the remote side controlling
+    pair  component     priority  local                  remote
+    #1            1  34359738366  host 127.0.0.1:21308   host 127.0.0.1:21303
+    #2            1  34359738366  host 127.0.0.1:21308   relay 127.0.0.1:21304
+    #3            1  30064771086  srflx 127.0.0.1:21302  host 127.0.0.1:21303
+    #4            1  30064771086  srflx 127.0.0.1:21302  relay 127.0.0.1:21304
+    #5            1  30064771086  host [::1]:21300       host [::1]:21301
+    #6            2  30064771086  host 127.0.0.1:21305   host 127.0.0.1:21306
+
+    """
+  run = run_command("check lab --controlling remote --helper 127.0.0.1:21309", text)
+  expect run.exit_code == 3 and run.output == expected and run.errors[0].contains("helper")
 }
 
 test "the summary has each direction's last outcome, in place of the ranking and the timeline" {
@@ -161,6 +236,40 @@ test "a summary gives the last attempt of a pair that never works" {
 
       Result
       component 1: no pair succeeded in both directions
+
+      """,
+  )
+}
+
+test "a summary shows the highest and the lowest priorities, from a file with comments" {
+  expect_summary(
+    options: "--controlling remote --interval 300ms",
+    file: """
+      # The lab
+
+      local 1 host 127.0.0.1:21320 2147483647  # a candidate
+      local 1 relay 127.0.0.1:21321 1  # a candidate
+      remote 1 host [::ffff:127.0.0.1]:21322 2147483647  # a candidate
+      remote 1 relay 127.0.0.1:21323 1  # a candidate
+      """,
+    exit_code: 0,
+    output: """
+      Pairs
+      #1  component 1, priority 9223372036854775806, host 127.0.0.1:21320 <-> host 127.0.0.1:21322
+        --> succeeded (attempt 1)
+        <-- succeeded (attempt 1)
+      #2  component 1, priority 8589934591, relay 127.0.0.1:21321 <-> host 127.0.0.1:21322
+        --> not tried
+        <-- not tried
+      #3  component 1, priority 8589934590, host 127.0.0.1:21320 <-> relay 127.0.0.1:21323
+        --> not tried
+        <-- not tried
+      #4  component 1, priority 4294967298, relay 127.0.0.1:21321 <-> relay 127.0.0.1:21323
+        --> not tried
+        <-- not tried
+
+      Result
+      component 1: nominated #1, host 127.0.0.1:21320 <-> host 127.0.0.1:21322
 
       """,
   )
