@@ -1,11 +1,10 @@
 #!/usr/bin/env python3
 """Runs the built program on IPv6 sockets, with and without a helper that's reached over IPv6."""
-import os
 import re
-import sys
 
+from lab import ONE_TRY, PORT, check_new_lab, open_socket, skip
 from symmetric import test_either_side_is_learned
-from verdicts import PORT, check, open_socket, test_only_the_sound_path_is_nominated
+from verdicts import test_only_the_sound_path_is_nominated
 
 
 def test_the_better_ip_version_wins(has_helper):
@@ -16,7 +15,7 @@ def test_the_better_ip_version_wins(has_helper):
             for side, port in [("local", PORT + 1), ("remote", PORT + 2)]
             for host, priority in [(worse, 1), (better, 2)]
         ]
-        done = check(lines, "::1", has_helper)
+        done = check_new_lab(lines, ONE_TRY, has_helper, "::1")
         assert done.returncode == 0, done
         assert re.findall(r"^#\d+", done.stdout, re.MULTILINE) == ["#1", "#2"], done.stdout
         assert "failed" not in done.stdout, done.stdout
@@ -27,9 +26,7 @@ def test_the_better_ip_version_wins(has_helper):
 try:
     open_socket("::1").close()
 except OSError as error:
-    with open(os.environ["SKIP_FILE"], "w") as reason:
-        reason.write(f"this machine has no IPv6 loopback: {error}")
-    sys.exit()
+    skip(f"this machine has no IPv6 loopback: {error}")
 
 for has_helper in [False, True]:
     test_the_better_ip_version_wins(has_helper)

@@ -5,15 +5,11 @@ import os
 import re
 import select
 import signal
-import subprocess
 import threading
 import time
 
-from verdicts import ARROW, OTHER, PORT, PROGRAM, helper_options, open_socket, take_over, written
+from lab import ARROW, BASES, HELPER, HOST, OTHER, PORT, check_new_lab, finish, open_socket, running_helper, start_check, wait_until_free, write_lab, written
 
-HOST = "127.0.0.1"
-HELPER = f"{HOST}:{PORT}"
-BASES = {"local": (HOST, PORT + 1), "remote": (HOST, PORT + 2)}
 BLOCKED = "no pair succeeded in both directions"
 DOUBT = "is in doubt: an answer came after the timeout"
 
@@ -45,29 +41,6 @@ class Path:
         self.public[OTHER[target]].sendto(packet, BASES[target])
 
 
-def write_lab(lines):
-    for port in range(PORT + 1, PORT + 5):
-        take_over(HOST, port).close()
-    with open("lab", "w") as file:
-        file.write("\n".join(lines))
-
-
-def start(*arguments):
-    """Starts the program in a process group of its own, as a shell would, so that it can be paused."""
-    return subprocess.Popen([PROGRAM, *arguments], stdout=subprocess.PIPE, text=True, start_new_session=True)
-
-
-def check(lines, has_helper, options):
-    write_lab(lines)
-    with helper_options("lab", HOST, has_helper) as helper:
-        command = [PROGRAM, "check", "lab", "--controlling", "local", *helper, *options.split()]
-        return subprocess.run(command, capture_output=True, text=True, timeout=60)
-
-
-def result_of(output):
-    return output.split("Result\n")[1].splitlines()
-
-
 class SlowPath(Path):
     def carry(self, packet, target, is_check):
         threading.Timer(0.3, self.deliver, [packet, target]).start()
@@ -76,9 +49,9 @@ class SlowPath(Path):
 def test_a_slow_path_is_in_doubt(has_helper):
     here, there = f"{HOST}:{PORT + 3}", f"{HOST}:{PORT + 4}"
     relay = [f"local 1 relay {here} 1", f"remote 1 relay {there} 1"]
-    done = check(SlowPath().lines(1) + relay, has_helper, "")
+    done = check_new_lab(SlowPath().lines(1) + relay, "", has_helper)
     assert done.returncode == 0 and done.stdout.count("  #1  ") == 12, done
-    assert result_of(done.stdout) == [f"component 1: nominated #4, relay {here} <-> relay {there}", f"  #1 {DOUBT}"], done.stdout
+    assert done.result() == [f"component 1: nominated #4, relay {here} <-> relay {there}", f"  #1 {DOUBT}"], done.stdout
 
 
 class FatedPath(Path):
@@ -120,12 +93,12 @@ def test_only_a_late_answer_in_a_silent_direction_leaves_a_doubt(has_helper):
     fates = itertools.product(["lost", "late", "late stranger", "stranger twice"], ["lost", "answered", "stranger"])
     paths = dict(enumerate(itertools.starmap(FatedPath, itertools.product(OTHER, fates)), 1))
     lines = [line for number, path in paths.items() for line in path.lines(number)]
-    done = check(lines, has_helper, "--attempts 2 --interval 5ms --timeout 3s")
+    done = check_new_lab(lines, "--attempts 2 --interval 5ms --timeout 3s", has_helper)
     for number, path in paths.items():
         outcomes = re.findall(rf"#{number}  \S+ {ARROW[path.victim]} \S+  (succeeded|failed.*)", done.stdout)
         assert outcomes == path.expected_outcomes(), (number, done)
     result = [line for number, path in paths.items() for line in path.expected_result(number)]
-    assert (done.returncode, result_of(done.stdout)) == (1, result), done.stdout
+    assert (done.returncode, done.result()) == (1, result), done.stdout
 
 
 class PausingPath(Path):
@@ -147,22 +120,19 @@ class PausingPath(Path):
 
 def test_a_pause_never_passes_for_a_blocked_path(paused):
     path = PausingPath(paused)
+    wait_until_free(*BASES.values())
     write_lab(path.lines(1))
-    with start("serve", "lab", "--listen", HELPER) as helper:
-        try:
-            assert helper.stdout.readline().startswith("Helping")
-            with start("check", "lab", "--controlling", "local", "--helper", HELPER, "--attempts", "1") as run:
-                path.process = run if paused == "local" else helper
-                path.is_ready.set()
-                output = run.communicate(timeout=60)[0]
-        finally:
-            helper.terminate()
+    with running_helper(pausable=True) as helper:
+        run = start_check("--attempts 1", HELPER, pausable=True)
+        path.process = run if paused == "local" else helper
+        path.is_ready.set()
+        done = finish(run)
 
     # On waking, the prober has both an answer and an expired timer, and may see either one first.
-    if "no answer" in output:
-        assert (run.returncode, result_of(output)) == (1, [f"component 1: {BLOCKED}", f"  #1 {DOUBT}"]), output
+    if "no answer" in done.stdout:
+        assert (done.returncode, done.result()) == (1, [f"component 1: {BLOCKED}", f"  #1 {DOUBT}"]), done
     else:
-        assert (run.returncode, result_of(output)) == (0, [f"component 1: {path.nomination(1)}"]), output
+        assert (done.returncode, done.result()) == (0, [f"component 1: {path.nomination(1)}"]), done
 
 
 for has_helper in [False, True]:

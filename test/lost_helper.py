@@ -2,14 +2,11 @@
 """Stops the helper in the middle of a run. That mustn't pass for a fault in the network."""
 import itertools
 import select
-import subprocess
 import threading
 
-from verdicts import PORT, PROGRAM, open_socket, take_over, written
+from lab import HELPER, HOST, PORT, check, open_socket, running_helper, wait_until_free, write_lab, written
 
-HOST = "127.0.0.1"
-HELPER = f"{HOST}:{PORT}"
-BASES = {"local": (HOST, PORT + 1), "better": (HOST, PORT + 2), "worse": (HOST, PORT + 3)}
+NAMED_BASES = {"local": (HOST, PORT + 1), "better": (HOST, PORT + 2), "worse": (HOST, PORT + 3)}
 
 
 class Network:
@@ -21,14 +18,14 @@ class Network:
 
     def __init__(self, losses, is_fatal):
         self.losses, self.is_fatal = dict(losses), is_fatal
-        self.public = {name: open_socket(HOST) for name in BASES}
+        self.public = {name: open_socket(HOST) for name in NAMED_BASES}
         self.routes, self.is_over = [], False
 
     def line(self, side, name, priority):
-        return f"{side} 1 srflx {written(self.public[name].getsockname())} {priority} {written(BASES[name])}\n"
+        return f"{side} 1 srflx {written(self.public[name].getsockname())} {priority} {written(NAMED_BASES[name])}"
 
     def forward(self, helper):
-        senders = {base: name for name, base in BASES.items()}
+        senders = {base: name for name, base in NAMED_BASES.items()}
         targets = {public: name for name, public in self.public.items()}
         while not self.is_over:
             for ready in select.select(targets, [], [], 0.05)[0]:
@@ -40,30 +37,26 @@ class Network:
                 if packet[:2] == b"\0\1" and self.losses.get(route, 0) > 0:
                     self.losses[route] -= 1
                 else:
-                    self.public[sender].sendto(packet, BASES[target])
+                    self.public[sender].sendto(packet, NAMED_BASES[target])
 
-    def check(self):
-        with open("lab", "w") as file:
-            file.writelines([self.line("local", "local", 9), self.line("remote", "better", 2), self.line("remote", "worse", 1)])
-        helper = subprocess.Popen([PROGRAM, "serve", "lab", "--listen", HELPER], stdout=subprocess.PIPE)
-        forwarder = threading.Thread(target=self.forward, args=[helper])
-        forwarder.start()
-        try:
-            assert helper.stdout.readline().startswith(b"Helping")
-            command = [PROGRAM, "check", "lab", "--controlling", "local", "--helper", HELPER, "--interval", "10ms"]
-            return subprocess.run(command, capture_output=True, text=True, timeout=60)
-        finally:
-            self.is_over = True
-            forwarder.join()
-            stop(helper)
+    def run(self):
+        write_lab([self.line("local", "local", 9), self.line("remote", "better", 2), self.line("remote", "worse", 1)])
+        with running_helper() as helper:
+            forwarder = threading.Thread(target=self.forward, args=[helper])
+            forwarder.start()
+            try:
+                return check("--interval 10ms", HELPER)
+            finally:
+                self.is_over = True
+                forwarder.join()
+                stop(helper)
 
 
 def stop(helper):
     """Returns once nothing answers for the helper."""
     helper.terminate()
     helper.wait()
-    for name in ["better", "worse"]:
-        take_over(*BASES[name]).close()
+    wait_until_free(NAMED_BASES["better"], NAMED_BASES["worse"])
 
 
 def expect_lost(done):
@@ -74,7 +67,7 @@ def expect_lost(done):
 def test_a_helper_that_has_only_checks_left_to_answer_is_missed():
     # The local side's third datagram is its retry, after its first check and one answer.
     route = ("local", "better")
-    expect_lost(Network({route: 1}, lambda routes: routes.count(route) == 3).check())
+    expect_lost(Network({route: 1}, lambda routes: routes.count(route) == 3).run())
 
 
 def test_losing_the_helper_never_changes_the_answer(slow_route, worse_losses):
@@ -82,7 +75,7 @@ def test_losing_the_helper_never_changes_the_answer(slow_route, worse_losses):
     losses = {slow_route: 1, ("local", "worse"): worse_losses}
     for moment in itertools.count(1):
         network = Network(losses, lambda routes: len(routes) == moment)
-        done = network.check()
+        done = network.run()
         is_undisturbed = len(network.routes) < moment
         if is_undisturbed or done.returncode != 3:
             assert done.returncode == 0 and "component 1: nominated #1," in done.stdout, (moment, done)

@@ -2,11 +2,9 @@
 """The prober's sandbox keeps it from ports below 1024, even for root. The reason has to say so."""
 import os
 import re
-import sys
 
-from verdicts import ARROW, OTHER, PORT, check
+from lab import ARROW, HOST, ONE_TRY, OTHER, PORT, check_new_lab, skip
 
-HOST = "127.0.0.1"
 REASON = "not sent: bind: permission denied (root doesn't help with a port below 1024)"
 
 
@@ -16,8 +14,8 @@ def test_port_443_is_in_doubt(has_helper):
         f"remote 1 host {HOST}:443 2130706431",
         f"remote 1 relay {HOST}:{PORT + 2} 16777215",
     ]
-    done = check(lines, HOST, has_helper)
-    assert done.returncode == 0 and done.stdout.split("Result\n")[1].splitlines() == [
+    done = check_new_lab(lines, ONE_TRY, has_helper)
+    assert done.returncode == 0 and done.result() == [
         f"component 1: nominated #2, host {HOST}:{PORT + 1} <-> relay {HOST}:{PORT + 2}",
         f"  #1 is in doubt: {REASON}",
     ], done.stdout
@@ -34,7 +32,7 @@ def test_just_the_refusals_of_low_ports_say_so(has_helper):
             lines.append(f"{other} {component} host 192.0.2.2:5000 100")
             outcomes.append((str(component), ARROW[side], reason))
 
-    done = check(lines, HOST, has_helper)
+    done = check_new_lab(lines, ONE_TRY, has_helper)
     printed = set(re.findall(r"#(\d+)  \S+ (\S+) \S+  failed: (.*)", done.stdout))
     assert done.returncode == 1 and printed >= set(outcomes), (set(outcomes) - printed, done.stderr)
 
@@ -45,9 +43,7 @@ def has_usual_limit():
 
 
 if not has_usual_limit():
-    with open(os.environ["SKIP_FILE"], "w") as reason:
-        reason.write("this machine doesn't have Linux's usual limit on ports below 1024")
-    sys.exit()
+    skip("this machine doesn't have Linux's usual limit on ports below 1024")
 
 for has_helper in [False, True]:
     test_just_the_refusals_of_low_ports_say_so(has_helper)

@@ -1,10 +1,9 @@
 #!/usr/bin/env python3
 """Puts one side behind a make-believe symmetric NAT, where only a learned pair connects directly."""
 import select
-import subprocess
 import threading
 
-from verdicts import ARROW, OTHER, PORT, PROGRAM, helper_options, open_socket, take_over, written
+from lab import ARROW, HOST, OTHER, bases_on, check_new_lab, open_socket, written
 
 
 class Nat:
@@ -23,18 +22,14 @@ class Nat:
 
 
 def test_the_learned_pair_is_nominated(host, hidden, has_helper):
-    bases = {"local": (host, PORT + 1), "remote": (host, PORT + 2)}
-    for base in bases.values():
-        take_over(*base).close()
+    bases = bases_on(host)
     nat = Nat(host, bases, hidden)
     listed, mapped, public = (written(udp.getsockname()) for udp in [nat.listed, nat.mapped, nat.public])
-    with open("lab", "w") as file:
-        file.write(f"{hidden} 1 srflx {listed} 1694498815 {written(bases[hidden])}\n")
-        file.write(f"{OTHER[hidden]} 1 host {public} 2130706431 {written(bases[OTHER[hidden]])}\n")
-
-    with helper_options("lab", host, has_helper) as options:
-        options += ["--controlling", hidden, "--attempts", "1", "--timeout", "2s", "--learn", "--summary"]
-        done = subprocess.run([PROGRAM, "check", "lab", *options], capture_output=True, text=True, timeout=60)
+    candidates = [
+        f"{hidden} 1 srflx {listed} 1694498815 {written(bases[hidden])}",
+        f"{OTHER[hidden]} 1 host {public} 2130706431 {written(bases[OTHER[hidden]])}",
+    ]
+    done = check_new_lab(candidates, "--attempts 1 --timeout 2s --learn --summary", has_helper, host, controlling=hidden)
 
     def ends(candidate):
         return f"{candidate} <-> host {public}" if hidden == "local" else f"host {public} <-> {candidate}"
@@ -59,5 +54,5 @@ def test_either_side_is_learned(host, has_helper):
 
 
 if __name__ == "__main__":
-    test_either_side_is_learned("127.0.0.1", has_helper=False)
-    test_either_side_is_learned("127.0.0.1", has_helper=True)
+    test_either_side_is_learned(HOST, has_helper=False)
+    test_either_side_is_learned(HOST, has_helper=True)

@@ -1,20 +1,15 @@
 #!/usr/bin/env python3
 """Runs `check` against a `serve` helper, with each side behind a make-believe NAT on loopback."""
 import json
-import os
 import re
 import select
 import socket
 import struct
-import subprocess
 import threading
 import time
 
-PROGRAM, PORT = os.environ["PROGRAM"], int(os.environ["PORT"])
-HOST = "127.0.0.1"
-HELPER = f"{HOST}:{PORT}"
-BASE = {"local": (HOST, PORT + 1), "remote": (HOST, PORT + 2)}
-OTHER = {"local": "remote", "remote": "local"}
+from lab import BASES, HELPER, HOST, OTHER, PORT, address_of, check, open_socket, running_helper, start_check, write_lab, written
+
 SO_TIMESTAMP = 29  # On Linux, this has the kernel note when each datagram arrived.
 
 
@@ -22,7 +17,7 @@ class Nats:
     """Each NAT drops what comes in until its own side has sent something out."""
 
     def __init__(self):
-        self.public = {side: socket.socket(socket.AF_INET, socket.SOCK_DGRAM) for side in BASE}
+        self.public = {side: socket.socket(socket.AF_INET, socket.SOCK_DGRAM) for side in BASES}
         for public in self.public.values():
             public.setsockopt(socket.SOL_SOCKET, SO_TIMESTAMP, 1)
             public.bind((HOST, 0))
@@ -38,7 +33,7 @@ class Nats:
     def forward(self):
         while True:
             ready, _, _ = select.select(self.public.values(), [], [])
-            for target in (side for side in BASE if self.public[side] in ready):
+            for target in (side for side in BASES if self.public[side] in ready):
                 packet, [(_, _, stamp)], _, _ = self.public[target].recvmsg(1500, 64)
                 is_check = packet[:2] == b"\0\1"
                 if is_check:
@@ -46,15 +41,11 @@ class Nats:
                     self.check_times.append(seconds * 1_000_000 + micros)
                 self.opened.add(OTHER[target])
                 if target in self.opened and not (is_check and target == self.refuses_checks):
-                    self.public[OTHER[target]].sendto(packet, BASE[target])
+                    self.public[OTHER[target]].sendto(packet, BASES[target])
 
 
-def check_command(file, *options):
-    return [PROGRAM, "check", file, "--controlling", "local", "--helper", HELPER, *options]
-
-
-def check(exit_code, file, *options):
-    done = subprocess.run(check_command(file, *options), capture_output=True, text=True, timeout=60)
+def expect_exit(exit_code, options="", file="lab"):
+    done = check(options, HELPER, file)
     assert done.returncode == exit_code, done
     return done
 
@@ -65,7 +56,7 @@ def outcomes(output, arrow):
 
 def test_a_retry_gets_through_both_nats():
     nats.reset()
-    output = check(0, "lab", "--timeout", "2s").stdout
+    output = expect_exit(0, "--timeout 2s").stdout
     assert outcomes(output, "-->") == ["failed: no answer", "succeeded"], output
     assert outcomes(output, "<--") == ["succeeded"], output
     assert "component 1: nominated #1" in output, output
@@ -73,7 +64,7 @@ def test_a_retry_gets_through_both_nats():
 
 def test_one_direction_is_not_enough():
     nats.reset(refuses_checks="remote")
-    output = check(1, "lab", "--timeout", "1s", "--attempts", "2").stdout
+    output = expect_exit(1, "--timeout 1s --attempts 2").stdout
     assert outcomes(output, "-->") == ["failed: no answer"] * 2, output
     assert outcomes(output, "<--") == ["succeeded"], output
     assert "nominated" not in output, output
@@ -81,7 +72,7 @@ def test_one_direction_is_not_enough():
 
 def test_checks_are_paced_on_the_wire():
     nats.reset(refuses_checks="remote")
-    output = check(1, "lab", "--interval", "30ms", "--timeout", "1us", "--attempts", "20").stdout
+    output = expect_exit(1, "--interval 30ms --timeout 1us --attempts 20").stdout
     deadline = time.monotonic() + 10
     while len(nats.check_times) < output.count("started") and time.monotonic() < deadline:
         time.sleep(0.01)  # The NATs' thread may not have read the last check yet.
@@ -92,7 +83,7 @@ def test_checks_are_paced_on_the_wire():
 
 def test_many_checks_can_be_in_flight():
     # Nothing answers these checks, and none of them may wait for an earlier one's timeout.
-    output = check(1, "crowd", "--interval", "1ms", "--timeout", "10s", "--attempts", "1").stdout
+    output = expect_exit(1, "--interval 1ms --timeout 10s --attempts 1", "crowd").stdout
     assert output.count("started") == 800, output
     assert output.rindex("started") < output.index("no answer"), output
 
@@ -107,8 +98,8 @@ def test_a_helper_serves_fifty_runs_at_once():
         assert answer["error"] is None, answer
         return answer["result"]
 
-    local, remote = ("%s:%d" % sink.getsockname() for sink in silent[:2])
-    route = {"From": {"Address": remote, "Base": "%s:%d" % BASE["remote"]}, "To": local}
+    local, remote = map(address_of, silent[:2])
+    route = {"From": {"Address": remote, "Base": written(BASES["remote"])}, "To": local}
     for _ in range(2):  # The second round needs the first one's places to have been freed.
         connections = [socket.create_connection((HOST, PORT), timeout=30) for _ in range(50)]
         sessions = [connection.makefile("rw") for connection in connections]
@@ -127,47 +118,34 @@ def test_a_helper_serves_fifty_runs_at_once():
 
 
 def test_a_helper_with_another_file_refuses():
-    with open("other", "w") as other:
-        other.write(lab.replace(nats.address("remote"), f"{HOST}:{PORT + 3}"))
-    assert "its file doesn't have the pair" in check(3, "other").stderr
+    write_lab([line.replace(nats.address("remote"), f"{HOST}:{PORT + 3}") for line in pair], "other")
+    assert "its file doesn't have the pair" in expect_exit(3, file="other").stderr
 
 
 def test_a_helper_says_which_port_it_was_given():
-    command = [PROGRAM, "serve", "lab", "--listen", f"{HOST}:0"]
-    with subprocess.Popen(command, stdout=subprocess.PIPE, text=True) as second:
-        try:
-            host, port = second.stdout.readline().split()[-1].split(":")
-            socket.create_connection((host, int(port)), timeout=30).close()
-        finally:
-            second.terminate()
+    with running_helper(listen=f"{HOST}:0") as second:
+        host, port = second.address.split(":")
+        socket.create_connection((host, int(port)), timeout=30).close()
 
 
 def test_a_lost_helper_is_an_error():
     nats.reset(refuses_checks="local")
-    command = check_command("lab", "--timeout", "20s")
-    with subprocess.Popen(command, stdout=subprocess.PIPE, stderr=subprocess.PIPE, text=True) as run:
+    with start_check("--timeout 20s", HELPER) as run:
         next(line for line in run.stdout if "<--" in line)
         helper.terminate()
         assert run.wait(timeout=15) == 3
         assert "lost the helper" in run.stderr.read()
-    assert "can't reach the helper" in check(3, "lab").stderr
+    assert "can't reach the helper" in expect_exit(3).stderr
 
 
 nats = Nats()
-lab = "".join(f"{side} 1 srflx {nats.address(side)} 100 {HOST}:{BASE[side][1]}\n" for side in BASE)
-silent = [socket.socket(socket.AF_INET, socket.SOCK_DGRAM) for _ in range(40)]
-crowd = ""
-for side, sink in zip(list(BASE) * 20, silent):
-    sink.bind((HOST, 0))
-    crowd += f"{side} 2 srflx {HOST}:{sink.getsockname()[1]} 100 {HOST}:{BASE[side][1]}\n"
+pair = [f"{side} 1 srflx {nats.address(side)} 100 {written(BASES[side])}" for side in BASES]
+silent = [open_socket() for _ in range(40)]
+crowd = [f"{side} 2 srflx {address_of(sink)} 100 {written(BASES[side])}" for side, sink in zip(list(BASES) * 20, silent)]
+for name, lines in [("lab", pair), ("crowd", crowd), ("both", pair + crowd)]:
+    write_lab(lines, name)
 
-for name, text in [("lab", lab), ("crowd", crowd), ("both", lab + crowd)]:
-    with open(name, "w") as file:
-        file.write(text)
-
-helper = subprocess.Popen([PROGRAM, "serve", "both", "--listen", HELPER], stdout=subprocess.PIPE)
-try:
-    assert helper.stdout.readline().startswith(b"Helping")
+with running_helper("both") as helper:
     test_a_retry_gets_through_both_nats()
     test_one_direction_is_not_enough()
     test_checks_are_paced_on_the_wire()
@@ -176,6 +154,3 @@ try:
     test_a_helper_with_another_file_refuses()
     test_a_helper_says_which_port_it_was_given()
     test_a_lost_helper_is_an_error()
-finally:
-    helper.terminate()
-    helper.wait()

@@ -4,39 +4,13 @@
 Each component has one pair, whose path has one fault. The other direction works wherever it can,
 so a failure that was taken for a success would get the pair nominated.
 """
-import contextlib
-import os
 import re
 import select
-import socket
-import subprocess
 import threading
-import time
 
-PROGRAM, PORT = os.environ["PROGRAM"], int(os.environ["PORT"])
-OTHER = {"local": "remote", "remote": "local"}
-ARROW = {"local": "-->", "remote": "<--"}
+from lab import ARROW, HOST, ONE_TRY, OTHER, bases_on, check_new_lab, open_socket, written
+
 FAULTS = ["check dropped", "answer dropped", "check from stranger", "answer from stranger"]
-
-
-def written(address):
-    host, port = address[:2]
-    return f"[{host}]:{port}" if ":" in host else f"{host}:{port}"
-
-
-def open_socket(host, port=0):
-    udp = socket.socket(socket.AF_INET6 if ":" in host else socket.AF_INET, socket.SOCK_DGRAM)
-    udp.bind((host, port))
-    return udp
-
-
-def take_over(host, port):
-    """Binds a port that a helper may have just had. Its Go process outlives it by a moment."""
-    for _ in range(2000):
-        with contextlib.suppress(OSError):
-            return open_socket(host, port)
-        time.sleep(0.01)
-    return open_socket(host, port)
 
 
 class Path:
@@ -81,30 +55,8 @@ class Path:
         }[self.fault if side == self.victim else None]
 
 
-@contextlib.contextmanager
-def helper_options(file, host, has_helper):
-    if not has_helper:
-        yield []
-        return
-    address = written((host, PORT))
-    with subprocess.Popen([PROGRAM, "serve", file, "--listen", address], stdout=subprocess.PIPE) as helper:
-        try:
-            assert helper.stdout.readline().startswith(b"Helping")
-            yield ["--helper", address]
-        finally:
-            helper.terminate()
-
-
-def check(lines, host, has_helper):
-    with open("lab", "w") as file:
-        file.write("\n".join(lines))
-    with helper_options("lab", host, has_helper) as options:
-        options += ["--controlling", "local", "--attempts", "1", "--interval", "5ms", "--timeout", "3s"]
-        return subprocess.run([PROGRAM, "check", "lab", *options], capture_output=True, text=True, timeout=60)
-
-
 def test_only_the_sound_path_is_nominated(host, has_helper):
-    bases = {"local": (host, PORT + 1), "remote": (host, PORT + 2)}
+    bases = bases_on(host)
     taken = open_socket(host)
     paths = [Path(host, bases)]
     for victim in OTHER:
@@ -118,7 +70,7 @@ def test_only_the_sound_path_is_nominated(host, has_helper):
             route = f"{path.address('local')} {ARROW[side]} {path.address('remote')}"
             outcomes.append(f"#{component}  {route}  {path.expected_outcome(side)}")
 
-    done = check(lines, host, has_helper)
+    done = check_new_lab(lines, ONE_TRY, has_helper, host)
     assert done.returncode == 1, done
     assert sorted(re.findall(r"#.*  (?:succeeded|failed.*)", done.stdout)) == sorted(outcomes), done.stdout
     assert re.findall(r"#\d+  nominated.*", done.stdout) == ["#1  nominated for component 1"], done.stdout
@@ -126,9 +78,9 @@ def test_only_the_sound_path_is_nominated(host, has_helper):
     for n, path in enumerate(paths[1:], 2):
         result.append(f"component {n}: no pair succeeded in both directions")
         result += [f"  #{n} is in doubt: {reason}" for reason in path.expected_doubts()]
-    assert done.stdout.split("Result\n")[1].splitlines() == result, done.stdout
+    assert done.result() == result, done.stdout
 
 
 if __name__ == "__main__":
-    test_only_the_sound_path_is_nominated("127.0.0.1", has_helper=False)
-    test_only_the_sound_path_is_nominated("127.0.0.1", has_helper=True)
+    test_only_the_sound_path_is_nominated(HOST, has_helper=False)
+    test_only_the_sound_path_is_nominated(HOST, has_helper=True)
