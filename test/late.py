@@ -3,47 +3,20 @@
 import itertools
 import os
 import re
-import select
 import signal
 import threading
 import time
 
-from lab import ARROW, BASES, HELPER, HOST, OTHER, PORT, check_new_lab, finish, open_socket, running_helper, start_check, wait_until_free, write_lab, written
+from forwarder import Forwarder
+from lab import ARROW, BASES, HELPER, HOST, OTHER, PORT, address_of, check_new_lab, finish, open_socket, running_helper, start_check, wait_until_free, write_lab
 
 BLOCKED = "no pair succeeded in both directions"
 DOUBT = "is in doubt: an answer came after the timeout"
 
 
-class Path:
-    """Gives each side a public address. What comes to one is passed to `carry`, to deliver or not."""
-
-    def __init__(self):
-        self.public = {side: open_socket(HOST) for side in OTHER}
-
-    def lines(self, component):
-        threading.Thread(target=self.forward, daemon=True).start()
-        return [f"{side} {component} srflx {self.address(side)} 100 {written(BASES[side])}" for side in OTHER]
-
-    def address(self, side):
-        return written(self.public[side].getsockname())
-
-    def nomination(self, number):
-        return f"nominated #{number}, srflx {self.address('local')} <-> srflx {self.address('remote')}"
-
-    def forward(self):
-        targets = {public: side for side, public in self.public.items()}
-        while True:
-            for ready in select.select(targets, [], [])[0]:
-                packet = ready.recv(1500)
-                self.carry(packet, targets[ready], is_check=packet[:2] == b"\0\1")
-
-    def deliver(self, packet, target):
-        self.public[OTHER[target]].sendto(packet, BASES[target])
-
-
-class SlowPath(Path):
-    def carry(self, packet, target, is_check):
-        threading.Timer(0.3, self.deliver, [packet, target]).start()
+class SlowPath(Forwarder):
+    def carry(self, datagram):
+        threading.Timer(0.3, self.deliver, [datagram]).start()
 
 
 def test_a_slow_path_is_in_doubt(has_helper):
@@ -54,32 +27,33 @@ def test_a_slow_path_is_in_doubt(has_helper):
     assert done.result() == [f"component 1: nominated #4, relay {here} <-> relay {there}", f"  #1 {DOUBT}"], done.stdout
 
 
-class FatedPath(Path):
+class FatedPath(Forwarder):
     """Gives each of the victim's two attempts a fate. The first's answer is late if it waits for the second."""
 
     def __init__(self, victim, fates):
-        super().__init__()
-        self.victim, self.fates, self.stranger = victim, fates, open_socket(HOST)
+        self.victim, self.fates, self.stranger = victim, fates, open_socket()
         self.fate_by_id, self.held = {}, []
+        super().__init__()
 
-    def carry(self, packet, target, is_check):
-        if (OTHER[target] if is_check else target) != self.victim:
-            return self.deliver(packet, target)
-        if is_check:
-            self.fate_by_id[packet[8:20]] = self.fates[len(self.fate_by_id)]
-            for sender, answer in self.held:
-                sender.sendto(answer, BASES[self.victim])
-            return self.deliver(packet, target)
+    def carry(self, datagram):
+        if datagram.checker != self.victim:
+            return self.deliver(datagram)
+        transaction = datagram.packet[8:20]
+        if datagram.is_check:
+            self.fate_by_id[transaction] = self.fates[len(self.fate_by_id)]
+            for answer, via in self.held:
+                self.deliver(answer, via)
+            return self.deliver(datagram)
 
-        fate = self.fate_by_id[packet[8:20]]
-        sender = self.stranger if "stranger" in fate else self.public[OTHER[target]]
+        fate = self.fate_by_id[transaction]
+        via = self.stranger if "stranger" in fate else None
         if "late" in fate or "twice" in fate:
-            self.held.append((sender, packet))
+            self.held.append((datagram, via))
         if "late" not in fate and fate != "lost":
-            sender.sendto(packet, BASES[target])
+            self.deliver(datagram, via)
 
     def expected_outcomes(self):
-        stranger = f"failed: the answer came from {written(self.stranger.getsockname())}"
+        stranger = f"failed: the answer came from {address_of(self.stranger)}"
         on_time = {"answered": "succeeded", "stranger": stranger, "stranger twice": stranger}
         return [on_time.get(fate, "failed: no answer") for fate in self.fates]
 
@@ -101,20 +75,20 @@ def test_only_a_late_answer_in_a_silent_direction_leaves_a_doubt(has_helper):
     assert (done.returncode, done.result()) == (1, result), done.stdout
 
 
-class PausingPath(Path):
+class PausingPath(Forwarder):
     """Pauses one side's process from just before its answer reaches it, until well past the timeout."""
 
     def __init__(self, paused):
-        super().__init__()
         self.paused, self.process, self.is_ready = paused, None, threading.Event()
+        super().__init__()
 
-    def carry(self, packet, target, is_check):
+    def carry(self, datagram):
         self.is_ready.wait()
-        if is_check or target != self.paused:
-            return self.deliver(packet, target)
+        if datagram.is_check or datagram.target != self.paused:
+            return self.deliver(datagram)
         os.killpg(self.process.pid, signal.SIGSTOP)
         time.sleep(0.1)
-        self.deliver(packet, target)
+        self.deliver(datagram)
         threading.Timer(1.5, os.killpg, [self.process.pid, signal.SIGCONT]).start()
 
 

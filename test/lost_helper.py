@@ -1,15 +1,14 @@
 #!/usr/bin/env python3
 """Stops the helper in the middle of a run. That mustn't pass for a fault in the network."""
 import itertools
-import select
-import threading
 
-from lab import HELPER, HOST, PORT, check, open_socket, running_helper, wait_until_free, write_lab, written
+from forwarder import Forwarder
+from lab import HELPER, HOST, PORT, check, running_helper, wait_until_free, write_lab, written
 
 NAMED_BASES = {"local": (HOST, PORT + 1), "better": (HOST, PORT + 2), "worse": (HOST, PORT + 3)}
 
 
-class Network:
+class FatalNetwork(Forwarder):
     """Forwards between the local candidate and two remote ones, but loses some routes' first checks.
 
     `losses` says how many, by sender and target. The helper is stopped just before the first
@@ -18,41 +17,34 @@ class Network:
 
     def __init__(self, losses, is_fatal):
         self.losses, self.is_fatal = dict(losses), is_fatal
-        self.public = {name: open_socket(HOST) for name in NAMED_BASES}
-        self.routes, self.is_over = [], False
+        self.routes, self.helper = [], None
+        super().__init__(NAMED_BASES)
 
     def line(self, side, name, priority):
-        return f"{side} 1 srflx {written(self.public[name].getsockname())} {priority} {written(NAMED_BASES[name])}"
+        return f"{side} 1 srflx {self.address(name)} {priority} {written(self.bases[name])}"
 
-    def forward(self, helper):
-        senders = {base: name for name, base in NAMED_BASES.items()}
-        targets = {public: name for name, public in self.public.items()}
-        while not self.is_over:
-            for ready in select.select(targets, [], [], 0.05)[0]:
-                packet, source = ready.recvfrom(1500)
-                sender, target = route = senders[source], targets[ready]
-                self.routes.append(route)
-                if helper.poll() is None and self.is_fatal(self.routes):
-                    stop(helper)
-                if packet[:2] == b"\0\1" and self.losses.get(route, 0) > 0:
-                    self.losses[route] -= 1
-                else:
-                    self.public[sender].sendto(packet, NAMED_BASES[target])
+    def carry(self, datagram):
+        sender = next(name for name, base in self.bases.items() if base == datagram.source)
+        route = sender, datagram.target
+        self.routes.append(route)
+        if self.helper.poll() is None and self.is_fatal(self.routes):
+            stop_helper(self.helper)
+        if datagram.is_check and self.losses.get(route, 0) > 0:
+            self.losses[route] -= 1
+        else:
+            self.deliver(datagram, via=self.public[sender])
 
     def run(self):
         write_lab([self.line("local", "local", 9), self.line("remote", "better", 2), self.line("remote", "worse", 1)])
-        with running_helper() as helper:
-            forwarder = threading.Thread(target=self.forward, args=[helper])
-            forwarder.start()
+        with running_helper() as self.helper:
             try:
                 return check("--interval 10ms", HELPER)
             finally:
-                self.is_over = True
-                forwarder.join()
-                stop(helper)
+                self.stop()
+                stop_helper(self.helper)
 
 
-def stop(helper):
+def stop_helper(helper):
     """Returns once nothing answers for the helper."""
     helper.terminate()
     helper.wait()
@@ -67,14 +59,14 @@ def expect_lost(done):
 def test_a_helper_that_has_only_checks_left_to_answer_is_missed():
     # The local side's third datagram is its retry, after its first check and one answer.
     route = ("local", "better")
-    expect_lost(Network({route: 1}, lambda routes: routes.count(route) == 3).run())
+    expect_lost(FatalNetwork({route: 1}, lambda routes: routes.count(route) == 3).run())
 
 
 def test_losing_the_helper_never_changes_the_answer(slow_route, worse_losses):
     # The better pair works at its second attempt, so a run that gives an answer has to name it.
     losses = {slow_route: 1, ("local", "worse"): worse_losses}
     for moment in itertools.count(1):
-        network = Network(losses, lambda routes: len(routes) == moment)
+        network = FatalNetwork(losses, lambda routes: len(routes) == moment)
         done = network.run()
         is_undisturbed = len(network.routes) < moment
         if is_undisturbed or done.returncode != 3:

@@ -1,30 +1,15 @@
 #!/usr/bin/env python3
 """Puts one side behind a make-believe symmetric NAT, where only a learned pair connects directly."""
-import select
-import threading
-
-from lab import ARROW, HOST, OTHER, bases_on, check_new_lab, open_socket, written
-
-
-class Nat:
-    """Sends the hidden side's datagrams from `mapped`, and drops whatever comes to `listed`."""
-
-    def __init__(self, host, bases, hidden):
-        self.listed, self.mapped, self.public = (open_socket(host) for _ in range(3))
-        self.routes = {self.public: (self.mapped, bases[OTHER[hidden]]), self.mapped: (self.public, bases[hidden])}
-        threading.Thread(target=self.forward, daemon=True).start()
-
-    def forward(self):
-        while True:
-            for ready in select.select(self.routes, [], [])[0]:
-                sender, target = self.routes[ready]
-                sender.sendto(ready.recv(1500), target)
+from forwarder import Forwarder
+from lab import ARROW, HOST, OTHER, address_of, bases_on, check_new_lab, open_socket, written
 
 
 def test_the_learned_pair_is_nominated(host, hidden, has_helper):
     bases = bases_on(host)
-    nat = Nat(host, bases, hidden)
-    listed, mapped, public = (written(udp.getsockname()) for udp in [nat.listed, nat.mapped, nat.public])
+
+    # The hidden side's datagrams come from `mapped`, and whatever is sent to `listed` is dropped.
+    nat, dead_end = Forwarder(bases, host), open_socket(host)
+    listed, mapped, public = address_of(dead_end), nat.address(hidden), nat.address(OTHER[hidden])
     candidates = [
         f"{hidden} 1 srflx {listed} 1694498815 {written(bases[hidden])}",
         f"{OTHER[hidden]} 1 host {public} 2130706431 {written(bases[OTHER[hidden]])}",

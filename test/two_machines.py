@@ -2,46 +2,37 @@
 """Runs `check` against a `serve` helper, with each side behind a make-believe NAT on loopback."""
 import json
 import re
-import select
 import socket
 import struct
-import threading
 import time
 
+from forwarder import Forwarder
 from lab import BASES, HELPER, HOST, OTHER, PORT, address_of, check, open_socket, running_helper, start_check, write_lab, written
 
 SO_TIMESTAMP = 29  # On Linux, this has the kernel note when each datagram arrived.
 
 
-class Nats:
+class Nats(Forwarder):
     """Each NAT drops what comes in until its own side has sent something out."""
 
     def __init__(self):
-        self.public = {side: socket.socket(socket.AF_INET, socket.SOCK_DGRAM) for side in BASES}
+        self.reset()
+        super().__init__()
         for public in self.public.values():
             public.setsockopt(socket.SOL_SOCKET, SO_TIMESTAMP, 1)
-            public.bind((HOST, 0))
-        self.reset()
-        threading.Thread(target=self.forward, daemon=True).start()
 
     def reset(self, refuses_checks=None):
         self.opened, self.check_times, self.refuses_checks = set(), [], refuses_checks
 
-    def address(self, side):
-        return "%s:%d" % self.public[side].getsockname()
-
-    def forward(self):
-        while True:
-            ready, _, _ = select.select(self.public.values(), [], [])
-            for target in (side for side in BASES if self.public[side] in ready):
-                packet, [(_, _, stamp)], _, _ = self.public[target].recvmsg(1500, 64)
-                is_check = packet[:2] == b"\0\1"
-                if is_check:
-                    seconds, micros = struct.unpack("ll", stamp)
-                    self.check_times.append(seconds * 1_000_000 + micros)
-                self.opened.add(OTHER[target])
-                if target in self.opened and not (is_check and target == self.refuses_checks):
-                    self.public[OTHER[target]].sendto(packet, BASES[target])
+    def carry(self, datagram):
+        if datagram.is_check:
+            [(_, _, stamp)] = datagram.ancillary
+            seconds, micros = struct.unpack("ll", stamp)
+            self.check_times.append(seconds * 1_000_000 + micros)
+        self.opened.add(OTHER[datagram.target])
+        is_refused = datagram.is_check and datagram.target == self.refuses_checks
+        if datagram.target in self.opened and not is_refused:
+            self.deliver(datagram)
 
 
 def expect_exit(exit_code, options="", file="lab"):
@@ -139,7 +130,7 @@ def test_a_lost_helper_is_an_error():
 
 
 nats = Nats()
-pair = [f"{side} 1 srflx {nats.address(side)} 100 {written(BASES[side])}" for side in BASES]
+pair = nats.lines(1)
 silent = [open_socket() for _ in range(40)]
 crowd = [f"{side} 2 srflx {address_of(sink)} 100 {written(BASES[side])}" for side, sink in zip(list(BASES) * 20, silent)]
 for name, lines in [("lab", pair), ("crowd", crowd), ("both", pair + crowd)]:
