@@ -30,9 +30,6 @@ component's nominee, or if there's none.
 ## Other rules
 
 ### The file and the options
-- A candidate's priority is from 1 to 2,147,483,647, which is ICE's range (RFC 8445). Its kind is
-  only shown, and doesn't affect its rank.
-- Two candidates are compatible if they have the same component and the same IP version.
 - An IPv4-mapped IPv6 address counts as the IPv4 one. A 6to4 or NAT64 one, such as 2002::1, is an
   ordinary IPv6 address.
 - In a tie, lower numbers come first, and IPv4 comes before IPv6.
@@ -47,27 +44,28 @@ component's nominee, or if there's none.
 - Without a helper, the prober sends both sides' checks from this machine.
 - A check succeeds only if it arrives from the pair's own address, and is answered from the other.
   If a NAT gave it another address, the timeline shows which.
-- The prober doesn't speak TURN, so a relay's pairs succeed only if it forwards plain UDP both ways.
+- A relay's pairs succeed only if it forwards plain UDP both ways.
 - A base that can't be bound fails its own checks, with the reason, and the run goes on. That
-  includes a link-local IPv6 address, since the file has no way to name an interface.
+  includes a link-local IPv6 address, since the file has no way to name an interface. For a port
+  below 1024, the reason says that root doesn't help.
 - The next check is for the best pair that has one waiting, in the direction with fewer attempts,
   or else from the local side. Each direction is tried to the end even if the other has failed.
-- Once a pair works, no more checks start on the lower pairs of its component.
-- A late answer leaves a doubt even if it would have failed the check, as one from another address
-  does. A second copy of an answer that came in time isn't a late one.
+- A late answer is no success and teaches nothing. It leaves a doubt even if it would have failed the
+  check, as one from another address does. A second copy of an answer that came in time isn't late.
+- If both directions of a pair in doubt ended with `not sent`, the reason is the local side's.
 - Before a side tells of late answers, each socket with an unanswered check sends itself one
   datagram, to be sure that it has read all that has arrived. If that's dropped, it costs 200 ms.
 
 ### Times and nominations
-- The timeline's clock starts once the sockets are bound and any helper has replied.
+- The timeline's clock starts once the sockets are bound and any helper has replied. Until then, the
+  deadline for the helper is counted from when the command began to connect.
 - A check is begun when it's handed to the prober, but its line and the next interval count from
   when it had left. So gaps run a little long, and a check may be shown as starting after the deadline.
 - A nomination waits for both directions of each better pair to end. If the deadline stops that, it
   comes last in the timeline, in the order of the components, even if its own checks ended sooner.
   With `--learn`, it also waits until none of its component's checks is in flight.
-- Any check that's still to send makes a component with no nomination "out of time". That includes a
-  retry, a check on a pair that was learned after the deadline, and the other direction of a pair
-  that has already failed one way.
+- The checks still to send that leave a component "out of time" include a retry, a check on a pair
+  that was learned after the deadline, and the other direction of a pair that has failed one way.
 - A run that stops with an error prints no summary.
 
 ### Learning
@@ -76,7 +74,8 @@ component's nominee, or if there's none.
   component, if A's IP version isn't the receiver's, or if the new pair already exists.
 - A becomes a candidate of the sender's side and component. It has the sender's base, and its
   priority is 110 × 2^24 plus the sender's modulo 2^24. If A is learned again, it keeps its first
-  priority and base. Its pair starts with no attempts used.
+  priority and base.
+- The timeline announces a learned pair right after the outcome that taught it.
 
 ### The helper
 - A helper serves up to 50 runs at once. It tries its unbound bases again as each one begins, and

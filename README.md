@@ -1,17 +1,27 @@
 # nominator
 
-Shows why two peers in a lab won't connect directly. It ranks every compatible pair of their
-candidate addresses, has a Go prober check the pairs in both directions at a fixed pace, prints a
-timeline, and nominates the best pair that works for each component.
+nominator is a command for engineers who need to find out why two peers in a lab won't connect
+directly. You list the addresses at which each peer might be reached, which are its *candidates*. The
+command pairs one side's candidates with the other's, ranks the pairs, and has a prober written in Go
+check them over UDP at a fixed pace. It prints a timeline of what it tried, and *nominates* the best
+pair that works in both directions.
 
 ## Running it
 
-Build it with `stet release -o out/nominator`, which needs Go 1.23 or later and a C compiler. Ship
-the whole of out/.
+Build it with `stet release -o out/nominator`, which needs Go 1.23 or later and a C compiler, and
+ship the whole of out/. Stop the peers' own programs before a run, since the prober binds their ports.
 
-List the candidates in a file, one to a line, as `SIDE COMPONENT KIND ADDRESS PRIORITY [BASE]`. The
-side is `local` or `remote`, and the kind is `host`, `srflx`, `prflx` or `relay`. The base is the
-socket behind a NAT's address. Stop the peers' own programs first, since the prober binds their ports.
+List the candidates in a file, one to a line, as `SIDE COMPONENT KIND ADDRESS PRIORITY [BASE]`.
+
+- The **side** is `local` or `remote`.
+- A **component** is one flow of packets that needs a path of its own, and is numbered from 1. For
+  example, a call may have its media as component 1 and its control packets as 2. Each component
+  gets its own nomination. If your peers have just one flow, write 1.
+- The **kind** is `host`, `srflx`, `prflx` or `relay`. It's only shown, and doesn't affect the rank.
+- The **priority** is from 1 to 2,147,483,647, as in ICE (RFC 8445), and a higher one is better.
+- The **base** is the socket behind a NAT's address. Without one, the address itself is bound.
+
+This example runs on one machine. Its times vary from run to run.
 
 ```sh
 cat > lab.txt <<'END'
@@ -42,208 +52,117 @@ Result
 component 1: nominated #2, host 127.0.0.1:5000 <-> host 127.0.0.1:6000
 ```
 
-| Option | Default | |
+A local and a remote candidate form a pair if they have the same component and IP version. The pair's
+priority is 2^32 times the smaller of their priorities, plus twice the larger, plus 1 if the
+controlling side's is the greater. Ties go by component, then local address, then remote address.
+Here #1 ranks first but fails, so it's *passed over*, and #2 is nominated.
+
+| Option | Default | What it does |
 |-|-|-|
-| `--controlling SIDE` | required | The side that controls |
-| `--interval TIME` | 50ms | The least time between the starts of two checks |
-| `--timeout TIME` | 500ms | How long a check waits for its answer |
-| `--attempts N` | 3 | How many checks to try in each direction of a pair |
-| `--helper ADDRESS` | none | The IP address and port of a helper, as below |
-| `--learn` | off | Also try the addresses that checks turn out to arrive from |
-| `--summary` | off | Print what became of each pair, in place of the Ranking and the Timeline |
-| `--deadline TIME` | none | Start no more checks once the timeline's clock reaches this time |
+| `--controlling SIDE` | required | Says which side controls. |
+| `--interval TIME` | 50ms | Sets the least time between the starts of two checks. |
+| `--timeout TIME` | 500ms | Sets how long a check waits for its answer. |
+| `--attempts N` | 3 | Sets how many checks to try in each direction of a pair. |
+| `--helper ADDRESS` | none | Has the helper at this IP address and port send the remote side's checks. |
+| `--learn` | off | Also tries the addresses that checks turn out to arrive from. |
+| `--summary` | off | Prints each pair's last outcomes, best first, in place of the Ranking and Timeline. |
+| `--deadline TIME` | none | Starts no more checks once the timeline's clock reaches this time. |
 
-It exits with 0 if every component has a nominated pair, 1 if not, 2 for a bad file or option, and 3
-if the prober reports an error or the helper is lost. It exits with 101 if it crashes, as when the
-prober's process is killed, or if it can't write its output.
-
-Link-local IPv6 pairs always fail, and so do pairs that need TURN, even if the peers could use them.
-
-On Linux, neither `check` nor a helper can use a base with a port below 1024, such as 443, even as
-root, since the prober's sandbox drops root's privileges. The reason in the output says so. The
-machine's own setting `net.ipv4.ip_unprivileged_port_start` decides where that limit is.
-
-### Pairs in doubt
-
-A pair that failed its checks isn't always blocked. Under each component's line, the Result lists
-the pairs in doubt that rank above the nominee, or all of them if there's none, best first. That
-changes no check, nomination or exit code, unless the helper is lost as it's asked for late answers.
-
-```text
-component 1: nominated #2, host 127.0.0.1:5000 <-> relay 127.0.0.1:6000
-  #1 is in doubt: not sent: bind: cannot assign requested address
-```
-
-- **`not sent`** is shown if that was the last outcome in either direction, as when a NAT's address
-  is listed without its base. If it was in both, the reason is the local side's.
-- Otherwise, **`an answer came after the timeout`** is shown if a direction's last outcome was
-  "no answer", though one of its checks was answered late. The path is slow, or the command or its
-  helper was paused, so try a longer `--timeout`. A late answer is no success and teaches nothing.
-  The run doesn't wait for one, so one that comes after the run has ended is missed.
-
-### Learning addresses, and summing up
-
-Behind a symmetric NAT, a check arrives from an address that the file doesn't have. With `--learn`,
-that address becomes a `prflx` candidate, and forms one new pair with the candidate that the check
-was sent to. The timeline announces the pair under the next unused number, and it's then checked and
-nominated in its place by priority. Once a pair works, the lower ones are left unchecked, though
-they might have taught a better one. NOTES.md has the exact rules.
-
-`--summary` lists every pair, best first, with the last outcome in each direction. Each option also
-works without the other.
-
-```sh
-cat > nat.txt <<'END'
-local   1  host   127.0.0.1:5000  2130706431
-remote  1  srflx  127.0.0.1:6001  1694498815  127.0.0.1:6000
-END
-out/nominator check nat.txt --controlling local --learn --summary
-```
-```text
-Pairs
-#2  component 1, priority 7998392938176446463, host 127.0.0.1:5000 <-> prflx 127.0.0.1:6000, learned from #1
-  --> succeeded (attempt 1)
-  <-- succeeded (attempt 1)
-#1  component 1, priority 7277816997797167103, host 127.0.0.1:5000 <-> srflx 127.0.0.1:6001
-  --> failed: no answer (attempt 1)
-  <-- failed: it arrived from 127.0.0.1:6000 (attempt 1)
-
-Result
-component 1: nominated #2, host 127.0.0.1:5000 <-> prflx 127.0.0.1:6000
-```
-
-### Giving a run a deadline
-
-Once the timeline's clock reaches `--deadline`, no more checks start. Those in flight are still
-waited for, so a run can last about one `--timeout` longer. A pair that works is nominated only if
-each better pair of its component has failed all its attempts in one direction. Any other better
-pair holds it back, even one that's untried or was learned after the deadline.
-
-A helper counts as lost if a reply is 10 seconds overdue, or just one once the deadline has passed.
-For connecting and its first reply, the deadline is counted from when the command began to connect.
-
-A component is out of time if it ends with no nomination and still had a check to send. Here the
-deadline comes after the third check of the first example, so #2 has only been tried one way.
-
-```sh
-out/nominator check lab.txt --controlling local --attempts 1 --deadline 125ms | tail -n 2
-```
-```text
-Result
-component 1: out of time
-```
+The command exits with 0 if every component has a nominated pair, 1 if not, 2 for a bad file or
+option, and 3 if the prober reports an error or the helper is lost. It exits with 101 if it crashes,
+as when the prober's process is killed, or if it can't write its output.
 
 ### On two machines
 
-Run `check` on the local side's machine, and a helper with the same file on the remote side's. The
-helper sends that side's checks when it's told to, over TCP, so give it an address that works, such
-as one on a management network. Use the same build on both machines. The helper only sends checks to
-the file's candidates, or to an address from which a check has reached it. It has no sign-in, so
-anyone who can reach it can flood those or tie it up. Someone who can forge a datagram's source can
-add any address to them.
+Run `check` on the local side's machine, and a *helper* on the remote side's, with the same file and
+the same build. The helper sends that side's checks when it's told to, over TCP, so give it an address
+that works, such as one on a management network.
 
 ```sh
 out/nominator serve lab.txt --listen 127.0.0.1:7000                        # until Ctrl-C
 out/nominator check lab.txt --controlling local --helper 127.0.0.1:7000
 ```
 
+### Pairs in doubt
+
+A pair that failed its checks may still be usable. Under each component's line, the Result lists the
+pairs in doubt that rank above the nominee, or all of them if there's none, best first.
+
+```text
+component 1: nominated #2, host 127.0.0.1:5000 <-> relay 127.0.0.1:6000
+  #1 is in doubt: not sent: bind: cannot assign requested address
+```
+
+The reason is `not sent` if that was the last outcome in either direction, as when a NAT's address is
+listed without its base. Otherwise it's `an answer came after the timeout`, if a direction ended with
+"no answer" though one of its checks was answered late. Then the path is slow, or the command or its
+helper was paused, so try a longer `--timeout`.
+
+### Learning addresses
+
+Behind a symmetric NAT, a check arrives from an address that the file doesn't have. With `--learn`,
+that address becomes a `prflx` candidate, and forms one new pair with the candidate that the check was
+sent to. The pair takes the next unused number, and is checked and nominated in its place by priority.
+
+### Giving a run a deadline
+
+Checks that are in flight at the `--deadline` are still waited for, so a run can last about one
+`--timeout` longer. A pair that works is still only nominated if each better pair of its component
+has failed all its attempts in one direction. A component that ends with no nomination, and still had
+a check to send, is reported as `out of time`.
+
+## Limits
+
+- Link-local IPv6 pairs always fail, and so do pairs that need TURN, even if the peers could use them.
+- On Linux, neither `check` nor a helper can use a base with a port below 1024, such as 443, even as
+  root, since the prober's sandbox drops root's privileges. The machine's own setting
+  `net.ipv4.ip_unprivileged_port_start` decides where that limit is.
+- A helper has no sign-in. It only sends checks to the file's candidates, or to an address from which
+  a check has reached it, but anyone who can reach it can flood those or tie it up. Someone who can
+  forge a datagram's source can add any address to them.
+- A helper counts as lost if a reply is 10 seconds overdue, or just one once the deadline has passed.
+  If a helper pauses, a check that was begun in time can leave after the deadline, or even after the run.
+- A run doesn't wait for late answers, so one that comes after its end leaves no doubt in the Result.
+- Once a pair works, the lower ones are left unchecked, though with `--learn` they might have taught a
+  better one.
+
+NOTES.md has the finer rules.
+
 ## What's proved
 
-A run *finishes* if it gets as far as its Result. The rules about checks and nominations cover
-learned pairs too.
+The compiler proves these rules for any candidates and options, whatever the prober replies. The last
+three apply to a run that gets as far as its Result.
 
-**Ranking**
-- The ranking has every compatible pair of the candidates, once, and no other. Each priority is
-  exactly the formula's, and working it out never overflows 64 bits.
-- Higher priorities come first, and ties go by component, then local address, then remote. The
-  ranking is the same in whatever order the candidates are listed.
+- **The ranking is right.** It has every compatible pair once, in the order described above, however
+  the file is ordered. Each priority is exactly the formula's, and fits in 64 bits.
+- **Checks are paced.** Each is handed to the prober with its own pair's addresses, at least a whole
+  interval after the last one was sent, and only if the clock has just shown that there's time left.
+- **A nomination is earned.** A pair is nominated only after checks between its addresses have
+  succeeded both ways. A component has at most one nomination, which never changes. With `--learn`,
+  it waits for the component's checks in flight.
+- **No pair is passed over unfairly.** All its attempts in one direction have failed, or else its
+  component is out of time, which happens exactly as described above. A pair that works is only left
+  with no nomination for the sake of a better one that still could work.
+- **The output follows the prober's reports.** The timeline has every check and every outcome, and the
+  summary has every pair with its last outcomes. The Result and the exit code agree with the
+  nominations, and exactly the pairs in doubt are listed, with the right reasons.
+- **Learning follows its rules.** A pair is learned exactly when NOTES.md says so, with the base and
+  the priority that it gives, and no pair is listed twice.
 
-**Checks**
-- The prober is never told to send a check until a whole `--interval` has passed since it said that
-  it had sent the last.
-- Each check is handed to the prober with its own pair's addresses and bases, in the right direction.
-- If a run finishes, its timeline has every check that was sent, in that order, and no other. Each
-  check has one outcome from the prober, and the timeline has those too.
-
-**Nominations**
-- A pair is nominated only after a check has been sent each way between its addresses, and both
-  have succeeded.
-- A run nominates at most one pair for each component, and never changes a nomination.
-- If a run finishes, with or without a deadline, it only passed over a pair for a lower one if all
-  of the pair's `--attempts` in one direction failed. If a component has no nomination and isn't out
-  of time, all its pairs failed in that way.
-- If a run finishes, and a component has a pair that works but no nomination, then it has a better
-  pair that had neither succeeded both ways nor failed in that way.
-- If a run finishes, each line of the Result agrees with the timeline's nominations, and the exit
-  code is 0 exactly when every component has one.
-
-**Pairs in doubt**
-- If a run finishes, a pair is listed as in doubt exactly when it was passed over and the prober's
-  reports leave it in doubt, as described above. It's listed once, with the right reason, under its
-  own component and in its place by rank.
-- The prober is asked for any late answers that could matter, and only once all the checks have ended.
-
-**`--deadline`**
-- The clock is read before each check, after any wait for an outcome. If it has reached the
-  deadline, the check isn't handed to the prober.
-- With no check in flight, the prober is never asked to wait past the deadline.
-- If a run finishes, a component is out of time exactly when the deadline was reached, it has no
-  nomination, and it still had a check or a retry to send.
-
-**`--learn`**
-- A pair is learned only with this option, when a check on one of the file's pairs has just arrived
-  from an unexpected address. The new pair joins that address to the candidate that the check was
-  sent to. It takes the next unused number, and no pair is listed twice.
-- A learned candidate has its sender's base and the priority that NOTES.md gives, and keeps both if
-  it's learned again. Its pair's priority is the formula's.
-- An address isn't learned if the file lists it for that side and component, or if it has the wrong
-  IP version. If a run finishes, no other address that such a check arrived from has been missed.
-- No pair is nominated while a check of its component is in flight.
-
-**`--summary`**
-- The summary has every pair, once and best first, with the last outcome in each direction and the
-  number of that attempt. A run that the prober or the helper stops with an error has none.
-
-### Where the proofs stop
-
-They begin once the file and the options have been read, and end before the output is worded and
-printed. With `--summary`, what they say of the timeline holds of the one that would have been printed.
-
-They also take the Go prober at its word, and end when a check is handed to it. So:
-
-- A pair that the peers could use can still fail its checks, and be passed over. That happens if the
-  prober can't bind its base, or if its answers come after the timeout. The Result then lists it as
-  in doubt, unless no late answer had come by the end of the run.
-- A check that's handed over before the deadline can leave after it, if a helper pauses. The helper
-  may even send it on waking, after the run has given it up as lost.
-
-## What's checked as it runs
-
-Each outcome from the prober has to name a check that's in flight. Otherwise the program stops.
-It's proved that every check that counts as in flight was handed to the prober first.
+The proofs begin once the file and the options have been read, and end before the output is worded.
+They take the prober at its word, but for one rule that's checked as the program runs: it stops if an
+outcome names a check that isn't in flight.
 
 ## What's only tested
 
-- All of the Go code, and the helper: that a check is one datagram between the addresses it was
-  given, leaves before the prober says so, and has a true outcome that reaches Stet unchanged.
-  The tests use real UDP on IPv4 and IPv6 loopback, with make-believe NATs, and measure the pacing
-  on IPv4. The IPv6 script is skipped on a machine without `::1`. Nothing has been tried across two
-  real machines.
-- That losing the helper never changes a run's answer, and that a helper uses a port that has been
-  freed since it started.
-- That the prober notices each late answer, and tells of it for the right check and the right run.
-  That a late answer changes nothing else, and isn't waited for.
-- When a slow helper counts as lost, and the reason that's given for a port below 1024. The script
-  for that reason is skipped on a machine that doesn't have Linux's usual limit.
-- That a helper sends only to the file's candidates, and to addresses from which a check has reached it.
-- That an address's text means the same address to Go as to Stet.
-- That `--summary` changes no check, nomination or exit code, and that a learned pair's line comes
-  right after the outcome that taught it.
-- That a deadline that's never reached changes no line of the output, nor its time. That a run ends
-  promptly once the deadline has passed and nothing is in flight, and that the nominations that it
-  then makes are in the order of their components.
-- That a run sends each check as soon as the interval allows, best first and with the sides taking
-  turns, and that it ends.
-- That the prober is given the file's sockets to bind, and the `--helper` address.
-- Reading the file and the options, the exit codes for errors, wording and printing the output, and
-  that the result has a line for every component.
+- All of the Go code is only tested, including the helper. That covers sending and answering checks,
+  noticing late answers, where a helper may send, and that losing it never changes a run's answer.
+- Reading the file and the options, passing the sockets and the helper's address to the prober, wording
+  the output, giving every component a line in the Result, and the exit codes for errors are only tested.
+- It's only tested that a run sends each check as soon as it may, best first, and that it ends. The
+  same goes for the order of the timeline's lines, and for the rule that neither `--summary`, nor a
+  late answer, nor a deadline that's never reached changes what a run checks and nominates.
+
+`stet prove` checks the proofs, and `stet test --scripts` runs the tests. The scripts in test/ use real
+UDP on loopback, with make-believe NATs. Those for IPv6 and for low ports are skipped on a machine that
+can't run them. Nothing has been tried across two real machines.
